@@ -1,0 +1,132 @@
+// Breaks a text into lines. It never cuts anything, so the lines may be too many or too wide.
+import ./fonts { Width }
+import ./letters { Letter }
+
+// The letters in `start..end`. The gap at which a line breaks belongs to neither line.
+pub data Line { start: Size, end: Size, width: Int }
+
+// A line ends at a gap or at the end of the text, and doesn't run past a line break.
+pub spec fn may_be_line(text: [Letter], start: Int, end: Int) -> Bool {
+  0 <= start <= end <= text.size
+    and (end == text.size or text[end] is not :fixed(_))
+    and every at in start..end { text[at] is not :line_break }
+}
+
+pub spec fn is_line_of(line: Line, text: [Letter], widths: [Width]) -> Bool {
+  text.size == widths.size
+    and may_be_line(text, line.start, line.end)
+    and line.width == widths[line.start..line.end].sum()
+}
+
+// The lines hold the whole text in order, with nothing but one gap between each two.
+pub spec fn is_wrapping(lines: [Line], text: [Letter], widths: [Width]) -> Bool {
+  lines.size > 0
+    and lines[0].start == 0
+    and lines[lines.size - 1].end == text.size
+    and every line in lines { is_line_of(line, text, widths) }
+    and every at in 1..lines.size { lines[at].start == lines[at - 1].end + 1 }
+}
+
+// If any line from the same start fits, this one does too, and is at least as long.
+pub spec fn is_fullest(line: Line, text: [Letter], widths: [Width], room: Int) -> Bool {
+  every end in line.start..=widths.size {
+    if may_be_line(text, line.start, end) and widths[line.start..end].sum() <= room {
+      line.end >= end and line.width <= room
+    }
+  }
+}
+
+// Takes as many words as fit in `room`, or one if none does.
+fn next_line(text: [Letter], widths: [Width], start: Size, room: Int) -> Line {
+  require start <= text.size, text.size == widths.size
+  claim result.start == start and is_line_of(result, text, widths)
+  claim is_fullest(result, text, widths, room)
+
+  var longest: Line? = none, width = 0
+  for end in start..text.size {
+    invariant width == widths[start..end].sum()
+    invariant every at in start..end { text[at] is not :line_break }
+    invariant if longest is some(line) {
+      line.start == start and is_line_of(line, text, widths) and line.width <= room
+    }
+
+    invariant every at in start..end {
+      if text[at].is_gap() { longest is some(line) and line.end >= at }
+    }
+
+    if text[end].is_gap() {
+      line = Line { start, end, width }
+      if width > room { return longest else line }
+      if text[end] is :line_break { return line }
+      longest = line
+    }
+
+    width += widths[end]
+  }
+
+  rest = Line { start, end: text.size, width }
+  if width > room { longest else rest } else { rest }
+}
+
+pub fn wrap(text: [Letter], widths: [Width], room: Int) -> List<Line> {
+  require text.size == widths.size
+  claim is_wrapping(result, text, widths)
+  claim every line in result { is_fullest(line, text, widths, room) }
+
+  var lines = List<Line>(), start: Size = 0
+  loop {
+    invariant start <= text.size
+    invariant start == if lines.last() is some(last) { last.end + 1 } else { 0 }
+    invariant lines.is_empty() or lines[0].start == 0
+    invariant every at in 1..lines.size { lines[at].start == lines[at - 1].end + 1 }
+    invariant every line in lines { is_line_of(line, text, widths) }
+    invariant every line in lines { is_fullest(line, text, widths, room) }
+
+    line = next_line(text, widths, start, room)
+    lines.push(line)
+    if line.end == text.size { return lines }
+    start = line.end + 1
+  }
+}
+
+// A text is never turned down when some other choice of breaks would have made it fit.
+pub proof fn no_wrapping_is_better(text: [Letter], widths: [Width], room: Int, other: [Line]) {
+  require text.size == widths.size, is_wrapping(other, text, widths)
+  require every line in other { line.width <= room }
+  claim if wrap(text, widths, room) returns lines {
+    lines.size <= other.size and every line in lines { line.width <= room }
+  }
+
+  if wrap(text, widths, room) returns lines { stays_ahead(text, widths, room, lines, other, 0, 0) }
+}
+
+proof fn stays_ahead(
+  text: [Letter],
+  widths: [Width],
+  room: Int,
+  lines: [Line],
+  other: [Line],
+  at: Int,
+  other_at: Int,
+) {
+  require is_wrapping(lines, text, widths), is_wrapping(other, text, widths)
+  require every line in lines { is_fullest(line, text, widths, room) }
+  require every line in other { line.width <= room }
+  require 0 <= at < lines.size, 0 <= other_at < other.size
+  require lines[at].start >= other[other_at].start
+  claim lines.size - at <= other.size - other_at
+  claim every later in at..lines.size { lines[later].width <= room }
+  decreases other.size - other_at
+
+  (line, rival) = (lines[at], other[other_at])
+  if line.start > rival.end {
+    stays_ahead(text, widths, room, lines, other, at, other_at + 1)
+  } else {
+    prove may_be_line(text, line.start, rival.end)
+    prove widths[line.start..rival.end].sum() <= rival.width
+    prove line.end >= rival.end and line.width <= room
+    if at + 1 < lines.size {
+      stays_ahead(text, widths, room, lines, other, at + 1, other_at + 1)
+    }
+  }
+}
