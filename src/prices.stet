@@ -77,12 +77,15 @@ fn is_inside_price(text: [Letter], gap: Size) -> Bool {
     or is_amount_then_currency(first, second)
 }
 
-pub fn keep_together(text: [Letter]) -> List<Letter> {
-  // The text reads the same, and no line may break where it couldn't before.
-  claim result.size == text.size
-  claim every at, letter in text {
-    result[at] == letter or (letter.is_gap() and result[at] == :fixed(' '))
+// The text reads the same, and no line may break where it couldn't before.
+pub spec fn only_closes_gaps(before: [Letter], after: [Letter]) -> Bool {
+  after.size == before.size and every at, letter in before {
+    after[at] == letter or (letter.is_gap() and after[at] == :fixed(' '))
   }
+}
+
+pub fn keep_together(text: [Letter]) -> List<Letter> {
+  claim only_closes_gaps(text, result)
 
   List.filled_by(text.size, at => {
     if text[at].is_gap() and is_inside_price(text, at) { Letter.fixed(' ') } else { text[at] }

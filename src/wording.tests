@@ -1,0 +1,42 @@
+const columns: List<Text> = ["town", "sale price", "amount"]
+
+// Shows a space where no line may break as _, and a line break as /.
+fn filled(source: Str, take cells: List<Text> = ["St Ives", "2 for £5", "19,99"]) -> Text {
+  text = Wording.parse(source, columns).fill(Row { cells })
+  Text.from_chars(text.map(letter => match letter {
+    :fixed(' ') => '_'
+    :line_break => '/'
+    else => letter.char()
+  }))
+}
+
+test "blanks are filled by name, in any case, and as often as they're used" {
+  expect filled(`{town}, { TOWN }!`) == "St Ives, St Ives!"
+}
+
+test "a price's cell is kept whole" {
+  expect filled(`now {sale price}* in {town}`) == "now 2_for_£5* in St Ives"
+}
+
+test "a price that's partly typed and partly filled in is kept whole" {
+  expect filled(`nur {amount} € heute`) == "nur 19,99_€ heute"
+}
+
+test "spare spaces and empty lines are dropped" {
+  expect filled("  Big   sale \n\n now\n") == "Big sale/now"
+}
+
+test "braces in a cell are just text" {
+  expect filled(`{town}`, [`{amount}`, "1", "2"]) == `{amount}`
+}
+
+test "mistakes are named" {
+  expect filled(each(`{town`, `town}`, `{{town}}`, `{town}}`)) fails :stray_brace
+  expect filled(`{twon}`) fails :unknown_blank("twon")
+  expect filled(`{town}`, ["", "1", "2"]) fails :empty_cell("town")
+  expect Mistake.no_width('é').message() == "the font has no width for “é” (U+00E9)"
+}
+
+test "an empty cell matters only to a wording that uses it" {
+  expect filled(`{amount}`, ["", "", "2"]) == "2"
+}
