@@ -12,7 +12,11 @@ pub fn Letter.char(self) -> Char {
 
 pub fn Letter.is_gap(self) -> Bool { self is :space | :line_break }
 
-pub fn text_of(letters: [Letter]) -> Text { Text.from_chars(letters.map(letter => letter.char())) }
+pub fn text_of(letters: [Letter]) -> Text {
+  claim result.chars.remaining() == letters.map(letter => letter.char())
+
+  Text.from_chars(letters.map(letter => letter.char()))
+}
 
 // The three no-break spaces are part of a word.
 fn separates_words(char: Char) -> Bool {

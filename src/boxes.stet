@@ -1,0 +1,148 @@
+// The box that holds one text in an ad, and the choice of a wording that fits it.
+import ./fonts { Font }
+import ./letters { Letter, text_of }
+import ./wording { Mistake, Row, Wording }
+import ./wrap { Line }
+
+type Hundredths = Decimal(2)
+
+// In any unit, such as points or pixels. The limit keeps the arithmetic exact.
+pub type Length = Hundredths where 0 < it <= 1_000_000
+
+pub data TextBox { font: Frozen<Font>, type_size: Length, width: Length, max_lines: Size }
+
+// The box's width in the font's units.
+pub fn TextBox.room(self) -> Int { @width.units * 1000 / @type_size.units }
+
+// One wording, filled in from one row.
+pub type Draft = empty | ready(List<Letter>) | mistaken(Mistake)
+
+pub fn Draft.of(source: Str, columns: [Text], row: Row) -> Draft {
+  claim if result is :ready(text) {
+    Wording.parse(source, columns) returns parsed and wording.is_filling(text, parsed, row)
+  }
+
+  text = (Wording.parse(source, columns).fill(row)) catch mistake { return :mistaken(mistake) }
+  if text.is_empty() { :empty } else { :ready(text) }
+}
+
+// How one draft fares in one box.
+pub type Trial = empty | fits(List<Line>) | overflows(List<Line>) | mistaken(Mistake)
+
+pub fn TextBox.try_draft(self, draft: Draft) -> Trial {
+  claim (result is :empty) == (draft is :empty)
+  claim (result is :fits(_) | :overflows(_))
+    == (draft is :ready(text) and every letter in text { @font.width(letter.char()) is not none })
+  claim if result is :fits(lines) | :overflows(lines) {
+    draft is :ready(text)
+      and @font.measure(text) returns widths
+      and lines == wrap.wrap(text, widths, @room())
+      and (result is :fits(_))
+        == (lines.size <= @max_lines
+          and every line in lines { line.width * @type_size.units <= @width.units * 1000 })
+  }
+
+  match draft {
+    :empty => :empty
+    :mistaken(mistake) => :mistaken(mistake)
+    :ready(text) => {
+      widths = @font.measure(text) catch e { return :mistaken(:no_width(e.char)) }
+      room = @room()
+      lines = wrap.wrap(text, widths, room)
+      fits = lines.size <= @max_lines and lines.all(line => line.width <= room)
+      if fits { :fits(lines) } else { :overflows(lines) }
+    }
+  }
+}
+
+// Returns the most preferred wording that fits. Only a wording that's too long gives way to its
+// fallback. One with a mistake might have fitted, so nothing after it is chosen.
+pub fn chosen(trials: [Trial]) -> Size? {
+  claim if result is some(at) { at < trials.size }
+  claim every at, trial in trials {
+    (result == at)
+      == (trial is :fits(_) and every earlier in trials[..at] { earlier is :empty | :overflows(_) })
+  }
+
+  at = try trials.find_where(trial => trial is :fits(_) | :mistaken(_))
+  if trials[at] is :fits(_) { at } else { none }
+}
+
+// The final text for a box. `rank` is its wording's place in the order of preference, from 0.
+pub data Placed { rank: Size, lines: List<Text> }
+
+// The rules for a final text are stated on its characters, as a designer gets them.
+pub spec fn fits_in(lines: [Text], box: TextBox) -> Bool {
+  lines.size <= box.max_lines and every line in lines { fits_across(line.chars.remaining(), box) }
+}
+
+pub spec fn fits_across(line: [Char], box: TextBox) -> Bool {
+  every char in line { box.font.width(char) is not none }
+    and line.sum(char => Int(box.font.width(char) else 0)) * box.type_size.units
+      <= box.width.units * 1000
+}
+
+// The lines are the whole text, and it's broken only at gaps.
+pub spec fn spells_out(lines: [Text], text: [Letter]) -> Bool {
+  decreases lines.size
+
+  first = lines.first() else return false
+  chars = first.chars.remaining()
+  chars.size <= text.size
+    and chars == text[..chars.size].map(letter => letter.char())
+    and if lines.size == 1 {
+      chars.size == text.size
+    } else {
+      chars.size < text.size
+        and text[chars.size].is_gap()
+        and spells_out(lines[1..], text[chars.size + 1..])
+    }
+}
+
+fn line_texts(text: [Letter], lines: [Line]) -> List<Text> {
+  claim result.size == lines.size
+  claim every at, line in lines {
+    result[at].chars.remaining() == text[line.start..line.end].map(letter => letter.char())
+  }
+
+  lines.map(line => text_of(text[line.start..line.end]))
+}
+
+pub fn TextBox.trials(self, drafts: [Draft]) -> List<Trial> {
+  claim result.size == drafts.size and every at, draft in drafts { result[at] == @try_draft(draft) }
+
+  drafts.map(draft => @try_draft(draft))
+}
+
+pub fn TextBox.place(self, drafts: [Draft]) -> Placed? {
+  claim result?.rank == chosen(@trials(drafts))
+  claim if result is some(placed) { fits_in(placed.lines, self) }
+  claim if result is some(placed) {
+    drafts.get(placed.rank) is some(:ready(text)) and spells_out(placed.lines, text)
+  }
+
+  trials = @trials(drafts)
+  rank = try chosen(trials)
+  (:ready(text), :fits(lines)) = (drafts[rank], trials[rank]) else panic("the chosen draft fits")
+  texts = line_texts(text, lines)
+  proof if @font.measure(text) returns widths { rest_is_spelled_out(text, widths, lines, texts, 0) }
+  Placed { rank, lines: texts }
+}
+
+proof fn rest_is_spelled_out(
+  text: [Letter],
+  widths: [fonts.Width],
+  lines: [Line],
+  texts: [Text],
+  from: Int,
+) {
+  require wrap.is_wrapping(lines, text, widths), 0 <= from < lines.size, texts.size == lines.size
+  require every at, line in lines {
+    texts[at].chars.remaining() == text[line.start..line.end].map(letter => letter.char())
+  }
+
+  claim spells_out(texts[from..], text[lines[from].start..])
+  decreases lines.size - from
+
+  if from + 1 < lines.size { rest_is_spelled_out(text, widths, lines, texts, from + 1) }
+}

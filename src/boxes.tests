@@ -1,0 +1,45 @@
+// At a type size of 1, each of these letters is 1 wide.
+fn box_of(width: Length, max_lines: Size, type_size: Length = 1) -> TextBox {
+  var font = Font.new("Mono")
+  for char in "abcdefghijklmnopqrstuvwxyz0123456789 €".chars { font.set_width(char, 1000) }
+  TextBox { font: Frozen.of(font), type_size, width, max_lines }
+}
+
+fn placed(box: TextBox, sources: [Str]) -> Placed? {
+  box.place(sources.map(source => Draft.of(source, [], Row { cells: [] })))
+}
+
+test "the first wording that fits is chosen, even if a later one is longer" {
+  sources = ["our big winter sale", "sale", "big sale"]
+  expect placed(box_of(11, 2), sources) == Placed { rank: 0, lines: ["our big", "winter sale"] }
+  expect placed(box_of(10, 2), sources) == Placed { rank: 1, lines: ["sale"] }
+  expect placed(box_of(3, 9), sources) is none
+}
+
+test "a hundredth too narrow is too narrow" {
+  expect placed(box_of(26.25, 1, type_size: 8.75), ["abc"]) is not none
+  expect placed(box_of(26.24, 1, type_size: 8.75), ["abc"]) is none
+}
+
+test "the extremes of size don't overflow the arithmetic" {
+  expect placed(box_of(1_000_000, 1, type_size: 0.01), ["abc"]) is not none
+  expect placed(box_of(0.01, 1, type_size: 1_000_000), ["abc"]) is none
+}
+
+test "a wording that would fit only by splitting its price doesn't fit" {
+  expect placed(box_of(5, 2), ["now 5 x off"])?.rank == 0
+  expect placed(box_of(5, 2), ["now 5 € off"]) is none
+  expect placed(box_of(5, 3), ["now 5 € off"]) == Placed { rank: 0, lines: ["now", "5 €", "off"] }
+}
+
+test "an empty wording is passed over, and is never the answer" {
+  expect placed(box_of(4, 1), [" ", "sale"])?.rank == 1
+  expect placed(box_of(3, 1), ["sale", ""]) is none
+  expect placed(box_of(3, 1), []) is none
+}
+
+test "a fallback doesn't hide a mistake" {
+  mistaken = each(`{twon}`, `{`, "café")
+  expect placed(box_of(9, 1), [mistaken, "sale"]) is none
+  expect placed(box_of(9, 1), ["sale", mistaken])?.rank == 0
+}
