@@ -4,10 +4,12 @@ import ./letters { Letter, text_of }
 import ./wording { Mistake, Row, Wording }
 import ./wrap { Line }
 
-type Hundredths = Decimal(2)
+pub type Hundredths = Decimal(2)
 
 // In any unit, such as points or pixels. The limit keeps the arithmetic exact.
 pub type Length = Hundredths where 0 < it <= 1_000_000
+
+pub fn parse_length(text: Str) -> Length? { Length.of(try Hundredths.read(text)) }
 
 pub data TextBox { font: Frozen<Font>, type_size: Length, width: Length, max_lines: Size }
 

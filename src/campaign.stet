@@ -1,0 +1,24 @@
+// What a campaign supplies: its ad spaces and its rows of data.
+import ./boxes { TextBox }
+import ./wording { Row }
+
+pub table Part | title: Str {
+  headline     | "Headline"
+  body         | "Body"
+  small_print  | "Small print"
+}
+
+// A space may do without a headline or a body, but not without small print.
+pub data Space { name: Text, headline: TextBox?, body: TextBox?, small_print: TextBox }
+
+pub fn Space.box(self, part: Part) -> TextBox? {
+  match part {
+    :headline => @headline
+    :body => @body
+    :small_print => @small_print
+  }
+}
+
+pub data Campaign { spaces: List<Space>, columns: List<Text>, rows: List<Row> }
+
+pub fn Campaign.version_count(self) -> Size { @rows.size * @spaces.size }

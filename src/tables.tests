@@ -1,0 +1,73 @@
+const widths = "font,letter,width\nSans,a,500\n"
+const spaces = """
+  space,part,font,size,width,lines
+  Bus,headline,Sans,24,300.5,2
+  Bus,body,,,,0
+  Bus,Small Print,Sans,6,300,1
+  """
+const towns = "town\nEly\n"
+
+fn refusal(widths_text: Str = widths, spaces_text: Str = spaces, data: Str = towns) -> Text {
+  _ = read_campaign(widths_text, spaces_text, data) catch e { return e.message }
+  "accepted"
+}
+
+test "a space has a box for each part that has lines" {
+  [bus] = read_campaign(widths, spaces, towns).spaces else panic("there's one space")
+  expect bus.headline is some(box) and (box.type_size, box.width, box.max_lines) == (24, 300.5, 2)
+  expect bus.body is none and bus.small_print.font.width('a') == 500
+}
+
+test "data is read as a spreadsheet saves it" {
+  read =
+    read_campaign(widths, spaces, "\u{feff}Town ;PRICE\r\n\" St\nIves \";1,50 €\r\n;\r\nEly;\r\n")
+  expect read.columns == ["town", "price"]
+  expect read.rows == [Row { cells: ["St Ives", "1,50 €"] }, Row { cells: ["Ely", ""] }]
+}
+
+test "a letter is written as itself, by name or by code" {
+  expect parse_letter(each(" ", "space", "U+0020")) == ' '
+  expect parse_letter(each("\u{a0}", "U+00A0")) == '\u{a0}'
+  expect parse_letter(each("", "ab", "U+", "U+D800", "U+FFFFFFFFFF")) is none
+}
+
+test "a bad table of widths is refused" {
+  expect refusal(widths + "Sans,a,500") == "accepted"
+  expect refusal(widths + "Sans,a,501")
+    == "widths.csv, line 3: this letter already has a width of 500 in Sans"
+  expect refusal(widths + "Sans,b," + each("-1", "65536", "1.5"))
+    == "widths.csv, line 3: the width must be a whole number from 0 to 65535"
+  expect refusal("font,width\nSans,1")
+    == "widths.csv, line 2: the header has no column called letter"
+}
+
+test "a space can't do without small print, or lose a part by accident" {
+  expect refusal(spaces_text: spaces.replace("300,1", "300,0"))
+    == "spaces.csv: Bus needs at least one line of small print"
+  expect refusal(spaces_text: spaces.replace("Bus,body", "Buss,body"))
+    == "spaces.csv: Bus has no row for its body"
+  expect refusal(spaces_text: spaces + "\nBus,body,,,,0")
+    == "spaces.csv, line 5: Bus already has a row for its body"
+}
+
+test "a bad box is refused" {
+  expect refusal(spaces_text: spaces.replace("24", each("0", "-1", "1000001", "1.001", "big")))
+    .starts_with("spaces.csv, line 2: the size must be")
+  expect refusal(spaces_text: spaces.replace(",,0", each(",,-1", ",,x")))
+    .starts_with("spaces.csv, line 3: the lines must be")
+  expect refusal(spaces_text: spaces.replace("Sans,6", "Serif,6"))
+    == "spaces.csv, line 4: widths.csv has no font called Serif"
+}
+
+test "data that's empty, ragged or ambiguous is refused" {
+  expect refusal(data: each("", "town\n")) == "data.csv has no rows below its header"
+  expect refusal(data: "town,price\nEly,1,299\n").starts_with("data.csv, line 2: ")
+  expect refusal(data: "town,Town\nEly,Rye\n").starts_with("data.csv, line 1: ")
+}
+
+test "a damaged file is refused or read, without a panic" (position: u16, junk: Text) {
+  at = Int(position) % spaces.size
+  _ = refusal(widths + junk)
+  _ = refusal(spaces_text: spaces[..at] + junk + spaces[at..])
+  _ = refusal(data: junk)
+}
