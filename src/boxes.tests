@@ -1,13 +1,6 @@
-// At a type size of 1, each of these letters is 1 wide.
-fn box_of(width: Length, max_lines: Size, type_size: Length = 1) -> TextBox {
-  var font = Font.new("Mono")
-  for char in "abcdefghijklmnopqrstuvwxyz0123456789 €".chars { font.set_width(char, 1000) }
-  TextBox { font: Frozen.of(font), type_size, width, max_lines }
-}
+import ./samples { box_of, draft_of }
 
-fn placed(box: TextBox, sources: [Str]) -> Placed? {
-  box.place(sources.map(source => Draft.of(source, [], Row { cells: [] })))
-}
+fn placed(box: TextBox, sources: [Str]) -> Placed? { box.place(sources.map(draft_of)) }
 
 test "the first wording that fits is chosen, even if a later one is longer" {
   sources = ["our big winter sale", "sale", "big sale"]

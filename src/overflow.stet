@@ -1,0 +1,52 @@
+// Measures and describes what falls outside a box.
+import ./boxes { Draft, TextBox, Trial }
+import ./letters { Letter, text_of }
+import ./wrap { Line }
+
+// The width of all that's past the box's right edge or below its last line, in the font's units.
+pub fn excess(box: TextBox, lines: [Line]) -> Int {
+  room = box.room()
+  var total = 0
+  for at, line in lines {
+    total += if at < box.max_lines { max(line.width - room, 0) } else { line.width }
+  }
+
+  total
+}
+
+// An excess in tenths of the box's line, rounded up, so that boxes of any size can be compared.
+pub fn tenths_of_line(box: TextBox, width: Int) -> Int {
+  (width * box.type_size.units).ceil_div(box.width.units * 100)
+}
+
+pub fn amount_text(tenths: Int) -> Text { "{tenths / 10}.{tenths % 10} lines over" }
+
+// Names the first thing that doesn't fit.
+fn describe(box: TextBox, text: [Letter], lines: [Line]) -> Text {
+  if lines.first_where(line => line.width > box.room()) is some(wide) {
+    return "“{text_of(text[wide.start..wide.end])}” is wider than the box"
+  }
+
+  rest = text_of(text[lines[box.max_lines].start..])
+  "needs {lines.size} lines and has {box.max_lines}, so there's no room for “{rest}”"
+}
+
+// The wording that settles a box: the one that's chosen, or the one with a mistake, or else the
+// last resort.
+pub fn deciding_rank(trials: [Trial]) -> Size? {
+  trials.find_where(trial => trial is :fits(_) | :mistaken(_))
+    else trials.find_last_where(trial => trial is :overflows(_))
+}
+
+// Says why a draft can't be used in a box, or returns none if it can.
+pub fn objection(box: TextBox, draft: Draft) -> Text? {
+  match box.try_draft(draft) {
+    :fits(_) => none
+    :empty => "nothing is written yet"
+    :mistaken(mistake) => mistake.message()
+    :overflows(lines) => {
+      :ready(text) = draft else panic("only a text can overflow")
+      describe(box, text, lines)
+    }
+  }
+}

@@ -1,0 +1,28 @@
+import ./samples { box_of, draft_of }
+
+fn amount(box: TextBox, source: Str) -> Text {
+  :overflows(lines) = box.try_draft(draft_of(source)) else return "none"
+  amount_text(tenths_of_line(box, excess(box, lines)))
+}
+
+test "an overflow counts what's too wide and what's left over, and is rounded up" {
+  expect amount(box_of(10, 1), "abcdefghij") == "none"
+  expect amount(box_of(10, 1), "abcdefghijk") == "0.1 lines over"
+  expect amount(box_of(10, 1), "abcdefghijk abcde abcdef") == "1.2 lines over"
+  expect amount(box_of(6, 1, type_size: 2), "abcd") == "0.4 lines over"
+}
+
+test "an objection names the words that don't fit" {
+  box = box_of(8, 2)
+  expect objection(box, draft_of("Sale in Ely")) is none
+  expect objection(box, draft_of("In Wolverhampton")) == "“Wolverhampton” is wider than the box"
+  expect objection(box, draft_of("Big sale in Ely all this week"))
+    == "needs 4 lines and has 2, so there's no room for “all this week”"
+}
+
+test "a box is settled by its choice, its mistake or its last resort" {
+  expect deciding_rank([:overflows([]), :fits([]), :mistaken(:stray_brace)]) == 1
+  expect deciding_rank([:mistaken(:stray_brace), :fits([])]) == 0
+  expect deciding_rank([:overflows([]), :overflows([]), :empty]) == 1
+  expect deciding_rank([:empty]) is none
+}
