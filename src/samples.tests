@@ -1,5 +1,7 @@
 // Small campaigns for tests.
 import ./boxes { Draft, Length, TextBox }
+import ./campaign { Campaign, Space }
+import ./deck { Deck }
 import ./fonts { Font }
 import ./wording { Row }
 
@@ -12,3 +14,32 @@ pub fn box_of(width: Length, max_lines: Size, type_size: Length = 1) -> TextBox 
 }
 
 pub fn draft_of(source: Str) -> Draft { Draft.of(source, [], Row { cells: [] }) }
+
+pub fn sofa_campaign() -> Campaign {
+  Campaign {
+    spaces: [
+      Space {
+        name: "Poster",
+        headline: box_of(20, 2),
+        body: box_of(20, 2),
+        small_print: box_of(30, 2),
+      },
+      Space { name: "Banner", headline: box_of(14, 1), body: none, small_print: box_of(20, 1) },
+    ],
+    columns: ["town", "price"],
+    rows: [
+      Row { cells: ["Ely", "£99"] },
+      Row { cells: ["Wolverhampton", "2 for £150"] },
+      Row { cells: ["Ashby de la Zouch", "£1 299"] },
+    ],
+  }
+}
+
+// The last row's small print doesn't fit the banner.
+pub fn sofa_deck() -> Deck {
+  Deck {
+    headlines: [`Sofas in {town}`, "Sofa sale"],
+    bodies: [`Take one home for {price}`],
+    small_print: `{town} only.`,
+  }
+}

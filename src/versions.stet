@@ -1,0 +1,116 @@
+// A version is one ad space, filled from one row of data.
+import ./boxes { Draft, Placed, TextBox, fits_in, spells_out }
+import ./campaign { Campaign, Part, Space }
+import ./deck { Deck }
+import ./overflow
+import ./wording { Row, Wording }
+
+pub data Ad { headline: Placed?, body: Placed?, small_print: Placed }
+
+pub fn Ad.placed(self, part: Part) -> Placed? {
+  match part {
+    :headline => @headline
+    :body => @body
+    :small_print => @small_print
+  }
+}
+
+// A reported version has the reasons, and no text.
+pub type Version = ready(Ad) | reported(List<Text>)
+
+// The whole deck, filled from one row. All the spaces share it.
+data Drafts { headlines: List<Draft>, bodies: List<Draft>, small_print: List<Draft> }
+
+fn Drafts.of(self, part: Part) -> [Draft] {
+  match part {
+    :headline => @headlines
+    :body => @bodies
+    :small_print => @small_print
+  }
+}
+
+pub fn drafts_of(sources: [Text], columns: [Text], row: Row) -> List<Draft> {
+  claim result.size == sources.size
+  claim every at, source in sources { result[at] == Draft.of(source, columns, row) }
+
+  sources.map(source => Draft.of(source, columns, row))
+}
+
+pub fn wording_title(part: Part, rank: Size) -> Text {
+  if rank == 0 { part.title } else { "{part.title} fallback {rank}" }
+}
+
+// The lines fit the box, and are one of the drafts in full.
+spec fn is_from(placed: Placed, drafts: [Draft], box: TextBox) -> Bool {
+  fits_in(placed.lines, box)
+    and drafts.get(placed.rank) is some(:ready(text))
+    and spells_out(placed.lines, text)
+}
+
+fn Drafts.ad(self, space: Space) -> Ad? {
+  claim if result is some(ad) {
+    every part: Part {
+      match space.box(part) {
+        some(box) => ad.placed(part) is some(placed) and is_from(placed, @of(part), box)
+        none => ad.placed(part) is none
+      }
+    }
+  }
+
+  Ad {
+    headline: if space.headline is some(box) { try box.place(@headlines) } else { none },
+    body: if space.body is some(box) { try box.place(@bodies) } else { none },
+    small_print: try space.small_print.place(@small_print),
+  }
+}
+
+fn Drafts.problem(self, space: Space, part: Part) -> Text? {
+  box = try space.box(part)
+  drafts = @of(part)
+  rank =
+    overflow.deciding_rank(box.trials(drafts)) else return "{part.title}: nothing is written yet"
+  "{wording_title(part, rank)}: {try overflow.objection(box, drafts[rank])}"
+}
+
+// The lines fit the box, and are this wording in full, with its blanks filled from the row.
+pub spec fn is_final_text(
+  lines: [Text],
+  source: Str,
+  columns: [Text],
+  row: Row,
+  box: TextBox,
+) -> Bool {
+  fits_in(lines, box) and Draft.of(source, columns, row) is :ready(text) and spells_out(lines, text)
+}
+
+// Each of the space's boxes has a final text, and the ad has no other.
+pub spec fn is_complete(ad: Ad, written: Deck, columns: [Text], row: Row, space: Space) -> Bool {
+  is_final_text(ad.small_print.lines, written.small_print, columns, row, space.small_print)
+    and every part: Part {
+      match space.box(part) {
+        some(box) => ad.placed(part) is some(placed)
+          and written.wordings(part).get(placed.rank) is some(source)
+          and is_final_text(placed.lines, source, columns, row, box)
+        none => ad.placed(part) is none
+      }
+    }
+}
+
+// Returns the row's version for each space.
+pub fn of_row(supplied: Campaign, written: Deck, row: Row) -> List<Version> {
+  claim result.size == supplied.spaces.size
+  claim every at, space in supplied.spaces {
+    if result[at] is :ready(ad) { is_complete(ad, written, supplied.columns, row, space) }
+  }
+
+  drafts = Drafts {
+    headlines: drafts_of(written.headlines, supplied.columns, row),
+    bodies: drafts_of(written.bodies, supplied.columns, row),
+    small_print: drafts_of([written.small_print], supplied.columns, row),
+  }
+
+  supplied.spaces.map(space => match drafts.ad(space) {
+    some(ad) => Version.ready(ad)
+    none => Version.reported(Part.all.filter_map(part => drafts.problem(space, part)))
+  })
+}
