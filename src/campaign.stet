@@ -22,3 +22,8 @@ pub fn Space.box(self, part: Part) -> TextBox? {
 pub data Campaign { spaces: List<Space>, columns: List<Text>, rows: List<Row> }
 
 pub fn Campaign.version_count(self) -> Size { @rows.size * @spaces.size }
+
+// Rows are numbered from 1 for people.
+pub fn Campaign.row_title(self, row: Size) -> Text {
+  "Row {row + 1}: {@rows[row].cells.join(" · ")}"
+}
