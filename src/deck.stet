@@ -14,3 +14,26 @@ pub fn Deck.wordings(self, part: Part) -> List<Text> {
     :small_print => [@small_print]
   }
 }
+
+// One wording's place in the deck, and so in the form.
+pub data Field { part: Part, rank: Size = 0 }
+
+pub fn Deck.fields(self) -> List<Field> {
+  Part.all.flat_map(part => List.filled_by(@wordings(part).size, rank => Field { part, rank }))
+}
+
+pub fn Deck.text(self, field: Field) -> Text { @wordings(field.part)[field.rank] }
+
+pub fn Deck.write(edit self, field: Field, take text: Text) {
+  match field.part {
+    :headline => @headlines[field.rank] = text
+    :body => @bodies[field.rank] = text
+    :small_print => @small_print = text
+  }
+}
+
+// Ends each list with an empty wording, where the next fallback is typed.
+pub fn Deck.add_spares(edit self) {
+  if @headlines.last() != "" { @headlines.push("") }
+  if @bodies.last() != "" { @bodies.push("") }
+}

@@ -35,8 +35,8 @@ fn run_on_screen(edit app: App) -> ui.Ending {
   ending
 }
 
-fn open_form() -> u8 {
-  var app = App.new()
+fn open_form(path: Path) -> u8 {
+  var app = App.new(folder.load_campaign(path), folder.load_deck(path))
   ending = run_on_screen(edit app) catch e {
     fail Failure { message: "can't use the terminal: {e}" }
   }
@@ -56,7 +56,7 @@ fn export_only(path: Path) -> u8 {
 fn main() -> u8 {
   options = cli.read<Options>("copyfit") catch e { return cli.report(e) }
   path = options.folder.path()
-  (if options.export { export_only(path) } else { open_form() }) catch e {
+  (if options.export { export_only(path) } else { open_form(path) }) catch e {
     io.report(1, "copyfit: {system.unquoted_line(e.message)}")
   }
 }

@@ -1,0 +1,95 @@
+// The fields in which the copy is typed.
+import extra/term_ui as ui
+import extra/tui { Run }
+import ./app { App }
+import ./campaign { Part }
+import ./deck { Field }
+import ./styles
+import ./survey { Tally }
+
+// A longer text scrolls inside its field.
+const max_field_rows = 6
+
+pub fn show(edit app: App) {
+  ui.scroll("fields", takes_focus: false, () => for part in Part.all { show_part(edit app, part) })
+
+  if ui.is_pressed(:up) { move_focus(app, -1) }
+  if ui.is_pressed(:down) { move_focus(app, 1) }
+  if ui.is_pressed(:up, mods: :alt, help: "prefer") { reorder(edit app, -1) }
+  if ui.is_pressed(:down, mods: :alt) { reorder(edit app, 1) }
+}
+
+fn control_name(field: Field) -> Text { "{field.part.name} {field.rank}" }
+
+fn move_focus(app: App, step: Int) {
+  if app.neighbor(step) is some(field) { ui.focus(control_name(field)) }
+}
+
+fn reorder(edit app: App, step: Int) {
+  app.reorder(step)
+  ui.focus(control_name(app.active))
+}
+
+fn show_part(edit app: App, part: Part) {
+  unfilled = app.survey.of(part).unfilled
+  note = if unfilled == 0 {
+    ""
+  } else {
+    " · holds back {unfilled.with_noun("version", "versions")}"
+  }
+
+  ui.panel("{part.title}{note}", height: :fit, () => {
+    for field in app.deck().fields().filter(field => field.part == part) {
+      show_field(edit app, field)
+    }
+  })
+}
+
+fn show_field(edit app: App, field: Field) {
+  name = control_name(field)
+  if ui.has_focus(name) { app.active = field }
+
+  ui.row(gap: 1, () => {
+    if app.active == field {
+      ui.label("▸ {caption(field)}", style: styles.heading)
+    } else {
+      ui.label("  {caption(field)}", style: styles.muted)
+    }
+
+    tally = app.survey.of(field.part).wordings[field.rank]
+    ui.styled_text(counts(tally), wraps: false, align: :right, width: :fill)
+  })
+
+  ui.row(padding: (2, 0), () => {
+    var text = app.deck().text(field)
+    if ui.text_input(name, edit text, placeholder: hint(field), max_rows: max_field_rows) {
+      move_focus(app, 1)
+    }
+
+    if text != app.deck().text(field) { app.write(field, text) }
+  })
+}
+
+fn caption(field: Field) -> Text {
+  if field.part is :small_print { return "Required" }
+  if field.rank == 0 { "Preferred" } else { "Fallback {field.rank}" }
+}
+
+fn hint(field: Field) -> Text {
+  if field.rank == 0 { "Type the {field.part.title.lower_ascii()}" } else { "Add a shorter one" }
+}
+
+fn counts(tally: Tally) -> List<Run> {
+  var runs = List<Run>()
+  for (count, label, style) in [
+    (tally.used, "used", styles.good),
+    (tally.overflows, "over", styles.warning),
+    (tally.mistakes, "faulty", styles.bad),
+  ] {
+    if count > 0 {
+      runs.push(Run { text: "  {count.with_commas()} {label}", style })
+    }
+  }
+
+  runs
+}

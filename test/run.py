@@ -1,0 +1,18 @@
+#!/usr/bin/env python3
+"""Types a new campaign's copy into the built program."""
+from pathlib import Path
+
+from terminal import Form
+
+Path("widths.csv").write_text("font,letter,width\nSans,a,500\nSans,space,250\n")
+Path("data.csv").write_text("town\naa aaa\n")
+Path("spaces.csv").write_text("""space,part,font,size,width,lines
+Bus,headline,Sans,10,15,2
+Bus,body,,,,0
+Bus,small print,Sans,10,15,1
+""")
+
+form = Form(".")
+form.press("", "1 of 1 version not ready")
+form.press("{town}\t\t\ta", "1 version ready")
+form.quit()
