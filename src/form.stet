@@ -11,12 +11,13 @@ import ./survey { Tally }
 const max_field_rows = 6
 
 pub fn show(edit app: App) {
-  ui.scroll("fields", takes_focus: false, () => for part in Part.all { show_part(edit app, part) })
-
+  // These come first, or the arrows would only scroll.
   if ui.is_pressed(:up) { move_focus(app, -1) }
   if ui.is_pressed(:down) { move_focus(app, 1) }
   if ui.is_pressed(:up, mods: :alt, help: "prefer") { reorder(edit app, -1) }
   if ui.is_pressed(:down, mods: :alt) { reorder(edit app, 1) }
+
+  ui.scroll("fields", takes_focus: false, () => for part in Part.all { show_part(edit app, part) })
 }
 
 fn control_name(field: Field) -> Text { "{field.part.name} {field.rank}" }
@@ -47,7 +48,11 @@ fn show_part(edit app: App, part: Part) {
 
 fn show_field(edit app: App, field: Field) {
   name = control_name(field)
-  if ui.has_focus(name) { app.active = field }
+  if ui.has_focus(name) and app.active != field {
+    // Scrolling to the input alone would leave the form's first two rows out of sight.
+    if app.deck().fields()[0] == field { ui.scroll_to("fields", 0) }
+    app.active = field
+  }
 
   ui.row(gap: 1, () => {
     if app.active == field {

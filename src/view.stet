@@ -2,13 +2,18 @@
 import extra/term_ui as ui
 import ./app { App }
 import ./form
+import ./side_panel
 import ./styles
 
 pub fn show(edit app: App) {
   title_bar(app)
-  form.show(edit app)
+  ui.row(() => {
+    form.show(edit app)
+    side_panel.show(app)
+  })
+
   blanks = app.campaign.columns.filter(name => not name.is_empty()).map(name => "\{{name}}")
-  ui.text("Blanks: {blanks.join(" ")}", style: styles.muted)
+  ui.column(height: :at_most(2), () => ui.text("Blanks: {blanks.join(" ")}", style: styles.muted))
   ui.key_help()
 
   if ui.is_pressed(:char('q'), mods: :ctrl, help: "quit") { ui.quit() }

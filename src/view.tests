@@ -25,6 +25,13 @@ test "a wording moves within its part, and the focus goes with it" {
     == Deck { headlines: ["b!", "", "a", ""], bodies: ["c", ""], small_print: "d" }
 }
 
+test "the arrows move through a form that's taller than the screen" {
+  var screen = Screen.new(Deck { headlines: List.filled(12, "Sale"), small_print: "Terms apply" })
+  expect not screen.press("").contains("Terms apply")
+  expect screen.press(down.repeat(14) + "!").contains("Terms apply!")
+  expect screen.press(up.repeat(14)).contains("╭ Headline")
+}
+
 test "a large campaign isn't called ready until its last row has been tried" {
   var supplied = sofa_campaign()
   supplied.rows = List.filled(600, supplied.rows[0]) + [supplied.rows[2]]

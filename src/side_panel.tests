@@ -1,0 +1,39 @@
+import ./deck { Deck }
+import ./samples { sofa_campaign, sofa_deck }
+import ./screens { Screen, down }
+
+test "the panel follows the active field" {
+  var screen = Screen.new(sofa_deck())
+  headline = screen.press("")
+  for text in [
+    "Banner",
+    "1.0 lines over",
+    "Row 2: Wolverhampton",
+    "uses fallback 1",
+    "1 more row is over",
+  ] {
+    expect headline.contains(text)
+  }
+
+  expect not headline.contains("Poster")
+  expect screen.press(down).contains("Fits everywhere.")
+  expect screen.press(down).contains("What you type here")
+
+  small_print = screen.press("\t\t\t")
+  expect small_print.contains("Row 3: Ashby") and small_print.contains("This version isn't ready")
+}
+
+test "a mistake is shown until it's mended" {
+  var screen = Screen.new(Deck {})
+  expect screen.press(`{town`).contains("Poster: a blank needs both")
+  expect not screen.press("}").contains("Can't be measured")
+}
+
+test "Page Down reaches the overflows that don't fit on the screen" {
+  var supplied = sofa_campaign()
+  supplied.spaces = List.filled(6, supplied.spaces[1])
+  supplied.spaces[5].name = "Last space"
+  var screen = Screen.of(supplied, sofa_deck())
+  expect not screen.press("").contains("Last space")
+  expect screen.press("\x1b[6~".repeat(3)).contains("Last space")
+}
