@@ -6,11 +6,15 @@ import ./survey { Survey }
 // This is few enough to try between two keys.
 const versions_per_slice = 1000
 
+pub data Notice { text: Text, is_bad: Bool }
+
 // The state is copied for every key, so the campaign is shared.
 pub type App {
   pub readonly campaign: Frozen<Campaign>,
   pub readonly survey: Survey,
   pub active: Field = Field { part: :headline },
+  pub export_notice: Notice? = none,  // It lasts until the deck changes.
+  pub save_error: Text? = none,
 }
 
 pub fn App.new(take supplied: Campaign, take written: Deck) -> App {
@@ -24,6 +28,7 @@ pub fn App.deck(self) -> read Deck { @survey.deck }
 
 fn App.set_deck(edit self, take written: Deck) {
   written.add_spares()
+  @export_notice = none
   @survey = Survey.new(written)
   @continue_survey()
 }

@@ -37,3 +37,11 @@ pub fn Deck.add_spares(edit self) {
   if @headlines.last() != "" { @headlines.push("") }
   if @bodies.last() != "" { @bodies.push("") }
 }
+
+pub fn Deck.without_empty_wordings(self) -> Deck {
+  Deck {
+    ..self,
+    headlines: @headlines.filter(text => not text.is_blank()),
+    bodies: @bodies.filter(text => not text.is_blank()),
+  }
+}

@@ -34,6 +34,25 @@ pub fn load_deck(folder: Path) -> Deck {
   json.decode_saved<Deck>(saved) catch e { fail Failure { message: "{deck_file} is damaged: {e}" } }
 }
 
+pub fn deck_json(written: Deck) -> Text { json.pretty(json.encode(written)) + "\n" }
+
+pub fn save_deck(folder: Path, written: Deck) {
+  io.save("{folder}/{deck_file}", deck_json(written)) catch e {
+    fail Failure { message: "your copy isn't saved: {e.unquoted()}" }
+  }
+}
+
+// Two forms on one folder would save over each other's copy.
+pub fn lock(folder: Path) -> io.Lock {
+  io.lock("{folder}/", 0s) catch e {
+    if e.reason is :busy {
+      fail Failure { message: "this campaign is open in another form" }
+    }
+
+    fail Failure { message: e.unquoted() }
+  }
+}
+
 pub fn export(folder: Path, supplied: Campaign, written: Deck) -> Totals {
   var totals = Totals {}
   io.save_with("{folder}/{final_file}", add => {

@@ -7,7 +7,8 @@ import screen_io { ScreenIo }
 import system
 import terminal
 import extra/term_ui as ui
-import ./app { App }
+import ./app { App, Notice }
+import ./deck { Deck }
 import ./folder { Failure }
 import ./view
 
@@ -22,13 +23,50 @@ Options is cli.Cli { folder as "FOLDER" }
 // How long the program has to finish after a signal such as SIGTERM.
 const time_to_stop = 5s
 
+const save_interval = 500ms
+
+// `saved` is the deck that the folder holds. After a failed save that isn't known.
+type State { app: App, saved: Deck? }
+
+fn State.save(edit self, path: Path) {
+  written = @app.deck().without_empty_wordings()
+  if @saved == written { return }
+
+  @saved = none
+  folder.save_deck(path, written)
+  @saved = written
+}
+
+// The writing goes on after a failure, and the save is tried again.
+fn autosave(path: Path, edit state: State) {
+  if not ui.every("save", save_interval) { return }
+
+  state.app.save_error = none
+  state.save(path) catch e { state.app.save_error = e.message }
+}
+
+fn export_from_form(path: Path, app: App) -> Notice {
+  totals = folder.export(path, app.campaign, app.deck()) catch e {
+    return Notice { text: e.message, is_bad: true }
+  }
+
+  Notice { text: folder.export_notice(totals), is_bad: totals.reported > 0 }
+}
+
 // Takes over the terminal, runs the view until it ends, and then puts the terminal back.
-fn run_on_screen(edit app: App) -> ui.Ending {
+fn run_on_screen(path: Path, edit state: State) -> ui.Ending {
   (ending, received) = terminal.full_screen(time_to_stop, screen => with ScreenIo = screen.io() {
-    ui.run(edit app, (edit draft, edit provider) => with ui.View = edit provider {
-      view.show(edit draft)
+    ui.run(edit state, (edit draft, edit provider) => with ui.View = edit provider {
+      if ui.is_pressed(:char('x'), mods: :ctrl, help: "export") {
+        draft.app.export_notice = export_from_form(path, draft.app)
+      }
+
+      view.show(edit draft.app)
+      autosave(path, edit draft)
     })
-  })
+  }) catch e {
+    fail Failure { message: "can't use the terminal: {e}" }
+  }
 
   // If a signal stopped the program, it exits by that signal once main has returned.
   if received is some(signal) { Signals.exit_with_signal(signal) }
@@ -36,9 +74,14 @@ fn run_on_screen(edit app: App) -> ui.Ending {
 }
 
 fn open_form(path: Path) -> u8 {
-  var app = App.new(folder.load_campaign(path), folder.load_deck(path))
-  ending = run_on_screen(edit app) catch e {
-    fail Failure { message: "can't use the terminal: {e}" }
+  _lock = folder.lock(path)
+  saved = folder.load_deck(path).without_empty_wordings()
+  var state = State { app: App.new(folder.load_campaign(path), saved), saved }
+  ending = run_on_screen(path, edit state)
+
+  state.save(path) catch e {
+    Console.print(folder.deck_json(state.app.deck().without_empty_wordings()))
+    fail Failure { message: "{e.message}. It's printed above." }
   }
 
   match ending {

@@ -1,7 +1,8 @@
 // These tests run the real main on a simulated machine.
+import tasks
 import extra/tui
 import server/scenarios {
-  CommandResult, HostProcess, becomes_true, check_all_or_nothing, read_file, run_command,
+  CommandResult, HostProcess, becomes_true, check_all_or_nothing, main_host, read_file, run_command,
   start_command, write_file,
 }
 
@@ -86,5 +87,73 @@ test "it says so if there's no terminal" with scenarios {
   with_sample(() => {
     ending = run_command("sale")
     expect ending.exit_code == 1 and ending.stderr.contains("can't use the terminal")
+  })
+}
+
+test "what was typed is there again after quitting, Ctrl-C, a hangup or a kill" with scenarios {
+  with_sample(
+    () => for way in 0..4 {
+      process = open_sample()
+      press(process, "\x15Draft {way}", "Draft {way}")
+      match way {
+        0 => process.type_text("\x11")
+        1 => process.type_text("\x03")
+        2 => process.signal(:hup)
+        else => {
+          _ = tasks.sleep(save_interval * 2)
+          process.signal(:kill)
+        }
+      }
+
+      expect process.wait_for_exit(10s) is not none
+      again = open_sample()
+      expect screen(again).contains("Draft {way}") and screen(again).contains("Winter sale now on")
+      again.type_text("\x11")
+      expect again.wait_for_exit(1s) == 0
+    }
+  )
+}
+
+test "a second form is refused, though an export may run beside the first" with scenarios {
+  with_sample(() => {
+    first = open_sample()
+    second = start_command("sale", has_terminal: true)
+    expect second.wait_for_exit(1s) == 1 and screen(second).contains("open in another form")
+    first.type_text("!")
+    expect run_command("sale --export").exit_code == 3
+    press(first, "?", "is here!?")
+  })
+}
+
+test "Ctrl-X exports what's on the screen" with scenarios {
+  with_sample(() => {
+    process = open_sample()
+    press(process, "\x1b[Z\x15Terms apply.\x18", "Wrote final.txt: 32 versions ready, 0 not ready")
+    expect count_in_export("--- Small print\nTerms apply.\n") == 32
+
+    press(process, "!", "Terms apply.!")
+    expect not screen(process).contains("Wrote")
+  })
+}
+
+test "a full disk is reported, and the copy is saved once there's room" with scenarios {
+  with_sample(() => {
+    process = open_sample()
+    main_host().edit_disk(disk => disk.free_bytes = 0)
+    press(process, "\x15Precious", "your copy isn't saved")
+    press(process, "\x18", "can't export")
+
+    main_host().edit_disk(disk => disk.free_bytes = 1 << 20)
+    expect becomes_true(2s, () => not screen(process).contains("isn't saved"))
+    expect read_file("sale/copy.json") is some(saved) and saved.contains("Precious")
+  })
+}
+
+test "copy that can't be saved at the end is printed" with scenarios {
+  with_sample(() => {
+    process = open_sample()
+    main_host().edit_disk(disk => disk.free_bytes = 0)
+    process.type_text("\x15Precious\x11")
+    expect process.wait_for_exit(1s) == 1 and process.stdout().contains(`"Precious"`)
   })
 }

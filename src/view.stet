@@ -14,6 +14,11 @@ pub fn show(edit app: App) {
 
   blanks = app.campaign.columns.filter(name => not name.is_empty()).map(name => "\{{name}}")
   ui.column(height: :at_most(2), () => ui.text("Blanks: {blanks.join(" ")}", style: styles.muted))
+  if app.export_notice is some(notice) {
+    ui.text(notice.text, style: if notice.is_bad { styles.bad } else { styles.good })
+  }
+
+  if app.save_error is some(message) { ui.text(message, style: styles.bad) }
   ui.key_help()
 
   if ui.is_pressed(:char('q'), mods: :ctrl, help: "quit") { ui.quit() }

@@ -1,5 +1,6 @@
 #!/usr/bin/env python3
-"""Types a new campaign's copy into the built program."""
+"""Types a new campaign's copy into the built program, and checks what it saves and exports."""
+import json
 from pathlib import Path
 
 from terminal import Form
@@ -15,4 +16,10 @@ Bus,small print,Sans,10,15,1
 form = Form(".")
 form.press("", "1 of 1 version not ready")
 form.press("{town}\t\t\ta", "1 version ready")
+form.press("\x18", "Wrote final.txt")
 form.quit()
+
+saved = json.loads(Path("copy.json").read_text())
+assert saved == {"headlines": ["{town}"], "bodies": [], "small_print": "a"}, saved
+final = Path("final.txt").read_text(encoding="utf-8")
+assert "--- Headline\naa\naaa\n--- Small print\na\n" in final, final
