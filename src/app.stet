@@ -2,6 +2,7 @@
 import ./campaign { Campaign }
 import ./deck { Deck, Field }
 import ./survey { Survey }
+import ./versions
 
 // This is few enough to try between two keys.
 const versions_per_slice = 1000
@@ -13,6 +14,8 @@ pub type App {
   pub readonly campaign: Frozen<Campaign>,
   pub readonly survey: Survey,
   pub active: Field = Field { part: :headline },
+  pub is_reviewing: Bool = false,
+  pub selected_version: Size = 0,
   pub export_notice: Notice? = none,  // It lasts until the deck changes.
   pub save_error: Text? = none,
 }
@@ -59,4 +62,26 @@ pub fn App.reorder(edit self, step: Int) {
   written.write(@active, @deck().text(other))
   @set_deck(written)
   @active = other
+}
+
+pub fn App.is_ready(self, version: Size) -> Bool {
+  row = @campaign.rows[@campaign.row_of(version)]
+  versions.is_ready(@deck(), @campaign.columns, row, @campaign.space_of(version))
+}
+
+// Looks only in the rows that the survey has reached.
+fn App.first_reported(self, from: Size) -> Size? {
+  per_row = @campaign.spaces.size
+  for row in @survey.rows_with_reports {
+    for version in max(row * per_row, from)..(row + 1) * per_row {
+      if not @is_ready(version) { return version }
+    }
+  }
+
+  none
+}
+
+pub fn App.select_next_reported(edit self) {
+  next = @first_reported(@selected_version + 1) else @first_reported(0)
+  if next is some(version) { @selected_version = version }
 }

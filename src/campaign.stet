@@ -23,6 +23,10 @@ pub data Campaign { spaces: List<Space>, columns: List<Text>, rows: List<Row> }
 
 pub fn Campaign.version_count(self) -> Size { @rows.size * @spaces.size }
 
+// Versions are numbered row by row, as they're exported.
+pub fn Campaign.row_of(self, version: Size) -> Size { version / @spaces.size }
+pub fn Campaign.space_of(self, version: Size) -> read Space { @spaces[version % @spaces.size] }
+
 // Rows are numbered from 1 for people.
 pub fn Campaign.row_title(self, row: Size) -> Text {
   "Row {row + 1}: {@rows[row].cells.join(" · ")}"

@@ -13,10 +13,11 @@ const max_field_rows = 6
 pub fn show(edit app: App) {
   // These come first, or the arrows would only scroll.
   if ui.is_pressed(:up) { move_focus(app, -1) }
-  if ui.is_pressed(:down) { move_focus(app, 1) }
+  if ui.is_pressed(:down, help: "next field") { move_focus(app, 1) }
   if ui.is_pressed(:up, mods: :alt, help: "prefer") { reorder(edit app, -1) }
   if ui.is_pressed(:down, mods: :alt) { reorder(edit app, 1) }
 
+  ui.autofocus(control_name(app.active))
   ui.scroll("fields", takes_focus: false, () => for part in Part.all { show_part(edit app, part) })
 }
 

@@ -14,10 +14,12 @@ pub fn excess(box: TextBox, lines: [Line]) -> Int {
   total
 }
 
-// An excess in tenths of the box's line, rounded up, so that boxes of any size can be compared.
-pub fn tenths_of_line(box: TextBox, width: Int) -> Int {
-  (width * box.type_size.units).ceil_div(box.width.units * 100)
+// A share of the box's line lets boxes of any size be compared. It's rounded up.
+pub fn percent_of_line(box: TextBox, width: Int) -> Int {
+  (width * box.type_size.units).ceil_div(box.width.units * 10)
 }
+
+pub fn tenths_of_line(box: TextBox, width: Int) -> Int { percent_of_line(box, width).ceil_div(10) }
 
 pub fn amount_text(tenths: Int) -> Text { "{tenths / 10}.{tenths % 10} lines over" }
 

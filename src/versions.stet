@@ -21,6 +21,14 @@ pub type Version = ready(Ad) | reported(List<Text>)
 // The whole deck, filled from one row. All the spaces share it.
 data Drafts { headlines: List<Draft>, bodies: List<Draft>, small_print: List<Draft> }
 
+fn Drafts.new(written: Deck, columns: [Text], row: Row) -> Drafts {
+  Drafts {
+    headlines: drafts_of(written.headlines, columns, row),
+    bodies: drafts_of(written.bodies, columns, row),
+    small_print: drafts_of([written.small_print], columns, row),
+  }
+}
+
 fn Drafts.of(self, part: Part) -> [Draft] {
   match part {
     :headline => @headlines
@@ -103,14 +111,13 @@ pub fn of_row(supplied: Campaign, written: Deck, row: Row) -> List<Version> {
     if result[at] is :ready(ad) { is_complete(ad, written, supplied.columns, row, space) }
   }
 
-  drafts = Drafts {
-    headlines: drafts_of(written.headlines, supplied.columns, row),
-    bodies: drafts_of(written.bodies, supplied.columns, row),
-    small_print: drafts_of([written.small_print], supplied.columns, row),
-  }
-
+  drafts = Drafts.new(written, supplied.columns, row)
   supplied.spaces.map(space => match drafts.ad(space) {
     some(ad) => Version.ready(ad)
     none => Version.reported(Part.all.filter_map(part => drafts.problem(space, part)))
   })
+}
+
+pub fn is_ready(written: Deck, columns: [Text], row: Row, space: Space) -> Bool {
+  Drafts.new(written, columns, row).ad(space) is not none
 }

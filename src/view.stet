@@ -2,18 +2,14 @@
 import extra/term_ui as ui
 import ./app { App }
 import ./form
+import ./review
 import ./side_panel
 import ./styles
 
 pub fn show(edit app: App) {
   title_bar(app)
-  ui.row(() => {
-    form.show(edit app)
-    side_panel.show(app)
-  })
+  if app.is_reviewing { review.show(edit app) } else { show_writing(edit app) }
 
-  blanks = app.campaign.columns.filter(name => not name.is_empty()).map(name => "\{{name}}")
-  ui.column(height: :at_most(2), () => ui.text("Blanks: {blanks.join(" ")}", style: styles.muted))
   if app.export_notice is some(notice) {
     ui.text(notice.text, style: if notice.is_bad { styles.bad } else { styles.good })
   }
@@ -23,6 +19,17 @@ pub fn show(edit app: App) {
 
   if ui.is_pressed(:char('q'), mods: :ctrl, help: "quit") { ui.quit() }
   if app.is_surveying() and ui.every("survey", 1ms) { app.continue_survey() }
+}
+
+fn show_writing(edit app: App) {
+  ui.row(() => {
+    form.show(edit app)
+    side_panel.show(app)
+  })
+
+  blanks = app.campaign.columns.filter(name => not name.is_empty()).map(name => "\{{name}}")
+  ui.column(height: :at_most(2), () => ui.text("Blanks: {blanks.join(" ")}", style: styles.muted))
+  if ui.is_pressed(:char('r'), mods: :ctrl, help: "review versions") { app.is_reviewing = true }
 }
 
 fn title_bar(app: App) {

@@ -1,0 +1,81 @@
+// The screen that lists every version, and shows one with its line breaks.
+import extra/term_ui as ui
+import ./app { App }
+import ./boxes { TextBox }
+import ./campaign { Part }
+import ./letters { Letter, text_of }
+import ./overflow
+import ./styles
+import ./versions
+import ./wrap { Line }
+
+pub fn show(edit app: App) {
+  ui.row(() => {
+    ui.panel("Versions", width: :percent(40), () => {
+      count = app.campaign.version_count()
+      app.selected_version =
+        ui.list("versions", count, app.selected_version, version => list_item(app, version))
+    })
+
+    preview(app, app.selected_version)
+  })
+
+  if ui.is_pressed(:char('n'), help: "next not ready") { app.select_next_reported() }
+  if ui.is_pressed(:escape, help: "back") or ui.is_pressed(:char('r'), mods: :ctrl) {
+    app.is_reviewing = false
+  }
+}
+
+fn list_item(app: App, version: Size) {
+  name =
+    "{app.campaign.space_of(version).name} · {app.campaign.row_title(app.campaign.row_of(version))}"
+  if app.is_ready(version) { ui.label("✓ {name}") } else { ui.label("✗ {name}", style: styles.bad) }
+}
+
+fn preview(app: App, version: Size) {
+  row = app.campaign.row_of(version)
+  space = app.campaign.space_of(version)
+  ui.panel(space.name, width: :fill, padding: (1, 0), () => {
+    ui.scroll("preview", () => ui.column(gap: 1, () => {
+      ui.text(app.campaign.row_title(row), style: styles.muted)
+      for part in Part.all {
+        if space.box(part) is some(box) { ui.column(() => show_box(app, row, part, box)) }
+      }
+    }))
+  })
+}
+
+fn show_box(app: App, row: Size, part: Part, box: TextBox) {
+  drafts =
+    versions.drafts_of(app.deck().wordings(part), app.campaign.columns, app.campaign.rows[row])
+  trials = box.trials(drafts)
+  rank = overflow.deciding_rank(trials) else 0  // If nothing is written, the first field says so.
+
+  title =
+    "{versions.wording_title(part, rank)} · room for {box.max_lines.with_noun("line", "lines")}"
+  ui.label(title, style: styles.heading)
+  if drafts[rank] is :ready(text) and trials[rank] is :fits(lines) | :overflows(lines) {
+    show_lines(box, text, lines)
+  }
+
+  if overflow.objection(box, drafts[rank]) is some(reason) {
+    ui.text("✗ {reason}", style: styles.bad)
+  }
+}
+
+// A terminal's letters are all one width, so a number says how full each line really is.
+fn show_lines(box: TextBox, text: [Letter], lines: [Line]) {
+  for at, line in lines {
+    is_inside = at < box.max_lines and line.width <= box.room()
+    ui.row(gap: 1, () => {
+      style = if is_inside { styles.good } else { styles.bad }
+      ui.label(
+        "{overflow.percent_of_line(box, line.width)}% │",
+        style: style,
+        align: :right,
+        width: :fixed(7),
+      )
+      ui.text(text_of(text[line.start..line.end]), width: :fill)
+    })
+  }
+}
