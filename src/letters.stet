@@ -18,14 +18,15 @@ pub fn text_of(letters: [Letter]) -> Text {
   Text.from_chars(letters.map(letter => letter.char()))
 }
 
-// The three no-break spaces are part of a word.
+// The three no-break spaces can be inside a word.
 fn separates_words(char: Char) -> Bool {
   char.is_space() and char is not '\u{a0}' | '\u{2007}' | '\u{202f}'
 }
 
 // Returns the same words on one line, with one space between each two.
 pub fn single_spaced(text: Str) -> Text {
-  unicode.split_where(text, separates_words).filter(word => not word.is_empty()).join(" ")
+  words = unicode.split_where(text, separates_words).map(word => unicode.trim(word))
+  words.filter(word => not word.is_empty()).join(" ")
 }
 
 pub fn letters_of(text: Str) -> List<Letter> {

@@ -22,6 +22,11 @@ test "a price that's partly typed and partly filled in is kept whole" {
   expect filled(`nur {amount} € heute`) == "nur 19,99_€ heute"
 }
 
+test "a stray no-break space neither hides a price nor counts as text" {
+  expect filled("5\u{a0} €") == "5_€"
+  expect filled("\u{a0}") == ""
+}
+
 test "spare spaces and empty lines are dropped" {
   expect filled("  Big   sale \n\n now\n") == "Big sale/now"
 }
