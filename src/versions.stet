@@ -104,11 +104,28 @@ pub spec fn is_complete(ad: Ad, written: Deck, columns: [Text], row: Row, space:
     }
 }
 
+pub spec fn choice(written: Deck, columns: [Text], row: Row, space: Space, part: Part) -> Placed? {
+  box = try space.box(part)
+  box.place(Drafts.new(written, columns, row).of(part))
+}
+
 // Returns the row's version for each space.
 pub fn of_row(supplied: Campaign, written: Deck, row: Row) -> List<Version> {
   claim result.size == supplied.spaces.size
   claim every at, space in supplied.spaces {
     if result[at] is :ready(ad) { is_complete(ad, written, supplied.columns, row, space) }
+  }
+
+  // A version is reported only if one of its boxes has no wording, and otherwise has their choices.
+  claim every at, space in supplied.spaces {
+    match result[at] {
+      :ready(ad) => every part: Part {
+        ad.placed(part) == choice(written, supplied.columns, row, space, part)
+      }
+      :reported(_) => any part: Part {
+        space.box(part) is not none and choice(written, supplied.columns, row, space, part) is none
+      }
+    }
   }
 
   drafts = Drafts.new(written, supplied.columns, row)
