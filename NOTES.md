@@ -13,3 +13,17 @@ A *version* is one ad space filled from one row of the campaign's data.
 4. Each version gets the wording that I most prefer, of those that fit.
 5. Every version is either exported whole or reported. Nothing is cut off or left out silently.
 6. What I typed is there when I come back, and designers never get half a file.
+
+## Other rules
+- The headline and the body each have a box, and fall back independently.
+- Every box needs a text, so nothing is ready until the small print is written.
+- Only a wording that's too long falls back. A version that reaches an unknown blank, a stray brace, an empty cell or a letter with no width is reported. Copy can't have braces of its own.
+- Lines are filled from the top. Words aren't hyphenated or broken at hyphens, and there's no kerning.
+- Runs of spaces become one, and empty lines are dropped. A line break in a cell is a space.
+- Outside a price column, an amount stays with a currency symbol, a common currency code or name (src/prices.stet lists them), a word such as "million", and its own groups of digits. That overrides a forced line break.
+- Blanks match columns in any case. Rows are numbered from 1, without the header or empty rows.
+- A CSV file may use semicolons. Sizes and widths of boxes have a decimal point and two decimals at most.
+- The panel shows each space's worst row. Overflows that leave a version unready come first, and then the largest, by the width outside the box as a share of its line.
+- Empty wordings are skipped and aren't saved, so the ones after them have moved up at the next start.
+- The folder is read once, when the form opens, and only one form can have it open. final.txt changes only at an export.
+- If the copy can't be saved, the form says so and keeps trying. At the end it's printed instead, and the exit code is 1.

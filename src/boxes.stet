@@ -96,7 +96,7 @@ pub spec fn spells_out(lines: [Text], text: [Letter]) -> Bool {
       chars.size == text.size
     } else {
       chars.size < text.size
-        and text[chars.size].is_gap()
+        and text[chars.size] is :space | :line_break
         and spells_out(lines[1..], text[chars.size + 1..])
     }
 }

@@ -13,7 +13,7 @@ const max_field_rows = 6
 pub fn show(edit app: App) {
   // These come first, or the arrows would only scroll.
   if ui.is_pressed(:up) { move_focus(app, -1) }
-  if ui.is_pressed(:down, help: "next field") { move_focus(app, 1) }
+  if ui.is_pressed(:down) { move_focus(app, 1) }
   if ui.is_pressed(:up, mods: :alt, help: "prefer") { reorder(edit app, -1) }
   if ui.is_pressed(:down, mods: :alt) { reorder(edit app, 1) }
 

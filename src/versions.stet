@@ -106,7 +106,7 @@ pub spec fn is_complete(ad: Ad, written: Deck, columns: [Text], row: Row, space:
 
 pub spec fn choice(written: Deck, columns: [Text], row: Row, space: Space, part: Part) -> Placed? {
   box = try space.box(part)
-  box.place(Drafts.new(written, columns, row).of(part))
+  box.place(drafts_of(written.wordings(part), columns, row))
 }
 
 // Returns the row's version for each space.
