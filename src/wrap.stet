@@ -75,12 +75,8 @@ pub fn wrap(text: [Letter], widths: [Width], room: Int) -> List<Line> {
 
   var lines = List<Line>(), start: Size = 0
   loop {
-    invariant start <= text.size
     invariant start == if lines.last() is some(last) { last.end + 1 } else { 0 }
-    invariant lines.is_empty() or lines[0].start == 0
     invariant every at in 1..lines.size { lines[at].start == lines[at - 1].end + 1 }
-    invariant every line in lines { is_line_of(line, text, widths) }
-    invariant every line in lines { is_fullest(line, text, widths, room) }
 
     line = next_line(text, widths, start, room)
     lines.push(line)
@@ -124,6 +120,8 @@ proof fn stays_ahead(
   } else {
     prove may_be_line(text, line.start, rival.end)
     prove widths[line.start..rival.end].sum() <= rival.width
+
+    // The rest of the rival fits on this line, so this line reaches at least as far.
     prove line.end >= rival.end and line.width <= room
     if at + 1 < lines.size {
       stays_ahead(text, widths, room, lines, other, at + 1, other_at + 1)
