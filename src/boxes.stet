@@ -84,7 +84,7 @@ pub spec fn fits_across(line: [Char], box: TextBox) -> Bool {
       <= box.width.units * 1000
 }
 
-// The lines are the whole text, and it's broken only at gaps.
+// The lines are the whole text. It's broken only at gaps, and at every one of its line breaks.
 pub spec fn spells_out(lines: [Text], text: [Letter]) -> Bool {
   decreases lines.size
 
@@ -92,6 +92,7 @@ pub spec fn spells_out(lines: [Text], text: [Letter]) -> Bool {
   chars = first.chars.remaining()
   chars.size <= text.size
     and chars == text[..chars.size].map(letter => letter.char())
+    and every at in 0..chars.size { text[at] is not :line_break }
     and if lines.size == 1 {
       chars.size == text.size
     } else {

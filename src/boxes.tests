@@ -25,6 +25,12 @@ test "a wording that would fit only by splitting its price doesn't fit" {
   expect placed(box_of(5, 3), ["now 5 € off"]) == Placed { rank: 0, lines: ["now", "5 €", "off"] }
 }
 
+test "a forced line break is kept, even where the text would fit without it" {
+  sources = ["big\nsale", "sale"]
+  expect placed(box_of(20, 2), sources) == Placed { rank: 0, lines: ["big", "sale"] }
+  expect placed(box_of(20, 1), sources) == Placed { rank: 1, lines: ["sale"] }
+}
+
 test "an empty wording is passed over, and is never the answer" {
   expect placed(box_of(4, 1), [" ", "sale"])?.rank == 1
   expect placed(box_of(3, 1), ["sale", ""]) is none

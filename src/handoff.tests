@@ -32,13 +32,15 @@ test "the file has each version's lines, or why it isn't ready" {
 }
 
 // The model below is written from SPEC.md, and calls none of the program's code. It knows the
-// unbreakable words that each token stands for in each of two rows.
+// unbreakable words that each token stands for in each of two rows. A word that has to start a line
+// begins with a newline.
 table Token   | source: Str | first_row: Str | second_row: Str {
   narrow      | "ii"        | "ii"           | "ii"
   wide        | "WW"        | "WW"           | "WW"
   town        | `{town}`    | "Ely"          | "St|Ives"
   price       | `{price}`   | "£9"           | "2 for £5"
   typed_price | "(5 €)"     | "(5 €)"        | "(5 €)"
+  line_break  | "i \n\nW"   | "i|\nW"        | "i|\nW"
 }
 
 type Phrase = List<Token> where 1 <= it.size <= 4
@@ -62,7 +64,8 @@ fn model_lines(words: [Text], width: Int, lines_left: Int) -> List<Text>? {
   if lines_left == 0 { return none }
 
   for count in reverse 1..words.size + 1 {
-    line = words[..count].join(" ")
+    line = words[..count].join(" ").replace("\n", "")
+    if words[1..count].any(word => word.starts_with("\n")) { continue }
     if line.char_list().sum(model_width) * 3 > width * 1000 { continue }
     if model_lines(words[count..], width, lines_left - 1) is some(rest) { return [line] + rest }
   }
