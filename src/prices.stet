@@ -9,69 +9,87 @@ const currency_codes = set_of("""
   R RM
   """)
 
-const abbreviations = set_of("chf eur gbp usd kr kr. fr. rs rs. rp zł kč ft lei лв. грн руб.")
+// A word that's listed with a full stop may also be written without it.
+const abbreviations = set_of("chf eur gbp usd kr. fr. rs. rp. zł kč ft lei лв. грн руб.")
 
 // These only follow an amount.
 const units = set_of("""
   p pence pound pounds c ct cent cents dollar dollars euro euros franc francs krona kronor krone
-  kroner peso pesos rand rupee rupees yen yuan 円 元 원
+  kroner peso pesos rand rupee rupees yen yuan
   """)
 
 const multiples = set_of("thousand million billion bn mio. mrd. lakh crore")
 
-fn set_of(words: Str) -> Set<Text> { Set.of(words.words().map(word => "{word}")) }
+fn set_of(words: Str) -> Set<Text> {
+  Set.of("{words} {words.replace(".", "")}".words().map(word => "{word}"))
+}
 
-fn has_digit(word: Str) -> Bool { word.chars.any(unicode.is_digit) }
+fn is_digit(letter: Letter) -> Bool { letter is :fixed(char) and unicode.is_digit(char) }
 
-fn is_symbol(char: Char) -> Bool { unicode.category(char) is :currency_symbol }
+fn is_symbol(letter: Letter) -> Bool {
+  letter is :fixed(char) and unicode.category(char) is :currency_symbol
+}
 
-fn is_in_currency(char: Char) -> Bool { unicode.is_letter(char) or is_symbol(char) }
+fn is_in_word(letter: Letter) -> Bool { is_symbol(letter) or unicode.is_letter(letter.char()) }
 
-fn is_currency(word: Str) -> Bool {
-  (word.chars.any(is_symbol) and word.chars.all(is_in_currency))
-    or currency_codes.has(word)
-    or abbreviations.has(unicode.lower(word))
+// Every listed name has upper and lower case. A script that has none may touch it, as in "USD부터".
+fn is_in_name(letter: Letter) -> Bool {
+  unicode.is_upper(letter.char()) or unicode.is_lower(letter.char())
+}
+
+fn leading(text: [Letter], belongs: fn(Letter) -> Bool) -> [Letter] {
+  text[..text.find_where(letter => not belongs(letter)) else text.size]
+}
+
+fn trailing(text: [Letter], belongs: fn(Letter) -> Bool) -> [Letter] {
+  text[(text.find_last_where(letter => not belongs(letter)) else -1) + 1..]
+}
+
+// The name that a word ends with, and its full stop if it has one: the "kr." in "just...kr.".
+fn last_name(word: [Letter]) -> Text {
+  end = if word.last() is some(:fixed('.')) { word.size - 1 } else { word.size }
+  text_of(word[end - trailing(word[..end], is_in_name).size..])
+}
+
+fn is_currency(name: Str) -> Bool {
+  currency_codes.has(name) or abbreviations.has(unicode.lower(name))
 }
 
 // As in "£ 5" or "(EUR 5)".
-fn is_currency_then_amount(first: Str, second: Str) -> Bool {
-  has_digit(second)
-    and is_currency(
-      unicode.split_suffix_where(first, char => is_in_currency(char) or char == '.').1
-    )
+fn is_currency_then_amount(first: [Letter], second: [Letter]) -> Bool {
+  second.any(is_digit)
+    and (trailing(first, is_in_word).any(is_symbol) or is_currency(last_name(first)))
+}
+
+// The last word of an amount, such as "5", "5,-" or "million". In "May 5. Euros welcome", it ends
+// the sentence instead.
+fn ends_amount(word: [Letter]) -> Bool {
+  (word.any(is_digit) and word.last() is not some(:fixed('.' | ',' | ';' | ':' | '!' | '?')))
+    or multiples.has(last_name(word).lower_ascii())
 }
 
 // As in "5 €", "5,- kr/month", "£5 million" or "million euros".
-fn is_amount_then_currency(first: Str, second: Str) -> Bool {
-  if not has_digit(first) and not multiples.has(first.lower_ascii()) { return false }
-  if has_digit(first) and first.bytes.last() is some('.' | ',' | ';' | ':' | '!' | '?') {
-    return false
-  }
+fn is_amount_then_currency(first: [Letter], second: [Letter]) -> Bool {
+  if not ends_amount(first) { return false }
 
   // In "2 £5 vouchers", the symbol belongs to the second number.
-  (word, rest) = unicode.split_prefix_where(second, is_in_currency)
-  if has_digit(rest.first_chars(1)) { return false }
+  word = leading(second, is_in_word)
+  if second.get(word.size) is some(next) and is_digit(next) { return false }
+  if word.any(is_symbol) or word.first() is some(:fixed('円' | '元' | '원')) { return true }
 
-  name = unicode.lower(word)
-  is_currency(word)
-    or units.has(name)
-    or multiples.has(name)
-    or abbreviations.has("{name}.")
-    or multiples.has("{name}.")
+  name = text_of(leading(word, is_in_name))
+  is_currency(name) or units.has(name.lower_ascii()) or multiples.has(name.lower_ascii())
 }
 
 // As in "1 299,00".
-fn is_grouped_number(first: Str, second: Str) -> Bool {
-  1 <= unicode.split_suffix_where(first, unicode.is_digit).1.char_count() <= 3
-    and unicode.split_prefix_where(second, unicode.is_digit).0.char_count() == 3
+fn is_grouped_number(first: [Letter], second: [Letter]) -> Bool {
+  1 <= trailing(first, is_digit).size <= 3 and leading(second, is_digit).size == 3
 }
 
-fn is_inside_price(text: [Letter], gap: Size) -> Bool {
-  (before, after) = (text[..gap], text[gap + 1..])
-  start = (before.find_last_where(letter => letter.char().is_space()) else -1) + 1
-  end = after.find_where(letter => letter.char().is_space()) else after.size
-  (first, second) = (text_of(before[start..]), text_of(after[..end]))
+fn is_visible(letter: Letter) -> Bool { not letter.char().is_space() }
 
+fn is_inside_price(text: [Letter], gap: Size) -> Bool {
+  (first, second) = (trailing(text[..gap], is_visible), leading(text[gap + 1..], is_visible))
   is_grouped_number(first, second)
     or is_currency_then_amount(first, second)
     or is_amount_then_currency(first, second)

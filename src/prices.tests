@@ -1,3 +1,5 @@
+import sim
+
 // Each _ in `marked` is a space that has to be kept together, and no other may be.
 fn expect_kept(marked: Str) {
   kept = keep_together(letters.letters_of(marked.replace("_", " ")))
@@ -44,4 +46,63 @@ test "the words around a price are free to break" {
 
 test "a price isn't split even by the copywriter's own line break" {
   expect keep_together(letters.letters_of("5\n€")) == [:fixed('5'), :fixed(' '), :fixed('€')]
+}
+
+test "a full stop before a currency doesn't hide it" {
+  expect_kept(each("just...£_5", "now.£_5", "U.S.$_5", "just...EUR_5", "nu.kr._49"))
+}
+
+test "an abbreviation is known with or without its full stop" {
+  expect_kept(each("nur Fr_5", "hanya Rp._5000", "nur 5_Mio_€", "nur 5_Mio._€", "nur 1,5Mio._€"))
+}
+
+test "a currency is known beside a script that puts no space there" {
+  expect_kept(each("5,000_원부터", "500_円から", "5_USD부터", "仅售CNY_5"))
+}
+
+// These are written out again, so that a currency can't leave the program's lists unnoticed.
+const on_either_side = """
+  £ € $ ¥ ₹ ₩ ₪ ₺ ₽ ¢ US$ R$ $US
+  AED ARS AUD BGN BRL CAD CHF CLP CNY COP CZK DKK EGP EUR GBP HKD HUF IDR ILS INR ISK JPY KES KRW
+  MAD MXN MYR NGN NOK NZD PEN PHP PKR PLN QAR RON RSD RUB SAR SEK SGD THB TRY TWD UAH USD VND ZAR
+  R RM chf Eur gbp usd kr Kr. Fr Fr. Rs Rs. Rp Rp. zł Kč Ft lei лв лв. грн руб руб.
+  """
+
+const only_after = """
+  p pence pound POUNDS c ct cent cents dollar Dollars euro euros franc francs krona kronor krone
+  kroner peso pesos rand rupee rupees yen yuan 円 元 원 thousand million billion bn Mio. Mrd. lakh crore
+  """
+
+const amounts = "5 19,99 .99 5,- 5.– ٥ 1_299 12_500_000,00 5_million 2_Mio. 2_Mrd 3_crore"
+
+// Each amount with each currency, on each side where it can stand.
+fn all_prices() -> List<Text> {
+  amounts.words().list().flat_map(amount => {
+    on_either_side.words().map(currency => "{currency}_{amount}")
+      + "{on_either_side} {only_after}".words().map(currency => "{amount}_{currency}")
+  })
+}
+
+const known_prices: List<Text> = all_prices()
+
+test "every kind of price is kept whole, and the words beside it aren't" {
+  for price in known_prices {
+    for (before, after) in [("only ", " today"), ("", ""), ("it's just...", "...and more")] {
+      expect_kept("{before}{price}{after}")
+    }
+  }
+}
+
+const marks: List<Char> = `.,:;!?-–—…/\()[]*†"'“”«»¿¡~+=&#•`.char_list()
+type Marks = List<u8> where 1 <= it.size <= 3
+
+fn punctuation(choices: Marks) -> Text {
+  Text.from_chars(choices.map(choice => marks[choice % marks.size]))
+}
+
+test "no punctuation around a price hides it" (before: Marks, after: Marks) {
+  for _ in 0..20 {
+    price = known_prices[Sim.below(known_prices.size)]
+    expect_kept("buy now{punctuation(before)}{price}{punctuation(after)}this week")
+  }
 }
