@@ -1,4 +1,6 @@
 // Finds prices that are written with spaces, such as "1 299 kr", and keeps each on one line.
+part price_rules
+
 import unicode
 import ./letters { Letter, text_of }
 
@@ -24,18 +26,34 @@ fn set_of(words: Str) -> Set<Text> {
   Set.of("{words} {words.replace(".", "")}".words().map(word => "{word}"))
 }
 
-fn is_digit(letter: Letter) -> Bool { letter is :fixed(char) and unicode.is_digit(char) }
+type Kind = space | digit | symbol | cased_letter | uncased_letter | end_of_clause | other
 
-fn is_symbol(letter: Letter) -> Bool {
-  letter is :fixed(char) and unicode.category(char) is :currency_symbol
+fn kind_of(letter: Letter) -> Kind {
+  char = letter.char()
+  if char.is_space() { return :space }
+  if char is '.' | ',' | ';' | ':' | '!' | '?' { return :end_of_clause }
+
+  match unicode.category(char) {
+    :decimal_number => :digit
+    :currency_symbol => :symbol
+    :uppercase_letter | :lowercase_letter | :titlecase_letter => :cased_letter
+    :modifier_letter | :other_letter => :uncased_letter
+    else => :other
+  }
 }
 
-fn is_in_word(letter: Letter) -> Bool { is_symbol(letter) or unicode.is_letter(letter.char()) }
+fn is_visible(letter: Letter) -> Bool { kind_of(letter) is not :space }
+
+fn is_digit(letter: Letter) -> Bool { kind_of(letter) is :digit }
+
+fn is_symbol(letter: Letter) -> Bool { kind_of(letter) is :symbol }
+
+fn is_in_word(letter: Letter) -> Bool {
+  kind_of(letter) is :symbol | :cased_letter | :uncased_letter
+}
 
 // Every listed name has upper and lower case. A script that has none may touch it, as in "USD부터".
-fn is_in_name(letter: Letter) -> Bool {
-  unicode.is_upper(letter.char()) or unicode.is_lower(letter.char())
-}
+fn is_in_name(letter: Letter) -> Bool { kind_of(letter) is :cased_letter }
 
 fn leading(text: [Letter], belongs: fn(Letter) -> Bool) -> [Letter] {
   text[..text.find_where(letter => not belongs(letter)) else text.size]
@@ -46,26 +64,36 @@ fn trailing(text: [Letter], belongs: fn(Letter) -> Bool) -> [Letter] {
 }
 
 // The name that a word ends with, and its full stop if it has one: the "kr." in "just...kr.".
-fn last_name(word: [Letter]) -> Text {
+fn final_name(word: [Letter]) -> [Letter] {
   end = if word.last() is some(:fixed('.')) { word.size - 1 } else { word.size }
-  text_of(word[end - trailing(word[..end], is_in_name).size..])
+  word[end - trailing(word[..end], is_in_name).size..]
 }
 
-fn is_currency(name: Str) -> Bool {
-  currency_codes.has(name) or abbreviations.has(unicode.lower(name))
+fn is_currency(name: [Letter]) -> Bool {
+  written = text_of(name)
+  currency_codes.has(written) or abbreviations.has(unicode.lower(written))
 }
+
+fn is_unit(name: [Letter]) -> Bool { units.has(text_of(name).lower_ascii()) }
+
+// These signs run on into the next word, as in "500 円から".
+fn starts_with_unit_sign(word: [Letter]) -> Bool {
+  word.first() is some(:fixed('円' | '元' | '원'))
+}
+
+fn is_multiple(name: [Letter]) -> Bool { multiples.has(text_of(name).lower_ascii()) }
 
 // As in "£ 5" or "(EUR 5)".
 fn is_currency_then_amount(first: [Letter], second: [Letter]) -> Bool {
   second.any(is_digit)
-    and (trailing(first, is_in_word).any(is_symbol) or is_currency(last_name(first)))
+    and (trailing(first, is_in_word).any(is_symbol) or is_currency(final_name(first)))
 }
 
 // The last word of an amount, such as "5", "5,-" or "million". In "May 5. Euros welcome", it ends
 // the sentence instead.
 fn ends_amount(word: [Letter]) -> Bool {
-  (word.any(is_digit) and word.last() is not some(:fixed('.' | ',' | ';' | ':' | '!' | '?')))
-    or multiples.has(last_name(word).lower_ascii())
+  (word.any(is_digit) and kind_of(word[word.size - 1]) is not :end_of_clause)
+    or is_multiple(final_name(word))
 }
 
 // As in "5 €", "5,- kr/month", "£5 million" or "million euros".
@@ -75,10 +103,10 @@ fn is_amount_then_currency(first: [Letter], second: [Letter]) -> Bool {
   // In "2 £5 vouchers", the symbol belongs to the second number.
   word = leading(second, is_in_word)
   if second.get(word.size) is some(next) and is_digit(next) { return false }
-  if word.any(is_symbol) or word.first() is some(:fixed('円' | '元' | '원')) { return true }
+  if word.any(is_symbol) or starts_with_unit_sign(second) { return true }
 
-  name = text_of(leading(word, is_in_name))
-  is_currency(name) or units.has(name.lower_ascii()) or multiples.has(name.lower_ascii())
+  name = leading(second, is_in_name)
+  is_currency(name) or is_unit(name) or is_multiple(name)
 }
 
 // As in "1 299,00".
@@ -86,24 +114,42 @@ fn is_grouped_number(first: [Letter], second: [Letter]) -> Bool {
   1 <= trailing(first, is_digit).size <= 3 and leading(second, is_digit).size == 3
 }
 
-fn is_visible(letter: Letter) -> Bool { not letter.char().is_space() }
+fn word_before(text: [Letter], gap: Size) -> [Letter] { trailing(text[..gap], is_visible) }
+
+fn word_after(text: [Letter], gap: Size) -> [Letter] { leading(text[gap + 1..], is_visible) }
 
 fn is_inside_price(text: [Letter], gap: Size) -> Bool {
-  (first, second) = (trailing(text[..gap], is_visible), leading(text[gap + 1..], is_visible))
+  // These are prices wherever they stand.
+  claim if is_after_symbol(text, gap) { result }
+  claim if is_before_symbol(text, gap) { result }
+  claim if is_between_groups(text, gap) { result }
+  claim every start in 0..gap {
+    if is_after_name(text, start, gap) { result }
+  }
+
+  claim every end in gap + 2..=text.size {
+    if is_before_name(text, gap, end) { result }
+  }
+
+  // Ordinary words are free to break.
+  claim if result { may_be_price(word_before(text, gap), word_after(text, gap)) }
+
+  (first, second) = (word_before(text, gap), word_after(text, gap))
   is_grouped_number(first, second)
     or is_currency_then_amount(first, second)
     or is_amount_then_currency(first, second)
 }
 
-// The text reads the same, and no line may break where it couldn't before.
-pub spec fn only_closes_gaps(before: [Letter], after: [Letter]) -> Bool {
+// The text reads the same. Each gap inside a price is closed, and no other is.
+pub spec fn is_kept_together(before: [Letter], after: [Letter]) -> Bool {
   after.size == before.size and every at, letter in before {
-    after[at] == letter or (letter.is_gap() and after[at] == :fixed(' '))
+    after[at]
+      == if letter.is_gap() and is_inside_price(before, at) { Letter.fixed(' ') } else { letter }
   }
 }
 
 pub fn keep_together(text: [Letter]) -> List<Letter> {
-  claim only_closes_gaps(text, result)
+  claim is_kept_together(text, result)
 
   List.filled_by(text.size, at => {
     if text[at].is_gap() and is_inside_price(text, at) { Letter.fixed(' ') } else { text[at] }

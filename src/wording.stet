@@ -70,9 +70,9 @@ pub spec fn meaning(piece: Piece, row: Row) -> [Letter] {
   }
 }
 
-// The text is all of the wording's pieces in order, though it may have fewer places to break.
+// The text is all of the wording's pieces in order, with its prices kept together.
 pub spec fn is_filling(text: [Letter], source: Wording, row: Row) -> Bool {
-  prices.only_closes_gaps(source.pieces.flat_map(piece => meaning(piece, row)), text)
+  prices.is_kept_together(source.pieces.flat_map(piece => meaning(piece, row)), text)
 }
 
 fn Piece.fill(self, row: Row) -> List<Letter> {

@@ -1,0 +1,60 @@
+// What the claims in prices.stet mean by a price. Each rule is about the gap at index `gap`.
+part of prices
+
+spec fn is_at(text: [Letter], at: Int, kind: fn(Letter) -> Bool) -> Bool {
+  text.get(at) is some(letter) and kind(letter)
+}
+
+// "£ 5"
+spec fn is_after_symbol(text: [Letter], gap: Int) -> Bool {
+  is_at(text, gap - 1, is_symbol) and is_at(text, gap + 1, is_digit)
+}
+
+spec fn ends_word(text: [Letter], at: Int) -> Bool {
+  not (is_at(text, at, is_in_word) or is_at(text, at, is_digit))
+}
+
+// "5 €", unless the symbol runs on into a word or another number.
+spec fn is_before_symbol(text: [Letter], gap: Int) -> Bool {
+  is_at(text, gap - 1, is_digit) and is_at(text, gap + 1, is_symbol) and ends_word(text, gap + 2)
+}
+
+// "1 299", with one to three digits before the gap and three after it.
+spec fn is_between_groups(text: [Letter], gap: Int) -> Bool {
+  is_at(text, gap - 1, is_digit)
+    and any at in gap - 4..gap { not is_at(text, at, is_digit) }
+    and every at in gap + 1..gap + 4 { is_at(text, at, is_digit) }
+    and not is_at(text, gap + 4, is_digit)
+}
+
+spec fn is_name(text: [Letter], start: Int, end: Int) -> Bool {
+  0 <= start < end <= text.size
+    and every at in start..end { is_in_name(text[at]) }
+    and not is_at(text, start - 1, is_in_name)
+    and not is_at(text, end, is_in_name)
+}
+
+// "EUR 5"
+spec fn is_after_name(text: [Letter], start: Int, gap: Int) -> Bool {
+  is_name(text, start, gap) and is_currency(text[start..gap]) and is_at(text, gap + 1, is_digit)
+}
+
+// "5 EUR", "5 euros" or "5 million"
+spec fn is_before_name(text: [Letter], gap: Int, end: Int) -> Bool {
+  if not (is_at(text, gap - 1, is_digit) and is_name(text, gap + 1, end) and ends_word(text, end)) {
+    return false
+  }
+
+  name = text[gap + 1..end]
+  is_currency(name) or is_unit(name) or is_multiple(name)
+}
+
+// The two words have an amount, and also a currency or more of that amount.
+spec fn may_be_price(first: [Letter], second: [Letter]) -> Bool {
+  (last, next) = (final_name(first), leading(second, is_in_name))
+  has_amount = first.any(is_digit) or second.any(is_digit) or is_multiple(last)
+  has_symbol = first.any(is_symbol) or second.any(is_symbol) or starts_with_unit_sign(second)
+  has_name = is_currency(last) or is_currency(next) or is_unit(next) or is_multiple(next)
+  joins_digits = is_at(first, first.size - 1, is_digit) and is_at(second, 0, is_digit)
+  has_amount and (has_symbol or has_name or joins_digits)
+}
