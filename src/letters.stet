@@ -1,5 +1,4 @@
 // Text that knows where its lines may break.
-import unicode
 
 pub type Letter =
   | fixed(Char)  // A line never breaks here. The spaces inside a price are fixed too.
@@ -12,21 +11,16 @@ pub fn Letter.char(self) -> Char {
 
 pub fn Letter.is_gap(self) -> Bool { self is :space | :line_break }
 
+pub fn text_from(chars: [Char]) -> Text {
+  claim result.chars.remaining() == chars
+
+  Text.from_chars(chars)
+}
+
 pub fn text_of(letters: [Letter]) -> Text {
   claim result.chars.remaining() == letters.map(letter => letter.char())
 
-  Text.from_chars(letters.map(letter => letter.char()))
-}
-
-// The three no-break spaces can be inside a word.
-fn separates_words(char: Char) -> Bool {
-  char.is_space() and char is not '\u{a0}' | '\u{2007}' | '\u{202f}'
-}
-
-// Returns the same words on one line, with one space between each two.
-pub fn single_spaced(text: Str) -> Text {
-  words = unicode.split_where(text, separates_words).map(word => unicode.trim(word))
-  words.filter(word => not word.is_empty()).join(" ")
+  text_from(letters.map(letter => letter.char()))
 }
 
 pub fn letters_of(text: Str) -> List<Letter> {
@@ -37,7 +31,5 @@ pub fn letters_of(text: Str) -> List<Letter> {
   })
 }
 
-expect single_spaced("  Sale \t now\r\non\u{2003}here\u{2028}") == "Sale now on here"
-expect single_spaced("5\u{a0}kr") == "5\u{a0}kr"
 expect letters_of("é a\n") == [:fixed('é'), :space, :fixed('a'), :line_break]
 expect text_of(letters_of("é a\nb")) == "é a b"

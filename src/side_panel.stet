@@ -3,10 +3,10 @@ import extra/term_ui as ui
 import ./app { App }
 import ./boxes { Draft }
 import ./overflow
+import ./spacing
 import ./styles
 import ./survey { FoundMistake, Overflow, SpaceOverflows }
 import ./versions { wording_title }
-import ./wording
 
 const page_rows = 10
 
@@ -30,7 +30,7 @@ pub fn show(app: App) {
 }
 
 fn findings(app: App) {
-  if wording.tidy(app.deck().text(app.active)).is_empty() {
+  if spacing.tidy(app.deck().text(app.active)).is_empty() {
     return ui.text(
       "What you type here is tried in every space, with every row.",
       style: styles.muted,

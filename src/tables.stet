@@ -3,7 +3,7 @@ import csv
 import ./boxes { Length, TextBox }
 import ./campaign { Campaign, Part, Space }
 import ./fonts { Font, Width }
-import ./letters { single_spaced }
+import ./spacing { single_spaced }
 import ./wording { Row, column_name }
 
 pub const widths_file = "widths.csv"

@@ -1,7 +1,8 @@
 // A wording such as "{product} in {town} for {price}", and how a row of data fills its blanks.
 import unicode
-import ./letters { Letter, letters_of, single_spaced }
+import ./letters { Letter, letters_of }
 import ./prices
+import ./spacing { single_spaced, tidy }
 
 // One cell for each of the data's columns, with single spaces.
 pub data Row { cells: List<Text> }
@@ -39,13 +40,8 @@ fn blank(written: Str, columns: [Text]) -> Piece {
   :blank(Blank { name, column, is_price: name.contains("price") })
 }
 
-// Drops empty lines, and spaces that don't separate two words.
-pub fn tidy(source: Str) -> Text {
-  source.split('\n').map(single_spaced).filter(line => not line.is_empty()).join("\n")
-}
-
 pub fn Wording.parse(source: Str, columns: [Text]) -> Wording {
-  text = tidy(source)
+  text = Text.from_chars(tidy(source))
   parts = text.split('{').list()
   var pieces: List<Piece> = [typed(parts[0])]
   for opened in parts[1..] {
