@@ -1,6 +1,7 @@
 // The box that holds one text in an ad, and the choice of a wording that fits it.
 import ./fonts { Font }
 import ./letters { Letter, text_of }
+import ./spacing
 import ./wording { Mistake, Row, Wording }
 import ./wrap { Line }
 
@@ -20,9 +21,11 @@ pub fn TextBox.room(self) -> Int { @width.units * 1000 / @type_size.units }
 pub type Draft = empty | ready(List<Letter>) | mistaken(Mistake)
 
 pub fn Draft.of(source: Str, columns: [Text], row: Row) -> Draft {
-  claim if result is :ready(text) {
-    Wording.parse(source, columns) returns parsed and wording.is_filling(text, parsed, row)
-  }
+  claim if result is :ready(text) { wording.is_filling(text, source, columns, row) }
+
+  // A good wording is never passed over as empty, or held back as mistaken.
+  claim (result is :empty) == every char in source.chars { char.is_space() }
+  claim (result is :mistaken(_)) == (wording.filled(spacing.tidy(source), columns, row) is none)
 
   text = (Wording.parse(source, columns).fill(row)) catch mistake { return :mistaken(mistake) }
   if text.is_empty() { :empty } else { :ready(text) }

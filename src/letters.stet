@@ -5,6 +5,16 @@ pub type Letter =
   | space        // A line may break here.
   | line_break   // The copywriter asked for a new line here.
 
+pub fn Letter.of(char: Char) -> Letter {
+  claim result.char() == if char == '\n' { ' ' } else { char }
+
+  match char {
+    ' ' => :space
+    '\n' => :line_break
+    else => :fixed(char)
+  }
+}
+
 pub fn Letter.char(self) -> Char {
   if self is :fixed(char) { char } else { ' ' }
 }
@@ -23,13 +33,7 @@ pub fn text_of(letters: [Letter]) -> Text {
   text_from(letters.map(letter => letter.char()))
 }
 
-pub fn letters_of(text: Str) -> List<Letter> {
-  text.char_list().map(char => match char {
-    ' ' => Letter.space
-    '\n' => Letter.line_break
-    else => Letter.fixed(char)
-  })
-}
+pub fn letters_of(text: Str) -> List<Letter> { text.char_list().map(Letter.of) }
 
 expect letters_of("é a\n") == [:fixed('é'), :space, :fixed('a'), :line_break]
 expect text_of(letters_of("é a\nb")) == "é a b"

@@ -1,6 +1,8 @@
 // A wording such as "{product} in {town} for {price}", and how a row of data fills its blanks.
+part proofs/wording
+
 import unicode
-import ./letters { Letter, letters_of }
+import ./letters { Letter }
 import ./prices
 import ./spacing { single_spaced, tidy }
 
@@ -29,57 +31,157 @@ pub fn Mistake.message(self) -> Text {
 // A blank finds its column whatever their case and spacing.
 pub fn column_name(written: Str) -> Text { unicode.lower(single_spaced(written)) }
 
-fn typed(text: Str) -> Piece {
-  if text.has('}') { fail Mistake.stray_brace }
-  :typed(letters_of(text))
+fn blank_name(written: [Char]) -> Text { column_name(Text.from_chars(written)) }
+
+// What a tidied wording says, read one character at a time. It's none if there's a mistake.
+pub spec fn filled(text: [Char], columns: [Text], row: Row) -> List<Letter>? {
+  claim if result is some(all) { (all.size == 0) == (text.size == 0) }
+  decreases text.size
+
+  first = text.first() else return []
+  if first == '{' {
+    close = try text.find('}')
+    cell = try filled_blank(text[1..close], columns, row)
+    return cell + try filled(text[close + 1..], columns, row)
+  }
+
+  rest = try filled(text[1..], columns, row)
+  match first {
+    '}' => none
+    ' ' => [Letter.space] + rest
+    '\n' => [Letter.line_break] + rest
+    else => [Letter.fixed(first)] + rest
+  }
 }
 
-fn blank(written: Str, columns: [Text]) -> Piece {
-  name = column_name(written)
+spec fn filled_blank(written: [Char], columns: [Text], row: Row) -> List<Letter>? {
+  claim if result is some(all) { all.size > 0 }
+
+  if written.has('{') { return none }
+  name = blank_name(written)
+  column = try columns.find(name)
+  if has_cell(row, column) { cell_letters(row, column, name.contains("price")) } else { none }
+}
+
+spec fn has_cell(row: Row, column: Int) -> Bool {
+  row.cells.get(column) is some(cell) and cell.chars.remaining().size > 0
+}
+
+// A blank stands for its whole cell, and a price's has nowhere to break.
+spec fn cell_letters(row: Row, column: Int, is_price: Bool) -> List<Letter> {
+  cell = row.cells.get(column) else return []
+  cell.chars.remaining()
+    .map(char => if is_price or char != ' ' { Letter.fixed(char) } else { Letter.space })
+}
+
+// The text is all of the wording with its blanks filled, and its prices are kept together.
+pub spec fn is_filling(text: [Letter], source: Str, columns: [Text], row: Row) -> Bool {
+  filled(tidy(source), columns, row) is some(whole) and prices.is_kept_together(whole, text)
+}
+
+spec fn meaning(piece: Piece, row: Row) -> [Letter] {
+  match piece {
+    :typed(text) => text
+    :blank(it) => cell_letters(row, it.column, it.is_price)
+  }
+}
+
+spec fn can_fill(piece: Piece, row: Row) -> Bool {
+  if piece is :blank(it) { has_cell(row, it.column) } else { true }
+}
+
+pub spec fn filled_pieces(pieces: [Piece], row: Row) -> List<Letter>? {
+  if not pieces.all(piece => can_fill(piece, row)) { return none }
+  pieces.flat_map(piece => meaning(piece, row))
+}
+
+fn typed(text: [Char]) -> Piece {
+  if text.has('}') { fail Mistake.stray_brace }
+  :typed(text.map(Letter.of))
+}
+
+fn blank(written: [Char], columns: [Text]) -> Piece {
+  claim every row: Row {
+    filled_blank(written, columns, row)
+      == if succeeds and can_fill(result, row) { meaning(result, row) } else { none }
+  }
+
+  if written.has('{') { fail Mistake.stray_brace }
+  name = blank_name(written)
   column = columns.find(name) else fail Mistake.unknown_blank(name)
   :blank(Blank { name, column, is_price: name.contains("price") })
 }
 
 pub fn Wording.parse(source: Str, columns: [Text]) -> Wording {
-  text = Text.from_chars(tidy(source))
-  parts = text.split('{').list()
-  var pieces: List<Piece> = [typed(parts[0])]
-  for opened in parts[1..] {
-    (name, some(rest)) = opened.cut('}') else fail Mistake.stray_brace
-    pieces.push(blank(name, columns))
-    pieces.push(typed(rest))
+  // The pieces say just what the source does, and it's refused only if no row could fill it.
+  claim every row: Row {
+    filled(tidy(source), columns, row)
+      == if succeeds { filled_pieces(result.pieces, row) } else { none }
+  }
+
+  text = tidy(source)
+  var pieces = List<Piece>(), rest = text[..]
+  while not rest.is_empty() {
+    invariant every row: Row {
+      filled(text, columns, row) == joined(filled_pieces(pieces, row), filled(rest, columns, row))
+    }
+
+    (piece, size) = first_piece(rest, columns)
+    prove every row: Row {
+      filled_pieces(pieces + [piece], row)
+        == joined(filled_pieces(pieces, row), filled_piece(piece, row))
+    }
+
+    pieces.push(piece)
+    rest = rest[size..]
   }
 
   Wording { pieces }
 }
 
-// A blank stands for its whole cell, and a price's has nowhere to break.
-pub spec fn meaning(piece: Piece, row: Row) -> [Letter] {
-  match piece {
-    :typed(text) => text
-    :blank(it) => {
-      cell = row.cells.get(it.column) else return []
-      cell.chars.remaining().map(char => {
-        if it.is_price or char != ' ' { Letter.fixed(char) } else { Letter.space }
-      })
-    }
+// Also returns how many characters the piece takes up.
+fn first_piece(text: [Char], columns: [Text]) -> (Piece, Size) {
+  require not text.is_empty()
+  claim if succeeds { 0 < result.1 <= text.size }
+  claim every row: Row {
+    filled(text, columns, row)
+      == if succeeds {
+        joined(filled_piece(result.0, row), filled(text[result.1..], columns, row))
+      } else {
+        none
+      }
   }
-}
 
-// The text is all of the wording's pieces in order, with its prices kept together.
-pub spec fn is_filling(text: [Letter], source: Wording, row: Row) -> Bool {
-  prices.is_kept_together(source.pieces.flat_map(piece => meaning(piece, row)), text)
+  if text[0] == '{' {
+    close = text.find('}') else fail Mistake.stray_brace
+    return (blank(text[1..close], columns), close + 1)
+  }
+
+  end = text.find('{') else text.size
+  prove every row: Row {
+    filled(text, columns, row)
+      == if text[..end].has('}') {
+        none
+      } else {
+        joined(text[..end].map(Letter.of), filled(text[end..], columns, row))
+      }
+  } by {
+    typed_text_is_kept(text, end, columns, row)
+  }
+
+  (typed(text[..end]), end)
 }
 
 fn Piece.fill(self, row: Row) -> List<Letter> {
+  claim succeeds == can_fill(self, row)
   claim if succeeds { result == meaning(self, row) }
 
   match self {
     :typed(text) => text
     :blank(it) => {
-      cell = row.cells[it.column]
+      cell = row.cells[it.column].char_list()
       if cell.is_empty() { fail Mistake.empty_cell(it.name) }
-      cell.char_list().map(char => {
+      cell.map(char => {
         if char == ' ' and not it.is_price { Letter.space } else { Letter.fixed(char) }
       })
     }
@@ -87,7 +189,10 @@ fn Piece.fill(self, row: Row) -> List<Letter> {
 }
 
 pub fn Wording.fill(self, row: Row) -> List<Letter> {
-  claim if succeeds { is_filling(result, self, row) }
+  claim fails == (filled_pieces(@pieces, row) is none)
+  claim if succeeds {
+    filled_pieces(@pieces, row) is some(whole) and prices.is_kept_together(whole, result)
+  }
 
   var text = List<Letter>()
   for piece in @pieces { text.append(piece.fill(row)) }

@@ -14,6 +14,10 @@ test "blanks are filled by name, in any case, and as often as they're used" {
   expect filled(`{town}, { TOWN }!`) == "St Ives, St Ives!"
 }
 
+test "blanks may touch each other, and the text around them" {
+  expect filled(`({amount}{town})x{amount}`) == "(19,99St Ives)x19,99"
+}
+
 test "a price's cell is kept whole" {
   expect filled(`now {sale price}* in {town}`) == "now 2_for_£5* in St Ives"
 }
@@ -36,10 +40,14 @@ test "braces in a cell are just text" {
 }
 
 test "mistakes are named" {
-  expect filled(each(`{town`, `town}`, `{{town}}`, `{town}}`)) fails :stray_brace
+  expect filled(
+    each(`{town`, `town}`, `{{town}}`, `{town}}`, `{a{town}`, `}town{`)
+  ) fails :stray_brace
   expect filled(`{twon}`) fails :unknown_blank("twon")
   expect filled(`{town}`, ["", "1", "2"]) fails :empty_cell("town")
   expect Mistake.no_width('é').message() == "the font has no width for “é” (U+00E9)"
+  expect Mistake.no_width('\u{7}').message() == "the font has no width for (U+0007)"
+  expect Mistake.empty_cell("town").message() == `the row has nothing for {town}`
 }
 
 test "an empty cell matters only to a wording that uses it" {
