@@ -1,5 +1,6 @@
 // The text of the file that designers receive.
-import ./campaign { Campaign, Part }
+import ./boxes { Placed }
+import ./campaign { Campaign, Part, Space }
 import ./deck { Deck }
 import ./versions { Version }
 
@@ -9,30 +10,99 @@ pub fn Totals.summary(self) -> Text {
   "{@ready.with_noun("version", "versions")} ready, {@reported.with_commas()} not ready"
 }
 
+spec fn section(part: Part, placed: Placed?) -> [u8] {
+  Placed { rank, lines } = placed else return []
+  "--- {versions.wording_title(part, rank)}\n".bytes + lines.flat_map(line => "{line}\n".bytes)
+}
+
+// All of a version's lines in order, or all of its reasons, and nothing else.
+spec fn contents(version: Version) -> [u8] {
+  match version {
+    :ready(ad) => section(:headline, ad.headline)
+      + section(:body, ad.body)
+      + section(:small_print, ad.small_print)
+    :reported(reasons) => reasons.flat_map(reason => "!!! NOT READY. {reason}\n".bytes)
+  }
+}
+
+// Each of a row's versions, below the name of its own space.
+spec fn entries(spaces: [Space], title: Str, row: [Version]) -> [u8] {
+  require row.size == spaces.size
+
+  range_list(0, spaces.size)
+    .flat_map(at => "=== {spaces[at].name} · {title}\n".bytes + contents(row[at]) + "\n")
+}
+
 // Lines aren't indented or quoted, so that they can be copied as they are.
-fn version_text(version: Version) -> Text {
-  var text = ""
+fn add_section(edit text: Text, part: Part, placed: Placed) {
+  claim text == old text + section(part, placed)
+
+  text.add("--- {versions.wording_title(part, placed.rank)}\n")
+  for line in placed.lines { text.add("{line}\n") }
+}
+
+fn add_version(edit text: Text, version: Version) {
+  claim text == old text + contents(version)
+
   match version {
     :ready(ad) => for part in Part.all {
-      placed = ad.placed(part) else continue
-      text.add("--- {versions.wording_title(part, placed.rank)}\n")
-      for line in placed.lines { text.add("{line}\n") }
+      if ad.placed(part) is some(placed) { add_section(edit text, part, placed) }
     }
     :reported(reasons) => for reason in reasons { text.add("!!! NOT READY. {reason}\n") }
+  }
+}
+
+fn row_text(spaces: [Space], title: Str, row: [Version]) -> Text {
+  require row.size == spaces.size
+  claim result == entries(spaces, title, row)
+
+  var text = ""
+  for at in 0..spaces.size {
+    text.add("=== {spaces[at].name} · {title}\n")
+    add_version(edit text, row[at])
+    text.add("\n")
   }
 
   text
 }
 
-// Passes the file to `add` a version at a time, since a large campaign's is very long.
+// A claim can't name the calls of a callback, so each row goes through this function.
+fn send_row<E>(text: Str, add: fn(Str) fails E) { add(text) }
+
+// Passes the file to `add` a row at a time, since a large campaign's is very long.
 pub fn write<E>(supplied: Campaign, written: Deck, add: fn(Str) fails E) -> Totals {
+  // Each row is sent once, whole and in order.
+  claim if succeeds {
+    send_row.calls.size == supplied.rows.size and send_row never failed
+  }
+
+  claim before send_row(text, _) {
+    number = send_row.calls.size
+    supplied.rows.get(number) is some(row)
+      and text == entries(
+        supplied.spaces,
+        supplied.row_title(number),
+        versions.of_row(supplied, written, row),
+      )
+  }
+
+  claim if succeeds {
+    result.ready + result.reported == supplied.rows.size * supplied.spaces.size
+  }
+
+  claim if succeeds {
+    result.reported == supplied.rows.sum(
+      row => versions.of_row(supplied, written, row).count(version => version is :reported(_))
+    )
+  }
+
   var totals = Totals {}
   for number, row in supplied.rows {
-    title = supplied.row_title(number)
-    for at, version in versions.of_row(supplied, written, row) {
-      add("=== {supplied.spaces[at].name} · {title}\n{version_text(version)}\n")
-      if version is :ready(_) { totals.ready += 1 } else { totals.reported += 1 }
-    }
+    made = versions.of_row(supplied, written, row)
+    send_row(row_text(supplied.spaces, supplied.row_title(number), made), add)
+    reported = made.count(version => version is :reported(_))
+    totals.reported += reported
+    totals.ready += made.size - reported
   }
 
   add("=== {totals.summary()}\n")

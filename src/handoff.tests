@@ -139,3 +139,40 @@ test "the file matches a model that tries every wording and every break" (
     }
   }
 }
+
+// What's typed, and what it should say. Fragments run together, so they also make longer words.
+table Fragment | source: Str         | meaning: Str {
+  word         | "terms"             | "terms"
+  number       | "299"               | "299"
+  symbol       | "€"                 | "€"
+  mark         | "."                 | "."
+  town         | `{town}`            | "St Ives"
+  spaced_blank | "\{ SALE\n price }" | "2 for £5"
+  space        | " "                 | " "
+  spaces       | " \t\u{a0}"         | " "
+  line_end     | "\r\n"              | "\n"
+}
+
+type Fragments = List<Fragment> where it.size <= 30
+
+test "the file has the small print word for word, or has none of the version" (
+  fragments: Fragments,
+  width: Across,
+) {
+  box = samples.box_of(boxes.Hundredths.units(width * 100), 20)
+  supplied = Campaign {
+    spaces: [Space { name: "Space", headline: none, body: none, small_print: box }],
+    columns: ["town", "sale price"],
+    rows: [Row { cells: ["St Ives", "2 for £5"] }],
+  }
+
+  small_print = fragments.map(fragment => fragment.source).join("")
+  lines = file_text(supplied, Deck { small_print }).lines().map(line => "{line}")
+  entry = lines[1..lines.size - 2]
+  if entry[0] == "--- Small print" {
+    meant = fragments.map(fragment => fragment.meaning).join("")
+    expect entry[1..].flat_map(line => line.words().list()) == meant.words().list()
+  } else {
+    expect entry is [reason] and reason.starts_with("!!! NOT READY. Small print: ")
+  }
+}

@@ -73,6 +73,9 @@ fn Drafts.ad(self, space: Space) -> Ad? {
 }
 
 fn Drafts.problem(self, space: Space, part: Part) -> Text? {
+  claim (result is not none)
+    == (space.box(part) is some(box) and boxes.chosen(box.trials(@of(part))) is none)
+
   box = try space.box(part)
   drafts = @of(part)
   rank =
@@ -128,6 +131,11 @@ pub fn of_row(supplied: Campaign, written: Deck, row: Row) -> List<Version> {
     }
   }
 
+  // A report with no reason would be a bare title in the designers' file.
+  claim every version in result {
+    if version is :reported(reasons) { reasons.size > 0 }
+  }
+
   drafts = Drafts.new(written, supplied.columns, row)
   supplied.spaces.map(space => match drafts.ad(space) {
     some(ad) => Version.ready(ad)
@@ -136,5 +144,9 @@ pub fn of_row(supplied: Campaign, written: Deck, row: Row) -> List<Version> {
 }
 
 pub fn is_ready(written: Deck, columns: [Text], row: Row, space: Space) -> Bool {
+  claim result == every part: Part {
+    space.box(part) is none or choice(written, columns, row, space, part) is not none
+  }
+
   Drafts.new(written, columns, row).ad(space) is not none
 }
