@@ -14,7 +14,18 @@ pub fn excess(box: TextBox, lines: [Line]) -> Int {
   total
 }
 
-// A share of the box's line lets boxes of any size be compared. It's rounded up.
+// An exact fraction of a box's line, which lets boxes of any size be compared.
+pub data Share { part: Int, whole: Int } where whole > 0
+
+pub fn share_of_line(box: TextBox, width: Int) -> Share {
+  Share { part: width * box.type_size.units, whole: box.width.units * 1000 }
+}
+
+pub fn Share.exceeds(self, other: Share) -> Bool {
+  i128(@part) * other.whole > i128(other.part) * @whole
+}
+
+// This is for showing, and is rounded up.
 pub fn percent_of_line(box: TextBox, width: Int) -> Int {
   (width * box.type_size.units).ceil_div(box.width.units * 10)
 }

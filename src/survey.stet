@@ -3,15 +3,17 @@
 import ./boxes { TextBox, Trial }
 import ./campaign { Campaign, Part }
 import ./deck { Deck }
-import ./overflow
+import ./overflow { Share }
 import ./versions
 import ./wording { Mistake }
 
 // `used` is the rank of the wording that the version gets instead, if any.
-pub data Overflow { space: Size, row: Size, excess: Int, tenths: Int, used: Size? }
+pub data Overflow { space: Size, row: Size, share: Share, tenths: Int, used: Size? }
 
 // An overflow that leaves its box without a text is worse than any that doesn't.
-fn Overflow.severity(self) -> (Bool, Int, Int) { (@used is none, @tenths, @excess) }
+fn Overflow.is_worse_than(self, other: Overflow) -> Bool {
+  if (@used is none) != (other.used is none) { @used is none } else { @share.exceeds(other.share) }
+}
 
 pub data SpaceOverflows { rows: Size, worst: Overflow }
 pub data FoundMistake { space: Size, row: Size, mistake: Mistake }
@@ -28,7 +30,7 @@ pub type Tally {
 // The worst overflow in each space that has any, the worst of those first.
 pub fn Tally.worst_overflows(self) -> List<SpaceOverflows> {
   var found = @by_space.values()
-  found.sort_with((a, b) => a.worst.severity() > b.worst.severity())
+  found.sort_with((a, b) => a.worst.is_worse_than(b.worst))
   found
 }
 
@@ -36,7 +38,7 @@ fn Tally.add_overflow(edit self, found: Overflow) {
   @overflows += 1
   edit known = @by_space.get_or_insert(found.space, SpaceOverflows { rows: 0, worst: found })
   known.rows += 1
-  if found.severity() > known.worst.severity() { known.worst = found }
+  if found.is_worse_than(known.worst) { known.worst = found }
 }
 
 // `unfilled` counts the versions in which the part has a box, and no wording for it.
@@ -52,8 +54,9 @@ fn PartTally.add(edit self, box: TextBox, trials: [Trial], space: Size, row: Siz
       :fits(_) => if used == rank { tally.used += 1 }
       :overflows(lines) => {
         excess = overflow.excess(box, lines)
+        share = overflow.share_of_line(box, excess)
         tenths = overflow.tenths_of_line(box, excess)
-        tally.add_overflow(Overflow { space, row, excess, tenths, used })
+        tally.add_overflow(Overflow { space, row, share, tenths, used })
       }
       :mistaken(mistake) => {
         tally.mistakes += 1

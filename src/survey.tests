@@ -7,17 +7,21 @@ fn surveyed(written: Deck, supplied: Campaign, slice: Size = 1) -> Survey {
   found
 }
 
+fn share_of(count: Int, across: Int) -> Share {
+  Share { part: count * 100_000, whole: across * 100_000 }
+}
+
 test "each space's worst row is found, and the worst space comes first" {
   found =
     surveyed(Deck { headlines: [`Our big sofa sale is on in {town}`, "Sale"] }, sofa_campaign())
   expect found.of(:headline).wordings[0].worst_overflows() == [
     SpaceOverflows {
       rows: 3,
-      worst: Overflow { space: 1, row: 2, excess: 29_000, tenths: 21, used: 1 },
+      worst: Overflow { space: 1, row: 2, share: share_of(29, 14), tenths: 21, used: 1 },
     },
     SpaceOverflows {
       rows: 1,
-      worst: Overflow { space: 0, row: 2, excess: 5000, tenths: 3, used: 1 },
+      worst: Overflow { space: 0, row: 2, share: share_of(5, 20), tenths: 3, used: 1 },
     },
   ]
 }
@@ -78,4 +82,113 @@ test "the form's counts are those of the export, however the work is sliced" (
 
   headline = found.of(:headline)
   expect headline.wordings.sum(tally => tally.used) + headline.unfilled == 6
+}
+
+test "overflows that round to the same tenth of a line are still in order" {
+  var supplied = sofa_campaign()
+  supplied.spaces[0].headline = samples.box_of(27, 1)  // 3 letters are left, or 0.11 of a line.
+  supplied.spaces[1].headline = samples.box_of(5, 9)   // 1 letter sticks out, or 0.2 of a line.
+  found = surveyed(Deck { headlines: ["Winter sale on all our big fun"] }, supplied)
+  worst = found.of(:headline).wordings[0]
+    .worst_overflows()
+    .map(each => (each.worst.space, each.worst.tenths))
+  expect worst == [(1, 2), (0, 2)]
+}
+
+// The model below is written from NOTES.md, and calls none of the program's code. All letters are
+// as wide as the type's size, so it only needs the lengths of words.
+type WordLength = Int where 1 <= it <= 9
+type Words = List<WordLength> where 1 <= it.size <= 3
+type Several = List<Words> where 1 <= it.size <= 5
+type Across = Int where 4 <= it <= 30
+type Few = Int where 1 <= it <= 3
+data Shape { letters_across: Across, type_size: Few, lines: Few }
+data ModelOverflow { space: Int, row: Int, letters: Int, across: Int, used: Int? }
+
+fn letters_outside(words: [WordLength], shape: Shape) -> Int {
+  var lines = List<Int>()
+  for word in words {
+    if edit lines.last() is some(line) and line + 1 + word <= shape.letters_across {
+      line += 1 + word
+    } else {
+      lines.push(word)
+    }
+  }
+
+  inside = lines.first_items(shape.lines).sum(line => min(line, shape.letters_across))
+  lines.sum() - inside
+}
+
+// The worst comes first, and the earlier of two that tie.
+fn model_order(found: ModelOverflow) -> (Bool, F64) {
+  (found.used is not none, -F64(found.letters) / F64(found.across))
+}
+
+// A wording's overflows in one space, with the worst first. Each wording ends with the town.
+fn model_overflows(
+  wordings: [Words],
+  rank: Int,
+  towns: [Words],
+  space: Int,
+  shape: Shape,
+) -> List<ModelOverflow> {
+  var found = List<ModelOverflow>()
+  for row, town in towns {
+    outside = wordings.map(words => letters_outside(words + town, shape))
+    if outside[rank] == 0 { continue }
+    found.push(ModelOverflow {
+      space,
+      row,
+      letters: outside[rank],
+      across: shape.letters_across,
+      used: outside.find(0),
+    })
+  }
+
+  found.sorted_by(model_order)
+}
+
+fn spelled(words: [WordLength]) -> Text { words.map(length => "x".repeat(length)).join(" ") }
+
+fn campaign_of(shapes: [Shape?], towns: [Words]) -> Campaign {
+  spaces = shapes.map(headline => campaign.Space {
+    ..sofa_campaign().spaces[0],
+    headline: headline.map(
+      shape => samples.box_of(
+        boxes.Hundredths.units(shape.letters_across * shape.type_size * 100),
+        shape.lines,
+        boxes.Hundredths.units(shape.type_size * 100),
+      )
+    ),
+  })
+
+  Campaign { spaces, columns: ["town"], rows: towns.map(town => Row { cells: [spelled(town)] }) }
+}
+
+test "the worst overflows match a model that measures and sorts them all" (
+  wordings: Several,
+  towns: Several,
+  shapes: [Shape?; 8],
+  slice: Across,
+) {
+  written = Deck { headlines: wordings.map(words => spelled(words) + ` {town}`) }
+  found = surveyed(written, campaign_of(shapes, towns), slice)
+  for rank, tally in found.of(:headline).wordings {
+    var by_space = List<List<ModelOverflow>>()
+    for space, headline in shapes {
+      if headline is some(shape) {
+        by_space.push(model_overflows(wordings, rank, towns, space, shape))
+      }
+    }
+
+    expected = by_space.filter(all => not all.is_empty()).sorted_by(all => model_order(all[0]))
+    shown = tally.worst_overflows()
+    expect shown.size == expected.size and tally.overflows == expected.sum(all => all.size)
+    for at, all in expected {
+      (worst, model) = (shown[at].worst, all[0])
+      expect (worst.space, worst.row, worst.used) == (model.space, model.row, model.used)
+      expect worst.tenths == (model.letters * 10).ceil_div(model.across)
+      expect shown[at].rows == all.size
+    }
+  }
 }
