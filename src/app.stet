@@ -1,7 +1,7 @@
 // The state of the form, and what the copywriter can do to it. It knows nothing of the screen.
 import ./campaign { Campaign }
 import ./deck { Deck, Field }
-import ./survey { Survey }
+import ./survey { Overflow, SpaceOverflows, Survey }
 import ./versions
 
 // This is few enough to try between two keys.
@@ -19,6 +19,7 @@ pub type App {
   pub export_notice: Notice? = none,  // It lasts until the deck changes.
   pub save_error: Text? = none,
 }
+  claim @survey.is_of(@campaign)
 
 pub fn App.new(take supplied: Campaign, take written: Deck) -> App {
   var app = App { campaign: Frozen.of(supplied), survey: Survey.new(Deck {}) }
@@ -39,6 +40,24 @@ fn App.set_deck(edit self, take written: Deck) {
 pub fn App.is_surveying(self) -> Bool { not @survey.is_done(@campaign) }
 
 pub fn App.continue_survey(edit self) { @survey.advance(@campaign, versions_per_slice) }
+
+// The active wording's worst overflow in each space, among the rows that have been tried.
+pub fn App.worst_overflows(self) -> List<SpaceOverflows> {
+  claim survey.is_worst_first(result)
+  claim every shown in result {
+    survey.occurs(shown.worst, @campaign, @deck(), @active.part, @active.rank)
+  }
+
+  // No overflow is hidden behind a milder one.
+  claim every found: Overflow {
+    if found.row < @survey.rows_done
+        and survey.occurs(found, @campaign, @deck(), @active.part, @active.rank) {
+      survey.stands_for(result, found)
+    }
+  }
+
+  @survey.of(@active.part).wordings[@active.rank].worst_overflows()
+}
 
 pub fn App.write(edit self, field: Field, take text: Text) {
   var written = copy @deck()

@@ -3,11 +3,21 @@ import ./boxes { Draft, TextBox, Trial }
 import ./letters { Letter, text_of }
 import ./wrap { Line }
 
+// All of the lines' width, less what's inside the box.
+pub spec fn width_outside(box: TextBox, lines: [Line]) -> Int {
+  inside = lines[..min(box.max_lines, lines.size)].sum(line => min(line.width, box.room()))
+  lines.sum(line => line.width) - inside
+}
+
 // The width of all that's past the box's right edge or below its last line, in the font's units.
 pub fn excess(box: TextBox, lines: [Line]) -> Int {
+  claim result == width_outside(box, lines)
+
   room = box.room()
   var total = 0
   for at, line in lines {
+    invariant total == width_outside(box, lines[..at])
+
     total += if at < box.max_lines { max(line.width - room, 0) } else { line.width }
   }
 
@@ -30,7 +40,13 @@ pub fn percent_of_line(box: TextBox, width: Int) -> Int {
   (width * box.type_size.units).ceil_div(box.width.units * 10)
 }
 
-pub fn tenths_of_line(box: TextBox, width: Int) -> Int { percent_of_line(box, width).ceil_div(10) }
+pub fn tenths_of_line(box: TextBox, width: Int) -> Int {
+  claim (result - 1) * box.width.units * 100
+    < width * box.type_size.units
+    <= result * box.width.units * 100
+
+  percent_of_line(box, width).ceil_div(10)
+}
 
 pub fn amount_text(tenths: Int) -> Text { "{tenths / 10}.{tenths % 10} lines over" }
 

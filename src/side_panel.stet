@@ -47,7 +47,7 @@ fn findings(app: App) {
   }
 
   if tally.first_mistake is some(found) { show_mistake(app, found, tally.mistakes) }
-  for found in tally.worst_overflows() { show_overflows(app, found) }
+  for found in app.worst_overflows() { show_overflows(app, found) }
   if tally.mistakes + tally.overflows == 0 { ui.text("Fits everywhere.", style: styles.good) }
 }
 

@@ -37,3 +37,26 @@ test "Page Down reaches the overflows that don't fit on the screen" {
   expect not screen.press("").contains("Last space")
   expect screen.press("\x1b[6~".repeat(3)).contains("Last space")
 }
+
+test "the panel lists the worst first, each with its own row and amount" {
+  var screen = Screen.new(Deck { headlines: [`Our big sofa sale is on in {town}`, "Sale"] })
+  var rest = screen.press("")
+  for text in [
+    "Banner", "2.1 lines over", "Row 3", "2 more rows", "Poster", "0.3 lines over", "Row 3",
+  ] {
+    expect rest.contains(text)
+    rest = "{rest.cut_text(text).1 else ""}"
+  }
+}
+
+test "a fallback's overflow is shown even where it isn't needed" {
+  var screen = Screen.new(Deck { headlines: ["Sale", `Sofas in {town}`] })
+  expect screen.press(down).contains("This version uses the preferred")
+}
+
+test "a wording that no space has a box for isn't said to fit" {
+  var supplied = sofa_campaign()
+  for edit space in supplied.spaces { space.headline = none }
+  var screen = Screen.of(supplied, sofa_deck())
+  expect screen.press("").contains("No space has a box for this.")
+}

@@ -1,8 +1,10 @@
 // Tries every wording in every version, and keeps count. It works a slice at a time, so that a
 // large campaign doesn't hold up typing.
+part survey_rules
+
 import ./boxes { TextBox, Trial }
 import ./campaign { Campaign, Part }
-import ./deck { Deck }
+import ./deck { Deck, Field }
 import ./overflow { Share }
 import ./versions
 import ./wording { Mistake }
@@ -12,6 +14,8 @@ pub data Overflow { space: Size, row: Size, share: Share, tenths: Int, used: Siz
 
 // An overflow that leaves its box without a text is worse than any that doesn't.
 fn Overflow.is_worse_than(self, other: Overflow) -> Bool {
+  claim result == is_worse(self, other)
+
   if (@used is none) != (other.used is none) { @used is none } else { @share.exceeds(other.share) }
 }
 
@@ -26,18 +30,54 @@ pub type Tally {
   pub readonly first_mistake: FoundMistake? = none,
   by_space: Map<Size, SpaceOverflows> = Map(),
 }
+  claim every space, known in @by_space { known.worst.space == space }
 
 // The worst overflow in each space that has any, the worst of those first.
 pub fn Tally.worst_overflows(self) -> List<SpaceOverflows> {
-  var found = @by_space.values()
-  found.sort_with((a, b) => a.worst.is_worse_than(b.worst))
-  found
+  claim every shown in result { @shows(shown.worst) }
+  claim every found: Overflow {
+    if @covers(found) { stands_for(result, found) }
+  }
+
+  claim is_worst_first(result)
+
+  var sorted = @by_space.values()
+  prove every a in sorted {
+    every b in sorted {
+      every c in sorted {
+        if is_worse(a.worst, c.worst) { is_worse(a.worst, b.worst) or is_worse(b.worst, c.worst) }
+      }
+    }
+  } by {
+    ranks_against_both(a.worst, b.worst, c.worst)
+  }
+
+  sorted.sort_with((a, b) => a.worst.is_worse_than(b.worst))
+  prove every _, known in @by_space { sorted.has(known) }
+  sorted
 }
 
 fn Tally.add_overflow(edit self, found: Overflow) {
+  claim @covers(found)
+  claim every earlier: Overflow {
+    if (old self).covers(earlier) { @covers(earlier) }
+  }
+
+  claim every worst: Overflow {
+    if @shows(worst) { worst == found or (old self).shows(worst) }
+  }
+
   @overflows += 1
   edit known = @by_space.get_or_insert(found.space, SpaceOverflows { rows: 0, worst: found })
   known.rows += 1
+  prove every earlier: Overflow {
+    if is_worse(earlier, found) {
+      is_worse(earlier, known.worst) or is_worse(known.worst, found)
+    }
+  } by {
+    ranks_against_both(earlier, known.worst, found)
+  }
+
   if found.is_worse_than(known.worst) { known.worst = found }
 }
 
@@ -46,8 +86,29 @@ pub data PartTally { wordings: List<Tally>, unfilled: Size = 0 }
 
 // Returns whether the box gets a text.
 fn PartTally.add(edit self, box: TextBox, trials: [Trial], space: Size, row: Size) -> Bool {
+  require trials.size == @wordings.size
+  claim @wordings.size == trials.size
+  claim every rank, tally in @wordings {
+    tally.adds_to(
+      (old @wordings)[rank],
+      found => (found.space, found.row) == (space, row) and describes(found, box, trials, rank),
+    )
+  }
+
   used = boxes.chosen(trials)
   for rank, trial in trials {
+    invariant @wordings.size == trials.size
+    invariant every done in 0..rank {
+      @wordings[done].adds_to(
+        (old @wordings)[done],
+        found => (found.space, found.row) == (space, row) and describes(found, box, trials, done),
+      )
+    }
+
+    invariant every later in rank..trials.size {
+      identical(@wordings[later], (old @wordings)[later])
+    }
+
     edit tally = @wordings[rank]
     match trial {
       :empty => {}
@@ -71,6 +132,39 @@ fn PartTally.add(edit self, box: TextBox, trials: [Trial], space: Size, row: Siz
   used is not none
 }
 
+// Marks each space whose box gets no text.
+fn PartTally.add_row(
+  edit self,
+  supplied: Campaign,
+  written: Deck,
+  part: Part,
+  row: Size,
+  edit is_reported: [Bool],
+) {
+  claim if (old self).is_of(supplied, written, part, row, 0) {
+    @is_of(supplied, written, part, row + 1, 0)
+  }
+
+  drafts = versions.drafts_of(written.wordings(part), supplied.columns, supplied.rows[row])
+  for at, space in supplied.spaces {
+    invariant if (old self).is_of(supplied, written, part, row, 0) {
+      @is_of(supplied, written, part, row, at)
+    }
+
+    box = space.box(part) else continue
+    trials = box.trials(drafts)
+    prove every rank in 0..trials.size {
+      every found: Overflow {
+        if (found.space, found.row) == (at, row) {
+          occurs(found, supplied, written, part, rank) == describes(found, box, trials, rank)
+        }
+      }
+    }
+
+    if not @add(box, trials, at, row) { is_reported[at] = true }
+  }
+}
+
 // All of the counts are for `deck`, in the rows before `rows_done`.
 pub type Survey {
   pub readonly deck: Deck,
@@ -81,6 +175,8 @@ pub type Survey {
 }
 
 pub fn Survey.new(written: Deck) -> Survey {
+  claim every supplied: Campaign { result.is_of(supplied) }
+
   parts = Part.all.map(part => PartTally { wordings: written.wordings(part).map(_ => Tally {}) })
   Survey { deck: written, parts }
 }
@@ -91,21 +187,39 @@ pub fn Survey.is_done(self, supplied: Campaign) -> Bool { @rows_done == supplied
 
 // Tries whole rows, until it has covered this many more versions or there are none left.
 pub fn Survey.advance(edit self, supplied: Campaign, version_count: Size) {
+  claim if (old self).is_of(supplied) { @is_of(supplied) }
+
   end = min(@rows_done + version_count.ceil_div(supplied.spaces.size), supplied.rows.size)
-  for row in @rows_done..end { @try_row(supplied, row) }
-  @rows_done = end
+  while @rows_done < end {
+    invariant if (old self).is_of(supplied) { @is_of(supplied) }
+
+    @try_next_row(supplied)
+  }
 }
 
-fn Survey.try_row(edit self, supplied: Campaign, row: Size) {
+fn Survey.try_next_row(edit self, supplied: Campaign) {
+  claim if (old self).is_of(supplied) { @is_of(supplied) }
+
+  row = @rows_done
   var is_reported = List.filled(supplied.spaces.size, false)
-  for part in Part.all {
-    drafts = versions.drafts_of(@deck.wordings(part), supplied.columns, supplied.rows[row])
-    for at, space in supplied.spaces {
-      box = space.box(part) else continue
-      if not @parts[Int(part)].add(box, box.trials(drafts), at, row) { is_reported[at] = true }
+  for at, part in Part.all {
+    invariant @parts.size == (old @parts).size
+    invariant if (old self).is_of(supplied) {
+      every other: Part {
+        @parts[Int(other)].is_of(
+          supplied,
+          @deck,
+          other,
+          if Int(other) < at { row + 1 } else { row },
+          0,
+        )
+      }
     }
+
+    @parts[Int(part)].add_row(supplied, @deck, part, row, edit is_reported)
   }
 
   @reported += is_reported.count(is_so => is_so)
   if is_reported.has(true) { @rows_with_reports.push(row) }
+  @rows_done += 1
 }
