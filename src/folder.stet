@@ -54,6 +54,9 @@ pub fn lock(folder: Path) -> io.Lock {
 }
 
 pub fn export(folder: Path, supplied: Campaign, written: Deck) -> Totals {
+  // An export that stopped early is never called a success.
+  claim if succeeds { handoff.write returned _ and io.save_with returned _ }
+
   var totals = Totals {}
   io.save_with("{folder}/{final_file}", add => {
     totals = handoff.write(supplied, written, text => add(text))

@@ -12,6 +12,9 @@ import ./deck { Deck }
 import ./folder { Failure }
 import ./view
 
+// Files are only ever replaced whole, so neither the copy nor an export can be left half written.
+claim never uses files except [files.read, io.lock, io.save, io.save_with]
+
 // Fits the copy in FOLDER to the campaign in its widths.csv, spaces.csv and data.csv.
 data Options {
   folder: cli.File,
@@ -29,6 +32,12 @@ const save_interval = 500ms
 type State { app: App, saved: Deck? }
 
 fn State.save(edit self, path: Path) {
+  // A save is skipped only if the folder has this copy already, and a failed one is never counted.
+  claim if succeeds { @saved == @app.deck().without_empty_wordings() } else { @saved is none }
+  claim if succeeds and @saved != old @saved {
+    any folder.save_deck(_, sent) returned _ { sent == @saved }
+  }
+
   written = @app.deck().without_empty_wordings()
   if @saved == written { return }
 

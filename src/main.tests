@@ -1,9 +1,10 @@
 // These tests run the real main on a simulated machine.
+import json
 import tasks
 import extra/tui
 import server/scenarios {
-  CommandResult, HostProcess, becomes_true, check_all_or_nothing, main_host, read_file, run_command,
-  start_command, write_file,
+  CommandResult, HostProcess, becomes_true, check_all_or_nothing, check_concurrent, main_host,
+  power_loss, read_file, run_command, start_command, write_file,
 }
 
 const sample_files = embed "../sample/"
@@ -155,5 +156,86 @@ test "copy that can't be saved at the end is printed" with scenarios {
     main_host().edit_disk(disk => disk.free_bytes = 0)
     process.type_text("\x15Precious\x11")
     expect process.wait_for_exit(1s) == 1 and process.stdout().contains(`"Precious"`)
+  })
+}
+
+fn saved_deck() -> Deck {
+  json.decode_saved<Deck>(read_file("sale/copy.json") else panic("the copy is never removed"))
+}
+
+test "what was typed is saved even if the terminal goes away" with scenarios {
+  with_sample(() => {
+    process = open_sample()
+    process.type_text("\x15Precious")
+    _ = tasks.sleep(10ms)
+    expect saved_deck().headlines[0] != "Precious"  // The timed save hasn't come round yet.
+
+    if each(false, true) { process.close_output() }
+    process.close_input()
+    expect process.wait_for_exit(10s) is not none
+    expect saved_deck().headlines[0] == "Precious"
+  })
+}
+
+test "whatever fails during a save, the copy is the old one or the new one" with scenarios {
+  with_sample(() => {
+    write_file("sale/data.csv", "town,product,price\nEly,sofa,£5\n")
+    before = saved_deck()
+    var after = copy before
+    after.headlines[0].add("!")
+
+    process = open_sample()
+    simulate(() => {
+      process.type_text("!\x11")
+      _ = process.wait_for_exit(1m)
+    })
+
+    power_loss()
+    expect saved_deck() == after or (saved_deck() == before and process.exit_code() != 0)
+  })
+}
+
+test "a form doesn't open on damaged copy, which it would save over" with scenarios {
+  with_sample(() => {
+    damaged = `{"headlines": ["Precious"`
+    write_file("sale/copy.json", damaged)
+    process = start_command("sale", has_terminal: true)
+    expect process.wait_for_exit(1s) == 1 and screen(process).contains("copy.json is damaged")
+    expect read_file("sale/copy.json") == damaged
+  })
+}
+
+test "editing one wording leaves any others exactly as they were" (texts: [Text; 3])
+    with scenarios {
+  with_sample(() => {
+    written = Deck {
+      headlines: ["Sale", "a{texts[0]}"],
+      bodies: ["b{texts[1]}"],
+      small_print: texts[2],
+    }
+
+    write_file("sale/copy.json", folder.deck_json(written))
+    write_file("sale/data.csv", "town,product,price\nEly,sofa,£5\n")
+    process = open_sample()
+    process.type_text("!\t\t\t\t\t\x11")
+    expect process.wait_for_exit(1s) == 0
+    expect saved_deck() == Deck { ..written, headlines: ["Sale!", written.headlines[1]] }
+  })
+}
+
+test "a line break that's typed or pasted reaches the designers" with scenarios {
+  with_sample(() => {
+    process = open_sample()
+    typed = each("Terms\napply.", "\x1b[200~Terms\rapply.\x1b[201~")
+    press(process, "\x1b[Z\x15{typed}\x18", "Wrote final.txt")
+    expect count_in_export("--- Small print\nTerms\napply.\n") == 16
+    expect count_in_export("!!! NOT READY. Small print: needs 2 lines and has 1") == 16
+  })
+}
+
+test "two exports at once leave one whole file" with scenarios {
+  with_sample(() => {
+    write_file("sale/data.csv", "town,product,price\nEly,sofa,£5\n")
+    check_concurrent("sale --export", "sale --export")
   })
 }
