@@ -71,3 +71,52 @@ test "a damaged file is refused or read, without a panic" (position: u16, junk: 
   _ = refusal(spaces_text: spaces[..at] + junk + spaces[at..])
   _ = refusal(data: junk)
 }
+
+fn csv_text(rows: [List<Text>], separator: Str) -> Text {
+  rows.map(row => row.map(text => `"` + text.replace(`"`, `""`) + `"`).join(separator)).join("\r\n")
+}
+
+test "each row of data is read in order, with all of its words" (
+  cells: List<[Text; 2]>,
+  uses_semicolons: Bool,
+) {
+  written: List<List<Text>> = [["Ely", "£5"]] + cells.map(row => [row[0], "£{row[1]}"])
+  header: List<List<Text>> = [["town", "price"]]
+  data = csv_text(header + written, if uses_semicolons { ";" } else { "," })
+  expect read_campaign(widths, spaces, data).rows
+    == written.map(row => Row { cells: row.map(single_spaced) })
+}
+
+type Units = Int where 1 <= it <= 100_000_000
+type FontNumber = Int where 0 <= it <= 1
+data ListedBox { size: Units, width: Units, lines: Units, font: FontNumber, order: u8 }
+
+test "each box gets its own sizes and font, whatever the order of the rows" (
+  listed: [ListedBox; 6],
+  letter_widths: [[Width; 2]; 2],
+) {
+  var width_rows = "font,letter,width\n", space_rows = List<(u8, Text)>()
+  for font, pair in letter_widths {
+    width_rows.add("{font},\",\",{pair[0]}\n{font},€,{pair[1]}\n")
+  }
+
+  for at, box in listed {
+    (size, width) = (boxes.Hundredths.units(box.size), boxes.Hundredths.units(box.width))
+    space_rows.push(
+      (box.order, "{at / 3},{Part.all[at % 3].title},{box.font},{size},{width},{box.lines}\n")
+    )
+  }
+
+  spaces_text =
+    "space,part,font,size,width,lines\n" + space_rows.sorted().map(row => row.1).join("")
+  found = read_campaign(width_rows, spaces_text, towns).spaces.sorted_by(space => space.name)
+  expect found.size == 2
+  for at, expected in listed {
+    box = found[at / 3].box(Part.all[at % 3]) else panic("every box has lines")
+    expect (box.type_size.units, box.width.units, box.max_lines)
+      == (expected.size, expected.width, expected.lines)
+    pair = letter_widths[expected.font]
+    expect box.font.width(',') == pair[0] and box.font.width('€') == pair[1]
+    expect box.font.width('a') is none
+  }
+}
