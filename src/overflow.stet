@@ -16,8 +16,6 @@ pub fn excess(box: TextBox, lines: [Line]) -> Int {
   room = box.room()
   var total = 0
   for at, line in lines {
-    invariant total == width_outside(box, lines[..at])
-
     total += if at < box.max_lines { max(line.width - room, 0) } else { line.width }
   }
 

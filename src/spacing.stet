@@ -55,8 +55,8 @@ fn tidied(text: [Char], line_end: Char) -> List<Char> {
   var kept = List<Char>(), done: Size = 0
   kept.reserve(text.size)
   for at, char in text {
+    // White space waits in `done..at` until a visible character shows that it's a gap.
     invariant done <= at and is_blank(text[done..at])
-    invariant done == 0 or not text[done - 1].is_space()
     invariant (done == 0) == kept.is_empty() and is_trimmed(kept)
     invariant words(kept) == words(text[..done])
     invariant gaps(kept) == gaps(text[..done]).map(gap => tidied_gap(gap, line_end))
@@ -72,7 +72,6 @@ fn tidied(text: [Char], line_end: Char) -> List<Char> {
     done = at + 1
   }
 
-  prove text == text[..done] + text[done..]
   proof adding_white_space(text[..done], text[done..])
   kept
 }

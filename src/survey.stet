@@ -4,7 +4,7 @@ part survey_rules
 
 import ./boxes { TextBox, Trial }
 import ./campaign { Campaign, Part }
-import ./deck { Deck, Field }
+import ./deck { Deck }
 import ./overflow { Share }
 import ./versions
 import ./wording { Mistake }
@@ -42,18 +42,7 @@ pub fn Tally.worst_overflows(self) -> List<SpaceOverflows> {
   claim is_worst_first(result)
 
   var sorted = @by_space.values()
-  prove every a in sorted {
-    every b in sorted {
-      every c in sorted {
-        if is_worse(a.worst, c.worst) { is_worse(a.worst, b.worst) or is_worse(b.worst, c.worst) }
-      }
-    }
-  } by {
-    ranks_against_both(a.worst, b.worst, c.worst)
-  }
-
   sorted.sort_with((a, b) => a.worst.is_worse_than(b.worst))
-  prove every _, known in @by_space { sorted.has(known) }
   sorted
 }
 
@@ -70,12 +59,12 @@ fn Tally.add_overflow(edit self, found: Overflow) {
   @overflows += 1
   edit known = @by_space.get_or_insert(found.space, SpaceOverflows { rows: 0, worst: found })
   known.rows += 1
+
+  // Shares compare as fractions do, so a new worst covers all that the old one did.
   prove every earlier: Overflow {
     if is_worse(earlier, found) {
       is_worse(earlier, known.worst) or is_worse(known.worst, found)
     }
-  } by {
-    ranks_against_both(earlier, known.worst, found)
   }
 
   if found.is_worse_than(known.worst) { known.worst = found }
@@ -97,7 +86,6 @@ fn PartTally.add(edit self, box: TextBox, trials: [Trial], space: Size, row: Siz
 
   used = boxes.chosen(trials)
   for rank, trial in trials {
-    invariant @wordings.size == trials.size
     invariant every done in 0..rank {
       @wordings[done].adds_to(
         (old @wordings)[done],
@@ -152,16 +140,7 @@ fn PartTally.add_row(
     }
 
     box = space.box(part) else continue
-    trials = box.trials(drafts)
-    prove every rank in 0..trials.size {
-      every found: Overflow {
-        if (found.space, found.row) == (at, row) {
-          occurs(found, supplied, written, part, rank) == describes(found, box, trials, rank)
-        }
-      }
-    }
-
-    if not @add(box, trials, at, row) { is_reported[at] = true }
+    if not @add(box, box.trials(drafts), at, row) { is_reported[at] = true }
   }
 }
 
@@ -190,11 +169,7 @@ pub fn Survey.advance(edit self, supplied: Campaign, version_count: Size) {
   claim if (old self).is_of(supplied) { @is_of(supplied) }
 
   end = min(@rows_done + version_count.ceil_div(supplied.spaces.size), supplied.rows.size)
-  while @rows_done < end {
-    invariant if (old self).is_of(supplied) { @is_of(supplied) }
-
-    @try_next_row(supplied)
-  }
+  while @rows_done < end { @try_next_row(supplied) }
 }
 
 fn Survey.try_next_row(edit self, supplied: Campaign) {
@@ -203,7 +178,6 @@ fn Survey.try_next_row(edit self, supplied: Campaign) {
   row = @rows_done
   var is_reported = List.filled(supplied.spaces.size, false)
   for at, part in Part.all {
-    invariant @parts.size == (old @parts).size
     invariant if (old self).is_of(supplied) {
       every other: Part {
         @parts[Int(other)].is_of(

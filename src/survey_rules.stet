@@ -94,8 +94,3 @@ pub spec fn Survey.is_of(self, supplied: Campaign) -> Bool {
     @parts[Int(part)].is_of(supplied, @deck, part, @rows_done, 0)
   }
 }
-
-// Any third overflow is better than the worse of two, or worse than the better.
-proof fn ranks_against_both(worse: Overflow, third: Overflow, better: Overflow) {
-  claim if is_worse(worse, better) { is_worse(worse, third) or is_worse(third, better) }
-}

@@ -118,7 +118,6 @@ proof fn stays_ahead(
   if line.start > rival.end {
     stays_ahead(text, widths, room, lines, other, at, other_at + 1)
   } else {
-    prove may_be_line(text, line.start, rival.end)
     prove widths[line.start..rival.end].sum() <= rival.width
 
     // The rest of the rival fits on this line, so this line reaches at least as far.

@@ -34,10 +34,7 @@ proof fn last_part_grows(text: [Char], more: [Char], separates: fn(Char) -> Bool
 
   if text.find_where(separates) is some(end) {
     prove (text + more).find_where(separates) == end
-    prove (text + more)[end + 1..] == text[end + 1..] + more
     last_part_grows(text[end + 1..], more, separates)
-  } else {
-    prove (text + more).find_where(separates) is none
   }
 }
 
@@ -53,7 +50,6 @@ proof fn adding_white_space(text: [Char], gap: [Char]) {
   if gap.last() is some(last) {
     shorter = gap[..gap.size - 1]
     adding_white_space(text, shorter)
-    prove text + gap == text + shorter + [last] + []
     split_at_separator(text + shorter, last, [], char => char.is_space())
   }
 }
@@ -74,7 +70,6 @@ proof fn adding_a_character(text: [Char], gap: [Char], next: Char) {
   if text.size == 0 or gap.size > 0 {
     starting_a_word(text, gap, next)
   } else {
-    prove text + gap == text
     extending_a_word(text, next)
   }
 }
@@ -82,8 +77,6 @@ proof fn adding_a_character(text: [Char], gap: [Char], next: Char) {
 proof fn closing_a_gap(text: [Char], gap: [Char], next: Char) {
   require ends_visibly(text), is_blank(gap), not next.is_space()
   claim gaps(text + gap + [next]) == if text.size == 0 { [] } else { gaps(text) + [gap] }
-
-  prove text + gap + [next] == text + gap + [next] + []
 
   split_at_separator(text + gap, next, [], char => not char.is_space())
   last_part_grows(text, gap, char => not char.is_space())
@@ -102,7 +95,6 @@ proof fn starting_a_word(text: [Char], gap: [Char], next: Char) {
   if gap.last() is some(last) {
     shorter = gap[..gap.size - 1]
     adding_white_space(text, shorter)
-    prove text + gap + [next] == text + shorter + [last] + [next]
     split_at_separator(text + shorter, last, [next], char => char.is_space())
   }
 }

@@ -18,9 +18,5 @@ proof fn typed_text_is_kept(text: [Char], end: Int, columns: [Text], row: Row) {
 
   decreases end
 
-  if end > 0 {
-    typed_text_is_kept(text[1..], end - 1, columns, row)
-    prove text[..end] == [text[0]] + text[1..][..end - 1]
-    prove text[1..][end - 1..] == text[end..]
-  }
+  if end > 0 { typed_text_is_kept(text[1..], end - 1, columns, row) }
 }
