@@ -6,6 +6,8 @@ import server/scenarios {
   CommandResult, HostProcess, becomes_true, check_all_or_nothing, check_concurrent, main_host,
   power_loss, read_file, run_command, start_command, write_file,
 }
+import ./handoff
+import ./tables
 
 const sample_files = embed "../sample/"
 
@@ -28,6 +30,22 @@ test "an export has every version, and exits with 3 if some aren't ready" with s
     expect run_command("sale --export")
       == CommandResult { stdout: "Wrote final.txt: 4 versions ready, 0 not ready\n" }
     expect count_in_export("--- Small print\n") == 4 and count_in_export("!!! NOT READY") == 0
+  })
+}
+
+fn sample_text(name: Str) -> Text { read_file("sale/{name}") else panic("the sample has it") }
+
+test "final.txt is exactly the text that was made for it" with scenarios {
+  with_sample(() => {
+    supplied = tables.read_campaign(
+      sample_text("widths.csv"),
+      sample_text("spaces.csv"),
+      sample_text("data.csv"),
+    )
+    var expected = ""
+    _ = handoff.write(supplied, saved_deck(), piece => expected.add(piece))
+    expect run_command("sale --export").exit_code == 3
+    expect read_file("sale/final.txt") == expected
   })
 }
 

@@ -48,6 +48,10 @@ test "a price isn't split even by the copywriter's own line break" {
   expect keep_together(letters.letters_of("5\n€")) == [:fixed('5'), :fixed(' '), :fixed('€')]
 }
 
+test "a number that might belong to a price stays with it" {
+  expect_kept(each("nur 5_€_3 Tage", "only £5_100 stores"))
+}
+
 test "a full stop before a currency doesn't hide it" {
   expect_kept(each("just...£_5", "now.£_5", "U.S.$_5", "just...EUR_5", "nu.kr._49"))
 }
