@@ -2,7 +2,8 @@
 
 ## Open questions
 - **May small print have fallbacks?** SPEC.md offers "shorter fallbacks", and also says that small print is never shortened. The second wins here: small print has one wording.
-- **What counts as a price?** SPEC.md doesn't say. Here it's the whole cell of a column with "price" in its name, and any amount that's written beside a currency.
+- **What counts as a price?** SPEC.md doesn't say. Here it's the whole cell of a column with "price" in its name, and any amount that's written beside a currency. A symbol that touches a later number belongs to that one, as in "2 £5 vouchers", so a typed "19 €99" can break at its space.
+- **Should a forced line break win over a doubtful price?** "£5" above "100 stores", or "5 €" above "3 days", reads like one price, and is joined on one line. The price wins here, since SPEC.md says that one is never split. In both, ending the first line with a full stop keeps the break.
 
 ## What must always hold
 A *version* is one ad space filled from one row of the campaign's data.
@@ -13,6 +14,8 @@ A *version* is one ad space filled from one row of the campaign's data.
 4. Each version gets the wording that I most prefer, of those that fit.
 5. Every version is either exported whole or reported. Nothing is cut off or left out silently.
 6. What I typed is there when I come back, and designers never get half a file.
+7. My forced line breaks are kept, except inside a price.
+8. The panel never hides an overflow behind a milder one.
 
 ## Other rules
 - The headline and the body each have a box, and fall back independently.
@@ -20,10 +23,10 @@ A *version* is one ad space filled from one row of the campaign's data.
 - Only a wording that's too long falls back. A version that reaches an unknown blank, a stray brace, an empty cell or a letter with no width is reported. Copy can't have braces of its own.
 - Lines are filled from the top. Words aren't hyphenated or broken at hyphens, and there's no kerning.
 - Runs of spaces become one, and empty lines are dropped. A line break in a cell is a space.
-- Outside a price column, an amount stays with a currency symbol, a common currency code or name (src/prices.stet lists them), a word such as "million", and its own groups of digits. That overrides a forced line break.
+- Outside a price column, an amount stays with a currency symbol, a common currency code or name (src/prices.stet lists them), a word such as "million", and its own groups of digits. Punctuation around the price doesn't matter, and an abbreviation that's listed with a full stop may do without it.
 - Blanks match columns in any case. Rows are numbered from 1, without the header or empty rows.
 - A CSV file may use semicolons. Sizes and widths of boxes have a decimal point and two decimals at most.
-- The panel shows each space's worst row. Overflows that leave a version unready come first, and then the largest, by the width outside the box as a share of its line.
+- The panel shows each space's worst row. Overflows that leave a version unready come first, and then the largest, by the width outside the box as a share of its line, before it's rounded up to a tenth. Of rows that tie, it shows the first.
 - Empty wordings are skipped and aren't saved, so the ones after them have moved up at the next start.
 - The folder is read once, when the form opens, and only one form can have it open. final.txt changes only at an export.
 - If the copy can't be saved, the form says so and keeps trying. At the end it's printed instead, and the exit code is 1.

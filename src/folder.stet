@@ -37,6 +37,8 @@ pub fn load_deck(folder: Path) -> Deck {
 pub fn deck_json(written: Deck) -> Text { json.pretty(json.encode(written)) + "\n" }
 
 pub fn save_deck(folder: Path, written: Deck) {
+  claim if succeeds { io.save returned _ }
+
   io.save("{folder}/{deck_file}", deck_json(written)) catch e {
     fail Failure { message: "your copy isn't saved: {e.unquoted()}" }
   }
