@@ -26,7 +26,7 @@ A *version* is one ad space filled from one row of the campaign's data.
 - Outside a price column, an amount stays with a currency symbol, a common currency code or name (src/prices.stet lists them), a word such as "million", and its own groups of digits. Punctuation around the price doesn't matter, and an abbreviation that's listed with a full stop may do without it.
 - Blanks match columns in any case. Rows are numbered from 1, without the header or empty rows.
 - A CSV file may use semicolons. Sizes and widths of boxes have a decimal point and two decimals at most.
-- The panel shows each space's worst row. Overflows that leave a version unready come first, and then the largest, by the width outside the box as a share of its line, before it's rounded up to a tenth. Of rows that tie, it shows the first.
+- The panel shows each space's worst row. Overflows that leave a version unready come first, and then the largest, by the width outside the box as a share of its line, before it's rounded up to a tenth. Of rows that tie, it shows the first, and spaces that tie are in the order of spaces.csv.
 - Empty wordings are skipped and aren't saved, so the ones after them have moved up at the next start.
 - The folder is read once, when the form opens, and only one form can have it open. final.txt changes only at an export.
 - If the copy can't be saved, the form says so and keeps trying. At the end it's printed instead, and the exit code is 1.

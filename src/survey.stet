@@ -41,7 +41,7 @@ pub fn Tally.worst_overflows(self) -> List<SpaceOverflows> {
 
   claim is_worst_first(result)
 
-  var sorted = @by_space.values()
+  var sorted = @by_space.values().sorted_by(each => each.worst.space)  // This settles ties.
   sorted.sort_with((a, b) => a.worst.is_worse_than(b.worst))
   sorted
 }

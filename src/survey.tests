@@ -192,3 +192,12 @@ test "the worst overflows match a model that measures and sorts them all" (
     }
   }
 }
+
+test "spaces that tie are in the campaign's order, whichever overflowed first" {
+  shapes: List<Shape?> = [
+    Shape { letters_across: 4, type_size: 1, lines: 3 },
+    Shape { letters_across: 4, type_size: 1, lines: 2 },
+  ]
+  found = surveyed(Deck { headlines: [`xx {town}`] }, campaign_of(shapes, [[2, 2], [6]]))
+  expect found.of(:headline).wordings[0].worst_overflows().map(each => each.worst.space) == [0, 1]
+}
