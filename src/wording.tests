@@ -26,6 +26,12 @@ test "a price that's partly typed and partly filled in is kept whole" {
   expect filled(`nur {amount} € heute`) == "nur 19,99_€ heute"
 }
 
+test "a number beside a price's cell isn't part of the price" {
+  expect filled("\{town}\n\{sale price}", ["Phone 15", "799 €", ""]) == "Phone 15/799_€"
+  expect filled("\{sale price}\n100 night trial", ["", "£499", ""]) == "£499/100 night trial"
+  expect filled(`{sale price} {sale price}`, ["", "599 €", ""]) == "599_€ 599_€"
+}
+
 test "a stray no-break space neither hides a price nor counts as text" {
   expect filled("5\u{a0} €") == "5_€"
   expect filled("\u{a0}") == ""
