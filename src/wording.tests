@@ -1,4 +1,4 @@
-const columns: List<Text> = ["town", "sale price", "amount"]
+const columns: List<Text> = ["town", "sale price", "amount", "old price"]
 
 // Shows a space where no line may break as _, and a line break as /.
 fn filled(source: Str, take cells: List<Text> = ["St Ives", "2 for £5", "19,99"]) -> Text {
@@ -30,6 +30,46 @@ test "a number beside a price's cell isn't part of the price" {
   expect filled("\{town}\n\{sale price}", ["Phone 15", "799 €", ""]) == "Phone 15/799_€"
   expect filled("\{sale price}\n100 night trial", ["", "£499", ""]) == "£499/100 night trial"
   expect filled(`{sale price} {sale price}`, ["", "599 €", ""]) == "599_€ 599_€"
+}
+
+const price_cells: List<Text> = [
+  "799", "£499", "€ 799", "499 €", "49€", "1 299 kr", "EUR 20", "2 for £150", "from 19,99 €",
+]
+
+test "a price's cell keeps its gap from any other amount, typed or in a cell" {
+  (gap, shown) = each((" ", " "), ("\n", "/"))
+  for cell in price_cells {
+    whole = cell.replace(" ", "_")
+    for number in ["3", "30", "100", "2027", "24/7", "1.5"] {
+      expect filled("{number}{gap}\{sale price}{gap}\{amount}", ["", cell, number])
+        == [number, whole, number].join(shown)
+    }
+
+    for other in price_cells {
+      expect filled("\{old price}{gap}\{sale price}", ["", cell, "", other])
+        == "{other.replace(" ", "_")}{shown}{whole}"
+    }
+  }
+}
+
+test "a price's cell stays with a currency or a multiple that's outside it" {
+  marked = each(
+    `€_{price}`,
+    `{price}_kr.`,
+    `{price}_€/m2`,
+    `€_{price}–€_{price}`,
+    `£{price}_million`,
+    `{currency}_{price}`,
+    `{price}_{currency}`,
+    `5_{currency}`,
+    `{currency}_5`,
+  )
+  source = marked
+    .replace("_", each(" ", "\n"))
+    .replace("price", "sale price")
+    .replace("currency", "old price")
+  expect filled(source, ["", "799", "", "EUR"])
+    == marked.replace(`{price}`, "799").replace(`{currency}`, "EUR")
 }
 
 test "a stray no-break space neither hides a price nor counts as text" {
