@@ -24,6 +24,7 @@ A *version* is one ad space filled from one row of the campaign's data.
 - Lines are filled from the top. Words aren't hyphenated or broken at hyphens, and there's no kerning.
 - Runs of spaces become one, and empty lines are dropped. A line break in a cell is a space.
 - Outside a price column, an amount stays with a currency symbol, a common currency code or name (src/prices.stet lists them), a word such as "million", and its own groups of digits. Punctuation around the price doesn't matter, and an abbreviation that's listed with a full stop may do without it.
+- A price column's cell that has a digit is taken to have all of its amount. It stays with a currency or a word such as "million" beside it, but not with another number, so "{price} 000" can break.
 - Blanks match columns in any case. Rows are numbered from 1, without the header or empty rows.
 - A CSV file may use semicolons. Sizes and widths of boxes have a decimal point and two decimals at most.
 - The panel shows each space's worst row. Overflows that leave a version unready come first, and then the largest, by the width outside the box as a share of its line, before it's rounded up to a tenth. Of rows that tie, it shows the first, and spaces that tie are in the order of spaces.csv.

@@ -1,9 +1,10 @@
 // Text that knows where its lines may break.
 
 pub type Letter =
-  | fixed(Char)  // A line never breaks here. The spaces inside a price are fixed too.
-  | space        // A line may break here.
-  | line_break   // The copywriter asked for a new line here.
+  | fixed(Char)   // A line never breaks here. The spaces inside a price are fixed too.
+  | priced(Char)  // Nor here, in a price column's cell.
+  | space         // A line may break here.
+  | line_break    // The copywriter asked for a new line here.
 
 pub fn Letter.of(char: Char) -> Letter {
   claim result.char() == if char == '\n' { ' ' } else { char }
@@ -16,7 +17,7 @@ pub fn Letter.of(char: Char) -> Letter {
 }
 
 pub fn Letter.char(self) -> Char {
-  if self is :fixed(char) { char } else { ' ' }
+  if self is :fixed(char) | :priced(char) { char } else { ' ' }
 }
 
 pub fn Letter.is_gap(self) -> Bool { self is :space | :line_break }

@@ -49,6 +49,14 @@ spec fn is_before_name(text: [Letter], gap: Int, end: Int) -> Bool {
   is_currency(name) or is_unit(name) or is_multiple(name)
 }
 
+// A price cell's amount is on one side, and another amount is on the other.
+spec fn is_between_amounts(text: [Letter], gap: Size) -> Bool {
+  (before, after) = (ends_with_cell_amount(text[..gap]), starts_with_cell_amount(text[gap + 1..]))
+  (before or after)
+    and (before or is_at(text, gap - 1, is_digit))
+    and (after or is_at(text, gap + 1, is_digit))
+}
+
 // The two words have an amount, and also a currency or more of that amount.
 spec fn may_be_price(first: [Letter], second: [Letter]) -> Bool {
   (last, next) = (final_name(first), leading(second, is_in_name))

@@ -65,11 +65,13 @@ fn trailing(text: [Letter], belongs: fn(Letter) -> Bool) -> [Letter] {
 
 // The name that a word ends with, and its full stop if it has one: the "kr." in "just...kr.".
 fn final_name(word: [Letter]) -> [Letter] {
-  end = if word.last() is some(:fixed('.')) { word.size - 1 } else { word.size }
+  end = if word.last()?.char() == '.' { word.size - 1 } else { word.size }
   word[end - trailing(word[..end], is_in_name).size..]
 }
 
 fn is_currency(name: [Letter]) -> Bool {
+  if name.is_empty() { return false }
+
   written = text_of(name)
   currency_codes.has(written) or abbreviations.has(unicode.lower(written))
 }
@@ -78,7 +80,7 @@ fn is_unit(name: [Letter]) -> Bool { units.has(text_of(name).lower_ascii()) }
 
 // These signs run on into the next word, as in "500 円から".
 fn starts_with_unit_sign(word: [Letter]) -> Bool {
-  word.first() is some(:fixed('円' | '元' | '원'))
+  word.first()?.char() is some('円' | '元' | '원')
 }
 
 fn is_multiple(name: [Letter]) -> Bool { multiples.has(text_of(name).lower_ascii()) }
@@ -118,26 +120,42 @@ fn word_before(text: [Letter], gap: Size) -> [Letter] { trailing(text[..gap], is
 
 fn word_after(text: [Letter], gap: Size) -> [Letter] { leading(text[gap + 1..], is_visible) }
 
+fn is_in_price_cell(letter: Letter) -> Bool { letter is :priced(_) }
+
+// A price column's cell may have no amount, as in one called "price currency".
+fn ends_with_cell_amount(text: [Letter]) -> Bool { trailing(text, is_in_price_cell).any(is_digit) }
+
+fn starts_with_cell_amount(text: [Letter]) -> Bool { leading(text, is_in_price_cell).any(is_digit) }
+
 fn is_inside_price(text: [Letter], gap: Size) -> Bool {
-  // These are prices wherever they stand.
-  claim if is_after_symbol(text, gap) { result }
-  claim if is_before_symbol(text, gap) { result }
-  claim if is_between_groups(text, gap) { result }
+  // A price's cell is never run into another number, which would read as a different price.
+  spec is_edge = is_between_amounts(text, gap)
+  claim if is_edge { not result }
+
+  // Anywhere else, these are prices.
+  claim if is_after_symbol(text, gap) { result or is_edge }
+  claim if is_before_symbol(text, gap) { result or is_edge }
+  claim if is_between_groups(text, gap) { result or is_edge }
   claim every start in 0..gap {
-    if is_after_name(text, start, gap) { result }
+    if is_after_name(text, start, gap) { result or is_edge }
   }
 
   claim every end in gap + 2..=text.size {
-    if is_before_name(text, gap, end) { result }
+    if is_before_name(text, gap, end) { result or is_edge }
   }
 
   // Ordinary words are free to break.
   claim if result { may_be_price(word_before(text, gap), word_after(text, gap)) }
 
   (first, second) = (word_before(text, gap), word_after(text, gap))
-  is_grouped_number(first, second)
-    or is_currency_then_amount(first, second)
-    or is_amount_then_currency(first, second)
+  match (ends_with_cell_amount(text[..gap]), starts_with_cell_amount(text[gap + 1..])) {
+    (true, true) => false
+    (true, false) => is_amount_then_currency(first, second)
+    (false, true) => is_currency_then_amount(first, second)
+    (false, false) => is_grouped_number(first, second)
+      or is_currency_then_amount(first, second)
+      or is_amount_then_currency(first, second)
+  }
 }
 
 // The text reads the same. Each gap inside a price is closed, and no other is.

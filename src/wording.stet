@@ -70,8 +70,11 @@ spec fn has_cell(row: Row, column: Int) -> Bool {
 // A blank stands for its whole cell, and a price's has nowhere to break.
 spec fn cell_letters(row: Row, column: Int, is_price: Bool) -> List<Letter> {
   cell = row.cells.get(column) else return []
-  cell.chars.remaining()
-    .map(char => if is_price or char != ' ' { Letter.fixed(char) } else { Letter.space })
+  if is_price {
+    return cell.chars.remaining().map(char => Letter.priced(char))
+  }
+
+  cell.chars.remaining().map(char => if char != ' ' { Letter.fixed(char) } else { Letter.space })
 }
 
 // The text is all of the wording with its blanks filled, and its prices are kept together.
@@ -181,9 +184,8 @@ fn Piece.fill(self, row: Row) -> List<Letter> {
     :blank(it) => {
       cell = row.cells[it.column].char_list()
       if cell.is_empty() { fail Mistake.empty_cell(it.name) }
-      cell.map(char => {
-        if char == ' ' and not it.is_price { Letter.space } else { Letter.fixed(char) }
-      })
+      if it.is_price { return cell.map(char => Letter.priced(char)) }
+      cell.map(char => if char == ' ' { Letter.space } else { Letter.fixed(char) })
     }
   }
 }

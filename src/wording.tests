@@ -4,7 +4,7 @@ const columns: List<Text> = ["town", "sale price", "amount", "old price"]
 fn filled(source: Str, take cells: List<Text> = ["St Ives", "2 for £5", "19,99"]) -> Text {
   text = Wording.parse(source, columns).fill(Row { cells })
   Text.from_chars(text.map(letter => match letter {
-    :fixed(' ') => '_'
+    :fixed(' ') | :priced(' ') => '_'
     :line_break => '/'
     else => letter.char()
   }))

@@ -8,7 +8,7 @@ pub data Line { start: Size, end: Size, width: Int }
 // A line ends at a gap or at the end of the text, and doesn't run past a line break.
 pub spec fn may_be_line(text: [Letter], start: Int, end: Int) -> Bool {
   0 <= start <= end <= text.size
-    and (end == text.size or text[end] is not :fixed(_))
+    and (end == text.size or text[end] is :space | :line_break)
     and every at in start..end { text[at] is not :line_break }
 }
 
