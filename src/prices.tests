@@ -52,6 +52,10 @@ test "a number that might belong to a price stays with it" {
   expect_kept(each("nur 5_€_3 Tage", "only £5_100 stores"))
 }
 
+test "a price that starts with its symbol doesn't take another currency" {
+  expect_kept(each("tree, 6_ft £49", "499_€ £429"))
+}
+
 test "a full stop before a currency doesn't hide it" {
   expect_kept(each("just...£_5", "now.£_5", "U.S.$_5", "just...EUR_5", "nu.kr._49"))
 }
