@@ -101,6 +101,18 @@ test "every kind of price is kept whole, and the words beside it aren't" {
   }
 }
 
+// A code is different, since "CAD $5" is one price.
+test "any price without a code is free of a second one that starts with a symbol" {
+  for price in known_prices {
+    if price.split('_').any(word => currency_codes.has(word.upper_ascii())) { continue }
+    for next in ["£49", "$1_299", "€4.99"] { expect_kept("{price} {next}") }
+  }
+}
+
+test "a code stays with a price that has a symbol too" {
+  expect_kept(each("CAD_$5", "usd_$5", "R_$5", "$5_CAD"))
+}
+
 const marks: List<Char> = `.,:;!?-–—…/\()[]*†"'“”«»¿¡~+=&#•`.char_list()
 type Marks = List<u8> where 1 <= it.size <= 3
 
