@@ -23,7 +23,7 @@ A *version* is one ad space filled from one row of the campaign's data.
 - Only a wording that's too long falls back. A version that reaches an unknown blank, a stray brace, an empty cell or a letter with no width is reported. Copy can't have braces of its own.
 - Lines are filled from the top. Words aren't hyphenated or broken at hyphens, and there's no kerning.
 - Runs of spaces become one, and empty lines are dropped. A line break in a cell is a space.
-- Outside a price column, an amount stays with a currency symbol, a common currency code or name (src/prices.stet lists them), a word such as "million", and its own groups of digits. Punctuation around the price doesn't matter, and an abbreviation that's listed with a full stop may do without it.
+- Outside a price column, an amount stays with a currency symbol, a common currency code or name (src/prices.stet lists them), a word such as "million", and its own groups of digits. One that starts with a symbol takes only a code before it, as in "CAD $5". Punctuation around the price doesn't matter, and an abbreviation that's listed with a full stop may do without it.
 - A price column's cell that has a digit is taken to have all of its amount. It stays with a currency or a word such as "million" beside it, but not with another number, so "{price} 000" can break.
 - Blanks match columns in any case. Rows are numbered from 1, without the header or empty rows.
 - A CSV file may use semicolons. Sizes and widths of boxes have a decimal point and two decimals at most.

@@ -76,6 +76,10 @@ fn is_currency(name: [Letter]) -> Bool {
   currency_codes.has(written) or abbreviations.has(unicode.lower(written))
 }
 
+fn is_code(name: [Letter]) -> Bool {
+  is_currency(name) and currency_codes.has(text_of(name).upper_ascii())
+}
+
 fn is_unit(name: [Letter]) -> Bool { units.has(text_of(name).lower_ascii()) }
 
 // These signs run on into the next word, as in "500 円から".
@@ -87,8 +91,12 @@ fn is_multiple(name: [Letter]) -> Bool { multiples.has(text_of(name).lower_ascii
 
 // As in "£ 5" or "(EUR 5)".
 fn is_currency_then_amount(first: [Letter], second: [Letter]) -> Bool {
-  second.any(is_digit)
-    and (trailing(first, is_in_word).any(is_symbol) or is_currency(final_name(first)))
+  if not second.any(is_digit) { return false }
+
+  // An amount that has its own symbol can still take a code: "CAD $5", but not "6 ft £49".
+  name = final_name(first)
+  if is_symbol(second[0]) { return is_code(name) }
+  trailing(first, is_in_word).any(is_symbol) or is_currency(name)
 }
 
 // The last word of an amount, such as "5", "5,-" or "million". In "May 5. Euros welcome", it ends
