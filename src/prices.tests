@@ -56,6 +56,10 @@ test "a price that starts with its symbol doesn't take another currency" {
   expect_kept(each("tree, 6_ft £49", "499_€ £429"))
 }
 
+test "a price keeps its country, its cents and its less common words" {
+  expect_kept(each("only US_$5", "5_US_dollars", "19_€99", "5_pounds_50", "KWD_5", "Rs_5_lakhs"))
+}
+
 test "a full stop before a currency doesn't hide it" {
   expect_kept(each("just...£_5", "now.£_5", "U.S.$_5", "just...EUR_5", "nu.kr._49"))
 }
