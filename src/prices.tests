@@ -77,12 +77,18 @@ const on_either_side = """
   £ € $ ¥ ₹ ₩ ₪ ₺ ₽ ¢ US$ R$ $US
   AED ARS AUD BGN BRL CAD CHF CLP CNY COP CZK DKK EGP EUR GBP HKD HUF IDR ILS INR ISK JPY KES KRW
   MAD MXN MYR NGN NOK NZD PEN PHP PKR PLN QAR RON RSD RUB SAR SEK SGD THB TRY TWD UAH USD VND ZAR
-  R RM chf Eur gbp usd kr Kr. Fr Fr. Rs Rs. Rp Rp. zł Kč Ft lei лв лв. грн руб руб.
+  AFN ANG AOA AWG AZN BBD BDT BHD BIF BMD BND BSD BTN BWP BYN BZD CDF CRC CVE DJF DOP DZD ERN ETB
+  FJD FKP GHS GIP GMD GNF GTQ GYD HNL HTG IQD IRR JMD JOD KGS KHR KMF KPW KWD KYD KZT LAK LBP LKR
+  LRD LSL LYD MDL MGA MKD MMK MNT MRU MUR MVR MWK MZN NAD NIO NPR OMR PAB PGK PYG RWF SBD SCR SDG
+  SHP SLE SRD SSP STN SVC SYP SZL TJS TMT TND TTD TZS UGX UYU UZS VES VUV WST XAF XCD XOF XPF YER
+  ZMW ZWL
+  R RM TL chf Eur gbp usd kr Kr. Fr Fr. Rs Rs. Rp Rp. zł Kč Ft lei лв лв. грн руб руб.
   """
 
 const only_after = """
   p pence pound POUNDS c ct cent cents dollar Dollars euro euros franc francs krona kronor krone
   kroner peso pesos rand rupee rupees yen yuan 円 元 원 thousand million billion bn Mio. Mrd. lakh crore
+  trillion millions Millionen lakhs crores
   """
 
 const amounts = "5 19,99 .99 5,- 5.– ٥ 1_299 12_500_000,00 5_million 2_Mio. 2_Mrd 3_crore"
@@ -115,6 +121,49 @@ test "any price without a code is free of a second one that starts with a symbol
 
 test "a code stays with a price that has a symbol too" {
   expect_kept(each("CAD_$5", "usd_$5", "R_$5", "$5_CAD"))
+}
+
+test "a price stays with the country of its currency, wherever that's written" {
+  for country in "US U.S. CA CAN AU NZ HK SG MX NT".words() {
+    for shape in ["#_$5", "#_$_5", "5_#_$", "5_$_#", "$5_#", "5_#_dollars", "5_million_#_dollars"] {
+      price = shape.replace("#", country)
+      expect_kept("only {price} today, or...{price}, or ({price})")
+    }
+  }
+
+  names =
+    "American Australian British Canadian Danish Indian Japanese MEXICAN Norwegian Swedish Swiss"
+  for country in names.words() { expect_kept("only 1_299_{country}_francs today") }
+  for price in ["5_$_CAD", "5_dollars_US"] { expect_kept("only {price} today") }
+}
+
+test "a price stays with its cents" {
+  for cents in 0..100 {
+    for start in ["19_€", "1_299_€", "19_€_", "19€_", "19_euros_", "5_pounds_"] {
+      expect_kept("only {start}{cents.zero_pad(2)}* today")
+    }
+  }
+}
+
+test "a country or a number that's no part of the price is free to break" {
+  expect_kept(
+    each(
+      "in 50 US states",
+      "CALL US 24 hours",
+      "give us $5",
+      "for $5. US only",
+      "€59 €49",
+      "2 €100 vouchers",
+      "see p 12",
+    )
+  )
+}
+
+test "a line break shows that a country or two digits aren't part of the price" {
+  text = letters.letters_of(
+    each("Made in the US\n$49", "$49\nUS only", "May 31\n€20 off", "5\u{a0}euros\n30 days")
+  )
+  expect keep_together(text) == text
 }
 
 const marks: List<Char> = `.,:;!?-–—…/\()[]*†"'“”«»¿¡~+=&#•`.char_list()
