@@ -2,7 +2,7 @@
 
 ## Open questions
 - **May small print have fallbacks?** SPEC.md offers "shorter fallbacks", and also says that small print is never shortened. The second wins here: small print has one wording.
-- **What counts as a price?** SPEC.md doesn't say. Here it's the whole cell of a column with "price" in its name, and any amount that's written beside a currency. A symbol that touches a later number belongs to that one, as in "2 £5 vouchers", so a typed "19 €99" can break at its space.
+- **What counts as a price?** SPEC.md doesn't say. Here it's the whole cell of a column with "price" in its name, and any amount that's written beside a currency. A symbol that touches a later number belongs to that one, as in "2 £5 vouchers", unless it looks like "19 €99".
 - **Should a forced line break win over a doubtful price?** "£5" above "100 stores", or "5 €" above "3 days", reads like one price, and is joined on one line. The price wins here, since SPEC.md says that one is never split. In both, ending the first line with a full stop keeps the break.
 
 ## What must always hold
@@ -24,6 +24,7 @@ A *version* is one ad space filled from one row of the campaign's data.
 - Lines are filled from the top. Words aren't hyphenated or broken at hyphens, and there's no kerning.
 - Runs of spaces become one, and empty lines are dropped. A line break in a cell is a space.
 - Outside a price column, an amount stays with a currency symbol, a common currency code or name (src/prices.stet lists them), a word such as "million", and its own groups of digits. One that starts with a symbol takes only a code before it, as in "CAD $5". Punctuation around the price doesn't matter, and an abbreviation that's listed with a full stop may do without it.
+- A price also stays with its country or its cents, as in "US $5", "5 Swiss francs", "19 €99" and "5 pounds 50", unless a line break is forced there.
 - A price column's cell that has a digit is taken to have all of its amount. It stays with a currency or a word such as "million" beside it, but not with another number, so "{price} 000" can break.
 - Blanks match columns in any case. Rows are numbered from 1, without the header or empty rows.
 - A CSV file may use semicolons. Sizes and widths of boxes have a decimal point and two decimals at most.

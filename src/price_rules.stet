@@ -39,6 +39,12 @@ spec fn is_after_name(text: [Letter], start: Int, gap: Int) -> Bool {
   is_name(text, start, gap) and is_currency(text[start..gap]) and is_at(text, gap + 1, is_digit)
 }
 
+proof fn name_ends_its_word(text: [Letter], gap: Size) {
+  claim every start in 0..gap {
+    if is_name(text, start, gap) { final_name(word_before(text, gap)) == text[start..gap] }
+  }
+}
+
 // "5 EUR", "5 euros" or "5 million"
 spec fn is_before_name(text: [Letter], gap: Int, end: Int) -> Bool {
   if not (is_at(text, gap - 1, is_digit) and is_name(text, gap + 1, end) and ends_word(text, end)) {
@@ -65,4 +71,15 @@ spec fn may_be_price(first: [Letter], second: [Letter]) -> Bool {
   has_name = is_currency(last) or is_currency(next) or is_unit(next) or is_multiple(next)
   joins_digits = is_at(first, first.size - 1, is_digit) and is_at(second, 0, is_digit)
   has_amount and (has_symbol or has_name or joins_digits)
+}
+
+// Each of the two words has an amount, a currency or a country.
+spec fn may_be_in_longer_price(first: [Letter], second: [Letter]) -> Bool {
+  next = leading(second, is_in_name)
+  (ends_amount(first) or first.any(is_symbol) or is_unit(first) or ends_with_country(first))
+    and (second.any(is_digit)
+      or second.any(is_symbol)
+      or is_unit(next)
+      or is_currency(next)
+      or starts_with_country(second))
 }

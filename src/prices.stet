@@ -1,14 +1,19 @@
 // Finds prices that are written with spaces, such as "1 299 kr", and keeps each on one line.
-part price_rules
+part longer_prices, price_rules
 
 import unicode
 import ./letters { Letter, text_of }
 
-// These count only in capitals, since some of them are also words.
+// These count only in capitals, since some of them are also words. A few more are left out, so that
+// "TOP 10" and "ALL 5" aren't prices.
 const currency_codes = set_of("""
-  AED ARS AUD BGN BRL CAD CHF CLP CNY COP CZK DKK EGP EUR GBP HKD HUF IDR ILS INR ISK JPY KES KRW
-  MAD MXN MYR NGN NOK NZD PEN PHP PKR PLN QAR RON RSD RUB SAR SEK SGD THB TRY TWD UAH USD VND ZAR
-  R RM
+  AED AFN ANG AOA ARS AUD AWG AZN BBD BDT BGN BHD BIF BMD BND BRL BSD BTN BWP BYN BZD CAD CDF CHF
+  CLP CNY COP CRC CVE CZK DJF DKK DOP DZD EGP ERN ETB EUR FJD FKP GBP GHS GIP GMD GNF GTQ GYD HKD
+  HNL HTG HUF IDR ILS INR IQD IRR ISK JMD JOD JPY KES KGS KHR KMF KPW KRW KWD KYD KZT LAK LBP LKR
+  LRD LSL LYD MAD MDL MGA MKD MMK MNT MRU MUR MVR MWK MXN MYR MZN NAD NGN NIO NOK NPR NZD OMR PAB
+  PEN PGK PHP PKR PLN PYG QAR RON RSD RUB RWF SAR SBD SCR SDG SEK SGD SHP SLE SRD SSP STN SVC SYP
+  SZL THB TJS TMT TND TRY TTD TWD TZS UAH UGX USD UYU UZS VES VND VUV WST XAF XCD XOF XPF YER ZAR
+  ZMW ZWL R RM TL
   """)
 
 // A word that's listed with a full stop may also be written without it.
@@ -20,7 +25,9 @@ const units = set_of("""
   kroner peso pesos rand rupee rupees yen yuan
   """)
 
-const multiples = set_of("thousand million billion bn mio. mrd. lakh crore")
+const multiples = set_of("""
+  thousand million millions millionen billion trillion bn mio. mrd. lakh lakhs crore crores
+  """)
 
 fn set_of(words: Str) -> Set<Text> {
   Set.of("{words} {words.replace(".", "")}".words().map(word => "{word}"))
@@ -91,6 +98,8 @@ fn is_multiple(name: [Letter]) -> Bool { multiples.has(text_of(name).lower_ascii
 
 // As in "£ 5" or "(EUR 5)".
 fn is_currency_then_amount(first: [Letter], second: [Letter]) -> Bool {
+  claim if result { not is_at(first, first.size - 1, is_digit) }
+
   if not second.any(is_digit) { return false }
 
   // An amount that has its own symbol can still take a code: "CAD $5", but not "6 ft £49".
@@ -99,15 +108,20 @@ fn is_currency_then_amount(first: [Letter], second: [Letter]) -> Bool {
   trailing(first, is_in_word).any(is_symbol) or is_currency(name)
 }
 
+fn ends_clause(word: [Letter]) -> Bool {
+  word.last() is some(last) and kind_of(last) is :end_of_clause
+}
+
 // The last word of an amount, such as "5", "5,-" or "million". In "May 5. Euros welcome", it ends
 // the sentence instead.
 fn ends_amount(word: [Letter]) -> Bool {
-  (word.any(is_digit) and kind_of(word[word.size - 1]) is not :end_of_clause)
-    or is_multiple(final_name(word))
+  (word.any(is_digit) and not ends_clause(word)) or is_multiple(final_name(word))
 }
 
 // As in "5 €", "5,- kr/month", "£5 million" or "million euros".
 fn is_amount_then_currency(first: [Letter], second: [Letter]) -> Bool {
+  claim if result { not is_at(second, 0, is_digit) }
+
   if not ends_amount(first) { return false }
 
   // In "2 £5 vouchers", the symbol belongs to the second number.
@@ -153,16 +167,24 @@ fn is_inside_price(text: [Letter], gap: Size) -> Bool {
   }
 
   // Ordinary words are free to break.
-  claim if result { may_be_price(word_before(text, gap), word_after(text, gap)) }
+  claim if result {
+    may_be_price(word_before(text, gap), word_after(text, gap))
+      or (text[gap] is :space
+        and may_be_in_longer_price(word_before(text, gap), word_after(text, gap)))
+  }
 
-  (first, second) = (word_before(text, gap), word_after(text, gap))
+  proof name_ends_its_word(text, gap)
+  sides = Sides.of(text, gap)
+  Sides { first, second, .. } = sides
+  is_space = text[gap] is :space
+  leads = is_currency_then_amount(first, second) or (is_space and sides.leads_longer_price())
+  continues =
+    is_amount_then_currency(first, second) or (is_space and sides.continues_longer_price())
   match (ends_with_cell_amount(text[..gap]), starts_with_cell_amount(text[gap + 1..])) {
     (true, true) => false
-    (true, false) => is_amount_then_currency(first, second)
-    (false, true) => is_currency_then_amount(first, second)
-    (false, false) => is_grouped_number(first, second)
-      or is_currency_then_amount(first, second)
-      or is_amount_then_currency(first, second)
+    (true, false) => continues
+    (false, true) => leads
+    (false, false) => leads or continues or is_grouped_number(first, second)
   }
 }
 
