@@ -155,6 +155,17 @@ test "Ctrl-X exports what's on the screen" with scenarios {
   })
 }
 
+test "an export doesn't leave what was just typed to the timed save" with scenarios {
+  with_sample(() => {
+    process = open_sample()
+    process.type_text("\x15Precious\x18")
+    _ = tasks.sleep(10ms)
+    process.signal(:kill)
+    expect count_in_export("Precious") == 30
+    expect saved_deck().headlines[0] == "Precious"
+  })
+}
+
 test "a full disk is reported, and the copy is saved once there's room" with scenarios {
   with_sample(() => {
     process = open_sample()
