@@ -15,6 +15,9 @@ import ./view
 // Files are only ever replaced whole, so neither the copy nor an export can be left half written.
 claim never uses files except [files.read, io.lock, io.save, io.save_with]
 
+// So the form has no way to export without saving first.
+claim never uses folder.export except [export_from_form, export_only]
+
 // Fits the copy in FOLDER to the campaign in its widths.csv, spaces.csv and data.csv.
 data Options {
   folder: cli.File,
@@ -55,6 +58,9 @@ fn autosave(path: Path, edit state: State) {
 }
 
 fn export_from_form(path: Path, app: App) -> Notice {
+  // A long export holds up the timed save, and may outlast `time_to_stop`.
+  claim before folder.export(_, _, _) { State.save called }
+
   totals = folder.export(path, app.campaign, app.deck()) catch e {
     return Notice { text: e.message, is_bad: true }
   }
