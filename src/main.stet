@@ -15,7 +15,7 @@ import ./view
 // Files are only ever replaced whole, so neither the copy nor an export can be left half written.
 claim never uses files except [files.read, io.lock, io.save, io.save_with]
 
-// So the form has no way to export without saving first.
+// The form has no way to export without saving first.
 claim never uses folder.export except [export_from_form, export_only]
 
 // Fits the copy in FOLDER to the campaign in its widths.csv, spaces.csv and data.csv.
@@ -51,17 +51,16 @@ fn State.save(edit self, path: Path) {
 
 // The writing goes on after a failure, and the save is tried again.
 fn autosave(path: Path, edit state: State) {
-  if not ui.every("save", save_interval) { return }
-
   state.app.save_error = none
   state.save(path) catch e { state.app.save_error = e.message }
 }
 
-fn export_from_form(path: Path, app: App) -> Notice {
+fn export_from_form(path: Path, edit state: State) -> Notice {
   // A long export holds up the timed save, and may outlast `time_to_stop`.
   claim before folder.export(_, _, _) { State.save called }
 
-  totals = folder.export(path, app.campaign, app.deck()) catch e {
+  autosave(path, edit state)
+  totals = folder.export(path, state.app.campaign, state.app.deck()) catch e {
     return Notice { text: e.message, is_bad: true }
   }
 
@@ -73,11 +72,11 @@ fn run_on_screen(path: Path, edit state: State) -> ui.Ending {
   (ending, received) = terminal.full_screen(time_to_stop, screen => with ScreenIo = screen.io() {
     ui.run(edit state, (edit draft, edit provider) => with ui.View = edit provider {
       if ui.is_pressed(:char('x'), mods: :ctrl, help: "export") {
-        draft.app.export_notice = export_from_form(path, draft.app)
+        draft.app.export_notice = export_from_form(path, edit draft)
       }
 
       view.show(edit draft.app)
-      autosave(path, edit draft)
+      if ui.every("save", save_interval) { autosave(path, edit draft) }
     })
   }) catch e {
     fail Failure { message: "can't use the terminal: {e}" }

@@ -159,7 +159,10 @@ test "an export doesn't leave what was just typed to the timed save" with scenar
   with_sample(() => {
     process = open_sample()
     process.type_text("\x15Precious\x18")
-    _ = tasks.sleep(10ms)
+    for _ in 0..100 {
+      if read_file("sale/final.txt") is none { _ = tasks.sleep(1ms) }
+    }
+
     process.signal(:kill)
     expect count_in_export("Precious") == 30
     expect saved_deck().headlines[0] == "Precious"
