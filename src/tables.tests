@@ -25,6 +25,11 @@ test "data is read as a spreadsheet saves it" {
   expect read.rows == [Row { cells: ["St Ives", "1,50 €"] }, Row { cells: ["Ely", ""] }]
 }
 
+test "a file that uses semicolons may have a comma in its header" {
+  read = read_campaign(widths, spaces, "town;price, net\nEly;1,50\n")
+  expect read.columns == ["town", "price, net"] and read.rows == [Row { cells: ["Ely", "1,50"] }]
+}
+
 test "a letter is written as itself, by name or by code" {
   expect parse_letter(each(" ", "space", "U+0020")) == ' '
   expect parse_letter(each("\u{a0}", "U+00A0")) == '\u{a0}'
