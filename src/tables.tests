@@ -77,8 +77,10 @@ test "a damaged file is refused or read, without a panic" (position: u16, junk: 
   _ = refusal(data: junk)
 }
 
+fn quoted(text: Str) -> Text { `"` + text.replace(`"`, `""`) + `"` }
+
 fn csv_text(rows: [List<Text>], separator: Str) -> Text {
-  rows.map(row => row.map(text => `"` + text.replace(`"`, `""`) + `"`).join(separator)).join("\r\n")
+  rows.map(row => row.map(quoted).join(separator)).join("\r\n")
 }
 
 test "each row of data is read in order, with all of its words" (
@@ -90,6 +92,33 @@ test "each row of data is read in order, with all of its words" (
   data = csv_text(header + written, if uses_semicolons { ";" } else { "," })
   expect read_campaign(widths, spaces, data).rows
     == written.map(row => Row { cells: row.map(single_spaced) })
+}
+
+test "the separator is found whatever the columns are called" {
+  separator = each(",", ";")
+  (first, second) = (each("", ", a", "; a", "\na", `"`), each("", ", a", "; a", "\na", `"`))
+  row: List<Text> = [each("Ely", "Ely, Cambs", "Ely; Rye"), each("5", "1,50 €")]
+  header: List<Text> = ["town{first}", "price{second}"]
+
+  // A spreadsheet quotes only the cells that need it.
+  lines = [header, row].map(
+    cells => cells
+      .map(text => {
+        if [separator, "\n", `"`].any(mark => text.contains(mark)) {
+          quoted(text)
+        } else {
+          "{text}"
+        }
+      })
+      .join(separator)
+  )
+
+  // A file like "town, a;price" above "Ely, Cambs;5" is just as good with either separator.
+  other = if separator == "," { ";" } else { "," }
+  if lines.all(line => line.contains(other) and not line.contains(`"`)) { return }
+
+  read = read_campaign(widths, spaces, each("", "\u{feff}", "\u{feff}\r\n") + lines.join("\r\n"))
+  expect read.columns == header.map(single_spaced) and read.rows == [Row { cells: row }]
 }
 
 type Units = Int where 1 <= it <= 100_000_000
