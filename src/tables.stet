@@ -22,10 +22,31 @@ pub fn read_campaign(widths: Str, spaces: Str, data: Str) -> Campaign {
   Campaign { spaces: read_spaces(spaces, read_fonts(widths)), columns, rows }
 }
 
+fn splits_header(text: Str, separator: csv.Separator) -> Bool {
+  var reader = csv.reader(text, separator)
+  (reader.next() catch _ { false }) and reader.row.size > 1
+}
+
+fn is_table(text: Str, separator: csv.Separator) -> Bool {
+  {
+    var reader = csv.named_reader(text, separator)
+    while reader.next() {}
+    true
+  } catch _ {
+    false
+  }
+}
+
+// It guesses only if the file can be read both ways.
+fn has_semicolon_columns(text: Str) -> Bool {
+  if not splits_header(text, ';') { return false }
+  if not splits_header(text, ',') { return true }
+  is_table(text, ';') and (not is_table(text, ',') or csv.guess_separator(text) == ';')
+}
+
 // Passes on each row that has anything in it, and returns the names of the columns.
 fn each_row(file: Str, text: Str, handle: fn(csv.Reader) fails BadRow) -> List<Text> {
-  header = text.trim_start().cut('\n').0
-  separator: csv.Separator = if header.has(';') and not header.has(',') { ';' } else { ',' }
+  separator: csv.Separator = if has_semicolon_columns(text) { ';' } else { ',' }
   {
     var reader = csv.named_reader(text, separator), has_rows = false
     reader.rename_columns(column_name)
