@@ -96,6 +96,10 @@ test "mistakes are named" {
   expect Mistake.empty_cell("town").message() == `the row has nothing for {town}`
 }
 
+test "a column with no name isn't a blank" {
+  expect Wording.parse(each(`Sale {}`, `Sale { }`), ["town", ""]) fails :unknown_blank("")
+}
+
 test "an empty cell matters only to a wording that uses it" {
   expect filled(`{amount}`, ["", "", "2"]) == "2"
 }
