@@ -59,6 +59,7 @@ spec fn filled_blank(written: [Char], columns: [Text], row: Row) -> List<Letter>
 
   if written.has('{') { return none }
   name = blank_name(written)
+  if name.is_empty() { return none }
   column = try columns.find(name)
   if has_cell(row, column) { cell_letters(row, column, name.contains("price")) } else { none }
 }
