@@ -26,7 +26,7 @@ A *version* is one ad space filled from one row of the campaign's data.
 - Outside a price column, an amount stays with a currency symbol, a common currency code or name (src/prices.stet lists them), a word such as "million", and its own groups of digits. One that starts with a symbol takes only a code before it, as in "CAD $5". Punctuation around the price doesn't matter, and an abbreviation that's listed with a full stop may do without it.
 - A price also stays with its country or its cents, as in "US $5", "5 Swiss francs", "19 €99" and "5 pounds 50", unless a line break is forced there.
 - A price column's cell that has a digit is taken to have all of its amount. It stays with a currency or a word such as "million" beside it, but not with another number, so "{price} 000" can break.
-- Blanks match columns in any case. Rows are numbered from 1, without the header or empty rows.
+- Blanks match columns in any case. A column with no name has no blank. Rows are numbered from 1, without the header or empty rows.
 - A CSV file may use semicolons. Sizes and widths of boxes have a decimal point and two decimals at most.
 - The panel shows each space's worst row. Overflows that leave a version unready come first, and then the largest, by the width outside the box as a share of its line, before it's rounded up to a tenth. Of rows that tie, it shows the first, and spaces that tie are in the order of spaces.csv.
 - Empty wordings are skipped and aren't saved, so the ones after them have moved up at the next start.

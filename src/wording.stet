@@ -112,6 +112,7 @@ fn blank(written: [Char], columns: [Text]) -> Piece {
 
   if written.has('{') { fail Mistake.stray_brace }
   name = blank_name(written)
+  if name.is_empty() { fail Mistake.unknown_blank(name) }
   column = columns.find(name) else fail Mistake.unknown_blank(name)
   :blank(Blank { name, column, is_price: name.contains("price") })
 }
