@@ -100,6 +100,12 @@ test "a column with no name isn't a blank" {
   expect Wording.parse(each(`Sale {}`, `Sale { }`), ["town", ""]) fails :unknown_blank("")
 }
 
+test "a blank finds its column however their accents are encoded" {
+  spellings = ["caf\u{e9}", "cafe\u{301}", "CAF\u{c9}", "CAFE\u{301}"]
+  (typed_name, header) = (each(spellings), each(spellings))
+  expect Wording.parse("\{{typed_name}}", [column_name(header)]).pieces is [:blank(_)]
+}
+
 test "an empty cell matters only to a wording that uses it" {
   expect filled(`{amount}`, ["", "", "2"]) == "2"
 }
