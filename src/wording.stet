@@ -28,8 +28,9 @@ pub fn Mistake.message(self) -> Text {
   }
 }
 
-// A blank finds its column whatever their case and spacing.
-pub fn column_name(written: Str) -> Text { unicode.lower(single_spaced(written)) }
+// A blank finds its column whatever their case, spacing and encoding of accents.
+// `unicode.name_key` would also make one column of "Maße" and "Masse".
+pub fn column_name(written: Str) -> Text { unicode.nfc(unicode.lower(single_spaced(written))) }
 
 fn blank_name(written: [Char]) -> Text { column_name(Text.from_chars(written)) }
 
