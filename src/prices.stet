@@ -145,9 +145,21 @@ fn word_after(text: [Letter], gap: Size) -> [Letter] { leading(text[gap + 1..], 
 fn is_in_price_cell(letter: Letter) -> Bool { letter is :priced(_) }
 
 // A price column's cell may have no amount, as in one called "price currency".
-fn ends_with_cell_amount(text: [Letter]) -> Bool { trailing(text, is_in_price_cell).any(is_digit) }
+fn ends_with_cell_amount(text: [Letter]) -> Bool {
+  claim result == any at, letter in text {
+    is_digit(letter) and every later in at..text.size { text[later] is :priced(_) }
+  }
 
-fn starts_with_cell_amount(text: [Letter]) -> Bool { leading(text, is_in_price_cell).any(is_digit) }
+  trailing(text, is_in_price_cell).any(is_digit)
+}
+
+fn starts_with_cell_amount(text: [Letter]) -> Bool {
+  claim result == any at, letter in text {
+    is_digit(letter) and every earlier in 0..=at { text[earlier] is :priced(_) }
+  }
+
+  leading(text, is_in_price_cell).any(is_digit)
+}
 
 fn is_inside_price(text: [Letter], gap: Size) -> Bool {
   // A price's cell is never run into another number, which would read as a different price.

@@ -167,6 +167,9 @@ pub fn Survey.is_done(self, supplied: Campaign) -> Bool { @rows_done == supplied
 // Tries whole rows, until it has covered this many more versions or there are none left.
 pub fn Survey.advance(edit self, supplied: Campaign, version_count: Size) {
   claim if (old self).is_of(supplied) { @is_of(supplied) }
+  claim if version_count > 0 and old @rows_done < supplied.rows.size {
+    old @rows_done < @rows_done <= supplied.rows.size
+  }
 
   end = min(@rows_done + version_count.ceil_div(supplied.spaces.size), supplied.rows.size)
   while @rows_done < end { @try_next_row(supplied) }
@@ -174,6 +177,7 @@ pub fn Survey.advance(edit self, supplied: Campaign, version_count: Size) {
 
 fn Survey.try_next_row(edit self, supplied: Campaign) {
   claim if (old self).is_of(supplied) { @is_of(supplied) }
+  claim @rows_done == old @rows_done + 1
 
   row = @rows_done
   var is_reported = List.filled(supplied.spaces.size, false)
