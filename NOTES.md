@@ -2,8 +2,10 @@
 
 ## Open questions
 - **May small print have fallbacks?** SPEC.md offers "shorter fallbacks", and also says that small print is never shortened. The second wins here: small print has one wording.
-- **What counts as a price?** SPEC.md doesn't say. Here it's the whole cell of a column with "price" in its name, and any amount that's written beside a currency. A symbol that touches a later number belongs to that one, as in "2 £5 vouchers", unless it looks like "19 €99".
-- **Should a forced line break win over a doubtful price?** "£5" above "100 stores", or "5 €" above "3 days", reads like one price, and is joined on one line. The price wins here, since SPEC.md says that one is never split. In both, ending the first line with a full stop keeps the break.
+- **What counts as a price?** SPEC.md doesn't say. Here it's the whole cell of a column with "price" in its name, and any amount in digits beside a symbol or a listed currency. So outside a price column, "five pounds", "£5 m", "Ksh 500", "49 :-", "2 for £5" and "£5 - £10" can break. The lists can grow, but each new word also holds text that isn't a price.
+- **Should a forced line break win over a doubtful price?** A typed "£5" above "100 stores" reads like one price, and is joined into "£5 100 stores". So is "TRY" above "3 MONTHS", "Mo-Fr" above "9-18", and "{old price} €" above "{price} €". The price wins here, since SPEC.md says that one is never split. If the break won, a pasted "5" above "€" would be split. A price column that has the currency in its cells leaves no doubt.
+- **Should an export read the folder again?** Ctrl-X uses the CSV files as they were when the form opened, so a price that was corrected since goes out as it was. Reading them again would export versions that the form hasn't shown.
+- **Is final.txt for people only, and may they see every column?** Its titles have all of a row's cells, even those that no blank uses. Copy isn't quoted, so a line such as "=== SALE ===" looks like a title.
 
 ## What must always hold
 A *version* is one ad space filled from one row of the campaign's data.
@@ -22,8 +24,8 @@ A *version* is one ad space filled from one row of the campaign's data.
 - Every box needs a text, so nothing is ready until the small print is written.
 - Only a wording that's too long falls back. A version that reaches an unknown blank, a stray brace, an empty cell or a letter with no width is reported. Copy can't have braces of its own.
 - Lines are filled from the top. Words aren't hyphenated or broken at hyphens, and there's no kerning.
-- Runs of spaces become one, and empty lines are dropped. A line break in a cell is a space.
-- Outside a price column, an amount stays with a currency symbol, a common currency code or name (src/prices.stet lists them), a word such as "million", and its own groups of digits. One that starts with a symbol takes only a code before it, as in "CAD $5". Punctuation around the price doesn't matter, and an abbreviation that's listed with a full stop may do without it.
+- Runs of spaces become one, and empty lines are dropped. A line break in a cell is a space, and so is a word processor's soft return (U+000B or U+2028) in a wording.
+- Outside a price column, an amount stays with a currency symbol, a currency code or a common name (src/prices.stet lists them), a word such as "million", and its own groups of digits. A symbol that touches a later number belongs to that one, as in "2 £5 vouchers", and takes no second currency before it but a code, as in "CAD $5". Punctuation around the price doesn't matter, and an abbreviation that's listed with a full stop may do without it.
 - A price also stays with its country or its cents, as in "US $5", "5 Swiss francs", "19 €99" and "5 pounds 50", unless a line break is forced there.
 - A price column's cell that has a digit is taken to have all of its amount. It stays with a currency or a word such as "million" beside it, but not with another number, so "{price} 000" can break.
 - Blanks match columns in any case. A column with no name has no blank. Rows are numbered from 1, without the header or empty rows.

@@ -50,18 +50,18 @@ For any copy, and any campaign once its files have been read:
 - **Your words.** Tidying a wording or a cell changes only its white space. A ready version has all of its small print, and one whole wording in each of its other boxes, with each blank replaced by its whole cell.
 - **Fitting.** Each of its lines fits its box by the supplied widths, and no box has too many lines.
 - **Breaks.** Lines break only at spaces and at your own line breaks. Each of your line breaks is kept, unless it's inside a blank's braces or what's taken for a price, or would make an empty line.
-- **Prices.** A line never breaks inside a price column's cell, or at the space in prices shaped like `£ 5`, `5 €`, `EUR 5`, `5 euros`, `5 million` and `1 299`, whatever punctuation is around them. Outside such a cell, two words are held together only if they have an amount, and also a currency or more of that amount.
+- **Prices.** A line never breaks inside a price column's cell, or at the space in prices shaped like `£ 5`, `5 €`, `EUR 5`, `5 euros`, `5 million` and `1 299`, whatever punctuation is around them. The exception is that a price cell with a digit is never joined to another such cell, or to a digit beside it. Apart from those cells and no-break spaces, two words are held together only if they have an amount and also a currency or more of that amount, or if each has an amount, a currency or a country.
 - **Choice.** Each box gets the first wording that fits, unless a faulty one comes before it. A wording is skipped as empty only if it's all white space, and is too long only if no choice of allowed breaks would fit. It's faulty only if it has a stray brace, an unknown blank, an empty cell or a letter with no width.
 - **The designers' text.** It has every space for every row, once and in order, each with all of its lines or at least one reason that it isn't ready. A version is reported only if a box has no usable wording, and the two totals are right.
 - **The worst overflows.** Those that the panel is given are real, and have the right amounts, with the worst first. No row that's been tried is worse than the one that's given for its space.
-- **Saving.** Files are only written by replacing them whole, and a save or an export fails if its write does. Telling you so is only tested.
+- **Saving.** Files are only written by replacing them whole, and a save or an export fails if its write does. Telling you so is only tested. The form tries to save your copy before each export.
 
 The proofs don't rule out a panic, which ends an export and leaves the earlier final.txt.
 
 ## What's only tested
 - Reading the CSV files and copy.json. Generated files are read back.
 - Matching a blank's name to a column in any case.
-- Which characters are digits and currency symbols, and which words are listed currencies. So are other shapes of price, such as `5,- €/month`, `kr. 49` and `5 million euros`. Every listed currency is tried with a dozen kinds of amount.
+- Which characters are digits and currency symbols, and which words are listed currencies. So are other shapes of price, such as `5,- €/month`, `kr. 49`, `5 million euros`, `US $5` and `19 €99`. Every listed currency is tried with a dozen kinds of amount.
 - Getting the designers' text into final.txt, and the wording of its titles, reasons and last line. The export is compared with two independent models, and is all or nothing through crashes and disk faults.
 - Drawing the screens, their counts, and that the form goes on until it has tried every row.
 - That your copy is saved as you type and at the end, and survives crashes and disk faults.
