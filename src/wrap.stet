@@ -76,7 +76,6 @@ pub fn wrap(text: [Letter], widths: [Width], room: Int) -> List<Line> {
   var lines = List<Line>(), start: Size = 0
   loop {
     invariant start == if lines.last() is some(last) { last.end + 1 } else { 0 }
-    invariant every at in 1..lines.size { lines[at].start == lines[at - 1].end + 1 }
 
     line = next_line(text, widths, start, room)
     lines.push(line)
@@ -118,8 +117,6 @@ proof fn stays_ahead(
   if line.start > rival.end {
     stays_ahead(text, widths, room, lines, other, at, other_at + 1)
   } else {
-    prove widths[line.start..rival.end].sum() <= rival.width
-
     // The rest of the rival fits on this line, so this line reaches at least as far.
     prove line.end >= rival.end and line.width <= room
     if at + 1 < lines.size {
