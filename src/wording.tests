@@ -1,7 +1,7 @@
 const columns: List<Text> = ["town", "sale price", "amount", "old price"]
 
 // Shows a space where no line may break as _, and a line break as /.
-fn filled(source: Str, take cells: List<Text> = ["St Ives", "2 for £5", "19,99"]) -> Text {
+fn filled(source: Str, take cells: List<Text> = ["St Ives", "2 for £5", "19,99", "£9"]) -> Text {
   text = Wording.parse(source, columns).fill(Row { cells })
   Text.from_chars(text.map(letter => match letter {
     :fixed(' ') | :priced(' ') => '_'
