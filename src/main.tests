@@ -271,3 +271,48 @@ test "two exports at once leave one whole file" with scenarios {
     check_concurrent("sale --export", "sale --export")
   })
 }
+
+// Exports the sample with this headline, and a fallback that fits everywhere.
+fn export_headline(headline: Str) {
+  written = Deck { ..saved_deck(), headlines: [headline, "Winter sale now on"] }
+  write_file("sale/copy.json", folder.deck_json(written))
+  expect run_command("sale --export").stdout.starts_with("Wrote final.txt")
+}
+
+// The title and lines of a space's headline in the first row.
+fn exported_headline(space: Str) -> Text? {
+  exported = try read_file("sale/final.txt")
+  entry = try exported.cut_text("=== {space} · Row 1: ").1
+  "{try entry.split_text("\n--- ").get(1)}"
+}
+
+test "a line break above a number reaches the designers" with scenarios {
+  with_sample(
+    () => for headline in [
+      "Now £5\n100 stores", "TRY\n3 MONTHS", "Mo-Fr\n9-18", "Phone 15\n€ 799",
+    ] {
+      export_headline(headline)
+      expect exported_headline("Bus shelter") == "Headline\n{headline}"
+      expect exported_headline("Leaderboard") == "Headline fallback 1\nWinter sale now on"
+    }
+  )
+}
+
+test "an old price stays above the new one" with scenarios {
+  with_sample(() => {
+    write_file("sale/data.csv", "town,product,old price,price\nEly,sofa,499,429\n")
+    export_headline("\{old price} €\n\{price} €")
+    expect exported_headline("Bus shelter") == "Headline\n499 €\n429 €"
+  })
+}
+
+test "a price that a line break would split is exported on one line" with scenarios {
+  with_sample(
+    () => for headline in ["Only £\n5", "Only 5\n€", "5\neuros", "£5\nmillion"] {
+      export_headline(headline)
+      for space in ["Bus shelter", "Leaderboard"] {
+        expect exported_headline(space) == "Headline\n{headline.replace("\n", " ")}"
+      }
+    }
+  )
+}
