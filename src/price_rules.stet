@@ -63,6 +63,36 @@ spec fn is_between_amounts(text: [Letter], gap: Size) -> Bool {
     and (after or is_at(text, gap + 1, is_digit))
 }
 
+// A digit is at `at`, or after one space there.
+spec fn is_number_next(text: [Letter], at: Int) -> Bool {
+  is_at(text, at, is_digit)
+    or (text.get(at) is some(:space | :priced(' ')) and is_at(text, at + 1, is_digit))
+}
+
+// A forced break above "100 stores", "€ 799" or "CHF 799".
+spec fn is_above_number(text: [Letter], gap: Int) -> Bool {
+  text.get(gap) is some(:line_break)
+    and (is_at(text, gap + 1, is_digit)
+      or (is_at(text, gap + 1, is_symbol) and is_number_next(text, gap + 2))
+      or any end in gap + 2..=text.size {
+        is_name(text, gap + 1, end)
+          and is_currency(text[gap + 1..end])
+          and is_number_next(text, end)
+      })
+}
+
+// The word up to `end` has no symbol, and its last letter is a digit.
+spec fn is_plain_number(text: [Letter], end: Int) -> Bool {
+  is_at(text, end - 1, is_digit) and not word_before(text, end).any(is_symbol)
+}
+
+// "499€" or "499 €" comes before the gap.
+spec fn is_after_whole_price(text: [Letter], gap: Int) -> Bool {
+  is_at(text, gap - 1, is_symbol)
+    and (is_plain_number(text, gap - 1)
+      or (is_at(text, gap - 2, Letter.is_gap) and is_plain_number(text, gap - 2)))
+}
+
 // The two words have an amount, and also a currency or more of that amount.
 spec fn may_be_price(first: [Letter], second: [Letter]) -> Bool {
   (last, next) = (final_name(first), leading(second, is_in_name))

@@ -166,6 +166,11 @@ fn is_inside_price(text: [Letter], gap: Size) -> Bool {
   spec is_edge = is_between_amounts(text, gap)
   claim if is_edge { not result }
 
+  // A break above a number is kept, unless it parts a bare symbol from its amount.
+  claim if is_above_number(text, gap) and result {
+    is_after_symbol(text, gap) and not is_after_whole_price(text, gap)
+  }
+
   // Anywhere else, these are prices.
   claim if is_after_symbol(text, gap) { result or is_edge }
   claim if is_before_symbol(text, gap) { result or is_edge }

@@ -166,6 +166,58 @@ test "a line break shows that a country or two digits aren't part of the price" 
   expect keep_together(text) == text
 }
 
+fn keeps_break(above: Str, below: Str) -> Bool {
+  text = letters.letters_of("{above}\n{below}".replace("_", " "))
+  keep_together(text)[above.char_count()] is :line_break
+}
+
+test "a line break between any price and a number is kept" {
+  space = each(" ", "\u{a0}", "")
+  for price in known_prices {
+    for below in ["100 stores", "9-18", "429 €"] {
+      expect keeps_break("now {price.replace("_", space)}", below)
+    }
+  }
+}
+
+test "a line break above any price is kept, whatever ends the line before it" {
+  space = each(" ", "\u{a0}", "")
+  for price in known_prices {
+    if price.starts_with(".") { continue }  // It begins with neither a digit nor a currency.
+    for above in ["Phone 15", "499 €", "TRY", "win a million"] {
+      expect keeps_break(above, "{price.replace("_", space)} today")
+    }
+  }
+}
+
+test "a line break is kept beside a price that has a country or a code too" {
+  expect keeps_break(each("15", "499 €"), each("CAD $5", "CAD $ 5", "US $5", "U.S.$5"))
+  expect keeps_break(each("5 US $", "5 U.S.$", "5 million US $"), "100 stores")
+}
+
+test "a symbol with no amount of its own is joined to the digits below it" {
+  leads = ["", "Only ", "2 for ", "May 5. ", "15 (", "just...", "Save 20% ", "Sale\n", "2/"]
+  prices = ["£9 ", "9€ ", "9 € ", "£5–", "£ 5-", "5 €/"]
+  for lead in leads[..] + prices {
+    for symbol in ["£", "€", "US$", "US $", "U.S.$"] { expect not keeps_break(lead + symbol, "5") }
+  }
+}
+
+test "a symbol has the amount on the line above it, if the two are joined" {
+  expect not keeps_break("499", "€\n429") and keeps_break("499\n€", "429")
+  expect keeps_break("15", "US $\n799") and not keeps_break("15\nUS $", "799")
+}
+
+test "a currency with no number after it is joined to the amount above it" {
+  for currency in "{on_either_side} {only_after}".words() {
+    for rest in ["", " for 2", "/m2", ", 3 days only"] {
+      expect not keeps_break("only 5", "{currency}{rest}")
+    }
+  }
+
+  expect not keeps_break("only 5", each("€. 3 days only", "pounds 50"))
+}
+
 const marks: List<Char> = `.,:;!?-–—…/\()[]*†"'“”«»¿¡~+=&#•`.char_list()
 type Marks = List<u8> where 1 <= it.size <= 3
 
