@@ -3,7 +3,6 @@
 ## Open questions
 - **May small print have fallbacks?** SPEC.md offers "shorter fallbacks", and also says that small print is never shortened. The second wins here: small print has one wording.
 - **What counts as a price?** SPEC.md doesn't say. Here it's the whole cell of a column with "price" in its name, and any amount in digits beside a symbol or a listed currency. So outside a price column, "five pounds", "£5 m", "Ksh 500", "49 :-", "2 for £5" and "£5 - £10" can break. The lists can grow, but each new word also holds text that isn't a price.
-- **Should a forced line break win over a doubtful price?** A typed "£5" above "100 stores" reads like one price, and is joined into "£5 100 stores". So is "TRY" above "3 MONTHS", "Mo-Fr" above "9-18", and "{old price} €" above "{price} €". The price wins here, since SPEC.md says that one is never split. If the break won, a pasted "5" above "€" would be split. A price column that has the currency in its cells leaves no doubt.
 - **Should an export read the folder again?** Ctrl-X uses the CSV files as they were when the form opened, so a price that was corrected since goes out as it was. Reading them again would export versions that the form hasn't shown.
 - **Is final.txt for people only, and may they see every column?** Its titles have all of a row's cells, even those that no blank uses. Copy isn't quoted, so a line such as "=== SALE ===" looks like a title.
 
@@ -12,11 +11,11 @@ A *version* is one ad space filled from one row of the campaign's data.
 
 1. My small print is in every exported version, word for word.
 2. Every exported line fits its box by the supplied widths, and no box has too many lines.
-3. A price is never split across lines.
+3. A price is never split across lines. No price runs across a break that rule 7 keeps above a number.
 4. Each version gets the wording that I most prefer, of those that fit.
 5. Every version is either exported whole or reported. Nothing is cut off or left out silently.
 6. What I typed is there when I come back, and designers never get half a file.
-7. My forced line breaks are kept, except inside a price.
+7. My forced line breaks are kept, except inside a price. One above a number is kept, unless it parts a bare currency symbol from its amount.
 8. The panel never hides an overflow behind a milder one.
 
 ## Other rules
@@ -27,6 +26,8 @@ A *version* is one ad space filled from one row of the campaign's data.
 - Runs of spaces become one, and empty lines are dropped. A line break in a cell is a space, and so is a word processor's soft return (U+000B or U+2028) in a wording.
 - Outside a price column, an amount stays with a currency symbol, a currency code or a common name (src/prices.stet lists them), a word such as "million", and its own groups of digits. A symbol that touches a later number belongs to that one, as in "2 £5 vouchers", and takes no second currency before it but a code, as in "CAD $5". Punctuation around the price doesn't matter, and an abbreviation that's listed with a full stop may do without it.
 - A price also stays with its country or its cents, as in "US $5", "5 Swiss francs", "19 €99" and "5 pounds 50", unless a line break is forced there.
+- A symbol at the end of a line has an amount of its own if it follows one, as in "499€", "5,- €", "5 million €" and "5 US $", or is alone below one. It's bare if that amount touches another symbol or is followed by %, / or a dash, as in "£9 £", "20% £" and "5–£".
+- A word that only follows an amount doesn't begin a price, so "5" above "pounds 50" is joined.
 - A price column's cell that has a digit is taken to have all of its amount. It stays with a currency or a word such as "million" beside it, but not with another number, so "{price} 000" can break.
 - Blanks match columns in any case. A column with no name has no blank. Rows are numbered from 1, without the header or empty rows.
 - A CSV file may use semicolons. Sizes and widths of boxes have a decimal point and two decimals at most.

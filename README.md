@@ -21,6 +21,11 @@ Two of the sample's 32 versions aren't ready. Press Shift-Tab to see why, and re
 
 Above each wording are the numbers of versions in which it's **used**, is **over** its box, or is **faulty**, which means that it can't be measured.
 
+## Prices and line breaks
+A price is kept on one line, even if you force a break inside it, as with `5` above `€`. But once the blanks are filled, your break is kept if the line below it begins with a digit, or with a currency and then its number, as in `€ 799` or `CHF 799`. There's one exception: a currency symbol with no amount of its own is joined to a digit below it. So `Only £` above `5` is joined, and `499 €` above `429 €` isn't.
+
+That has a limit: if you force a break between `EUR` and `5`, or between `1` and `299 €`, you're believed, and the price is split.
+
 ## A campaign's folder
 You supply three CSV files in UTF-8. sample/ has one of each.
 
@@ -49,8 +54,8 @@ For any copy, and any campaign once its files have been read:
 
 - **Your words.** Tidying a wording or a cell changes only its white space. A ready version has all of its small print, and one whole wording in each of its other boxes, with each blank replaced by its whole cell.
 - **Fitting.** Each of its lines fits its box by the supplied widths, and no box has too many lines.
-- **Breaks.** Lines break only at spaces and at your own line breaks. Each of your line breaks is kept, unless it's inside a blank's braces or what's taken for a price, or would make an empty line.
-- **Prices.** A line never breaks inside a price column's cell, or at the space in prices shaped like `£ 5`, `5 €`, `EUR 5`, `5 euros`, `5 million` and `1 299`, whatever punctuation is around them. The exception is that a price cell with a digit is never joined to another such cell, or to a digit beside it. Apart from those cells and no-break spaces, two words are held together only if they have an amount and also a currency or more of that amount, or if each has an amount, a currency or a country.
+- **Breaks.** Lines break only at spaces and at your own line breaks. Each of your line breaks is kept, unless it's inside a blank's braces or what's taken for a price, or would make an empty line. A break above a digit, or above a price shaped like `€799`, `€ 799` or `CHF 799`, is kept unless it's between a currency symbol and a digit. Even there it's kept after a price shaped like `499€` or `499 €`.
+- **Prices.** A line never breaks inside a price column's cell, or at the space in prices shaped like `£ 5`, `5 €`, `EUR 5`, `5 euros`, `5 million` and `1 299`, whatever punctuation is around them. Nor does it break where you force it to in those shapes, if the line below has no digit, or in the shape of `Only £` above `5`. The exception is that a price cell with a digit is never joined to another such cell, or to a digit beside it. Apart from those cells and no-break spaces, two words are held together only if they have an amount and also a currency or more of that amount, or if each has an amount, a currency or a country.
 - **Choice.** Each box gets the first wording that fits, unless a faulty one comes before it. A wording is skipped as empty only if it's all white space, and is too long only if no choice of allowed breaks would fit. It's faulty only if it has a stray brace, an unknown blank, an empty cell or a letter with no width.
 - **The designers' text.** It has every space for every row, once and in order, each with all of its lines or at least one reason that it isn't ready. A version is reported only if a box has no usable wording, and the two totals are right.
 - **The worst overflows.** Those that the panel is given are real, and have the right amounts, with the worst first. No row that's been tried is worse than the one that's given for its space.
@@ -62,6 +67,7 @@ The proofs don't rule out a panic, which ends an export and leaves the earlier f
 - Reading the CSV files and copy.json. Generated files are read back.
 - Matching a blank's name to a column in any case.
 - Which characters are digits and currency symbols, and which words are listed currencies. So are other shapes of price, such as `5,- €/month`, `kr. 49`, `5 million euros`, `US $5` and `19 €99`. Every listed currency is tried with a dozen kinds of amount.
+- Whether a forced break is kept beside other shapes, as it is below `5,- €` and above `US$ 5`, and isn't between `5` and `€ for 2`.
 - Getting the designers' text into final.txt, and the wording of its titles, reasons and last line. The export is compared with two independent models, and is all or nothing through crashes and disk faults.
 - Drawing the screens, their counts, and that the form goes on until it has tried every row.
 - That your copy is saved as you type and at the end, and survives crashes and disk faults.

@@ -34,13 +34,15 @@ test "the file has each version's lines, or why it isn't ready" {
 // The model below is written from SPEC.md, and calls none of the program's code. It knows the
 // unbreakable words that each token stands for in each of two rows. A word that has to start a line
 // begins with a newline.
-table Token   | source: Str | first_row: Str | second_row: Str {
-  narrow      | "ii"        | "ii"           | "ii"
-  wide        | "WW"        | "WW"           | "WW"
-  town        | `{town}`    | "Ely"          | "St|Ives"
-  price       | `{price}`   | "£9"           | "2 for £5"
-  typed_price | "(5 €)"     | "(5 €)"        | "(5 €)"
-  line_break  | "i \n\nW"   | "i|\nW"        | "i|\nW"
+table Token   | source: Str  | first_row: Str | second_row: Str {
+  narrow      | "ii"         | "ii"           | "ii"
+  wide        | "WW"         | "WW"           | "WW"
+  town        | `{town}`     | "Ely"          | "St|Ives"
+  price       | `{price}`    | "£9"           | "2 for £5"
+  typed_price | "(5 €)"      | "(5 €)"        | "(5 €)"
+  line_break  | "i \n\nW"    | "i|\nW"        | "i|\nW"
+  two_prices  | "(9 €\n5 €)" | "(9 €|\n5 €)"  | "(9 €|\n5 €)"
+  bare_symbol | "(£\n5)"     | "(£ 5)"        | "(£ 5)"
 }
 
 type Phrase = List<Token> where 1 <= it.size <= 4

@@ -93,6 +93,21 @@ spec fn is_after_whole_price(text: [Letter], gap: Int) -> Bool {
       or (is_at(text, gap - 2, Letter.is_gap) and is_plain_number(text, gap - 2)))
 }
 
+// "£" or "Only £" comes before the gap: the word before the symbol is no amount and no country.
+spec fn is_after_lone_symbol(text: [Letter], gap: Int) -> Bool {
+  if not is_at(text, gap - 1, is_symbol) { return false }
+  if not is_at(text, gap - 2, Letter.is_gap) { return gap == 1 }
+
+  word = word_before(text, gap - 2)
+  not (word.is_empty() or ends_amount(word) or is_country(word) or is_dotted_us(word))
+}
+
+spec fn has_number_on_first_line(text: [Letter]) -> Bool {
+  any at, letter in text {
+    is_digit(letter) and every earlier in 0..at { text[earlier] is not :line_break }
+  }
+}
+
 // The two words have an amount, and also a currency or more of that amount.
 spec fn may_be_price(first: [Letter], second: [Letter]) -> Bool {
   (last, next) = (final_name(first), leading(second, is_in_name))

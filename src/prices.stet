@@ -1,5 +1,5 @@
 // Finds prices that are written with spaces, such as "1 299 kr", and keeps each on one line.
-part longer_prices, price_rules
+part forced_breaks, longer_prices, price_rules
 
 import unicode
 import ./letters { Letter, text_of }
@@ -162,8 +162,9 @@ fn starts_with_cell_amount(text: [Letter]) -> Bool {
 }
 
 fn is_inside_price(text: [Letter], gap: Size) -> Bool {
-  // A price's cell is never run into another number, which would read as a different price.
-  spec is_edge = is_between_amounts(text, gap)
+  // A price is never run into another number at a cell's edge or a believed break, since it would
+  // read as a different price.
+  spec is_edge = is_between_amounts(text, gap) or is_believed_break(text, gap)
   claim if is_edge { not result }
 
   // A break above a number is kept, unless it parts a bare symbol from its amount.
@@ -189,6 +190,8 @@ fn is_inside_price(text: [Letter], gap: Size) -> Bool {
       or (text[gap] is :space
         and may_be_in_longer_price(word_before(text, gap), word_after(text, gap)))
   }
+
+  if is_believed_break(text, gap) { return false }
 
   proof name_ends_its_word(text, gap)
   sides = Sides.of(text, gap)

@@ -195,9 +195,13 @@ test "a line break is kept beside a price that has a country or a code too" {
   expect keeps_break(each("5 US $", "5 U.S.$", "5 million US $"), "100 stores")
 }
 
+test "the last price of a range has its own amount" {
+  expect keeps_break(each("5–10 €", "5 €–10 €", "5€-10€", "499 €/429 €"), "100 stores")
+}
+
 test "a symbol with no amount of its own is joined to the digits below it" {
   leads = ["", "Only ", "2 for ", "May 5. ", "15 (", "just...", "Save 20% ", "Sale\n", "2/"]
-  prices = ["£9 ", "9€ ", "9 € ", "£5–", "£ 5-", "5 €/"]
+  prices = ["£9 ", "£9\n", "9€ ", "9 € ", "£5–", "£ 5-", "5 €/"]
   for lead in leads[..] + prices {
     for symbol in ["£", "€", "US$", "US $", "U.S.$"] { expect not keeps_break(lead + symbol, "5") }
   }

@@ -59,10 +59,8 @@ test "a price's cell stays with a currency or a multiple that's outside it" {
     `{price}_€/m2`,
     `€_{price}–€_{price}`,
     `£{price}_million`,
-    `{currency}_{price}`,
     `{price}_{currency}`,
     `5_{currency}`,
-    `{currency}_5`,
   )
   source = marked
     .replace("_", each(" ", "\n"))
@@ -70,6 +68,20 @@ test "a price's cell stays with a currency or a multiple that's outside it" {
     .replace("currency", "old price")
   expect filled(source, ["", "799", "", "EUR"])
     == marked.replace(`{price}`, "799").replace(`{currency}`, "EUR")
+}
+
+test "a currency's cell stays with the amount after it, but only a symbol does across a break" {
+  amount = each(`{sale price}`, `{amount}`, "799")
+  (currency, gap, shown) =
+    each(("EUR", " ", "_"), ("EUR", "\n", "/"), ("€", " ", "_"), ("€", "\n", "_"))
+  expect filled("\{old price}{gap}{amount}", ["", "799", "799", currency]) == "{currency}{shown}799"
+}
+
+test "a line break above a number is judged once the blanks are filled" {
+  cells: List<Text> = ["CHF 799", "499", "429", "€"]
+  expect filled("Phone 15\n\{town}", cells) == "Phone 15/CHF_799"
+  expect filled("Phone 15\n\{old price} \{sale price}", cells) == "Phone 15/€_499"
+  expect filled("\{sale price} \{old price}\n\{amount}€", cells) == "499_€/429€"
 }
 
 test "a stray no-break space neither hides a price nor counts as text" {
