@@ -316,3 +316,65 @@ test "a price that a line break would split is exported on one line" with scenar
     }
   )
 }
+
+fn correct_sample(name: Str, wrong: Str, right: Str) {
+  write_file("sale/{name}", sample_text(name).replace(wrong, right))
+}
+
+test "Ctrl-X takes in a corrected price, and only the next one exports" with scenarios {
+  with_sample(() => {
+    process = open_sample()
+    write_file("sale/data.csv", sample_text("data.csv").replace("£499", "£449") + "York,lamp,£25\n")
+    press(process, "\x18", "data.csv changed. Check, and press Ctrl-X again")
+    expect read_file("sale/final.txt") is none
+    press(process, "", "4 spaces × 9 rows")
+    press(process, "", "2 of 36 versions not ready")
+
+    press(process, "\x18", "Wrote final.txt: 34 versions ready, 2 not ready")
+    exported = sample_text("final.txt")
+    expect exported.contains("£449") and not exported.contains("£499")
+    expect run_command("sale --export").exit_code == 3 and sample_text("final.txt") == exported
+  })
+}
+
+test "Ctrl-X takes in none of the files while one is refused" with scenarios {
+  with_sample(() => {
+    process = open_sample()
+    press(process, "\x18", "Wrote final.txt")
+    earlier = sample_text("final.txt")
+
+    correct_sample("spaces.csv", "64,1000", "64,wide")
+    correct_sample("data.csv", "£499", "£449")
+    press(process, "\x18", "spaces.csv, line 2: the width must be a number")
+    press(process, "\x12", "Row 1: Ely · sofa · £499")
+    press(process, "\x12!", "is here!")
+
+    correct_sample("spaces.csv", "64,wide", "64,700")
+    press(process, "\x7f\x18", "spaces.csv and data.csv changed")
+    expect sample_text("final.txt") == earlier
+
+    press(process, "\x18", "Wrote final.txt")
+    expect count_in_export("Bus shelter · Row 1: Ely · sofa · £449") == 1
+    expect exported_headline("Bus shelter") == "Headline\nEly, your new sofa is\nhere"
+  })
+}
+
+test "a file that's only saved again hasn't changed" with scenarios {
+  with_sample(() => {
+    process = open_sample()
+    write_file("sale/data.csv", sample_text("data.csv"))
+    press(process, "\x18", "Wrote final.txt")
+  })
+}
+
+test "the review follows a campaign that has lost the selected version" with scenarios {
+  with_sample(() => {
+    process = open_sample()
+    press(process, "\x12\x1b[F", "Row 8: St Ives · café table · £119")
+    write_file("sale/data.csv", "town,product,price\nEly,sofa,£499\n")
+    press(process, "\x18", "4 spaces × 1 row")
+    shown = screen(process)
+    expect shown.contains("4 versions ready") and shown.contains("Row 1: Ely · sofa · £499")
+    expect shown.count("✓") == 4 and shown.count("Row ") == shown.count("Row 1:")
+  })
+}
