@@ -59,6 +59,11 @@ fn export_from_form(path: Path, edit state: State) -> Notice {
   // A long export holds up the timed save, and may outlast `time_to_stop`.
   claim before folder.export(_, _, _) { State.save called }
 
+  // What's exported has been read from the folder since the key was pressed.
+  claim before folder.export(_, supplied, _) {
+    last folder.load_campaign returned loaded and identical(loaded, supplied)
+  }
+
   autosave(path, edit state)
   totals = folder.export(path, state.app.campaign, state.app.deck()) catch e {
     return Notice { text: e.message, is_bad: true }

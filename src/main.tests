@@ -4,7 +4,7 @@ import tasks
 import extra/tui
 import server/scenarios {
   CommandResult, HostProcess, becomes_true, check_all_or_nothing, check_concurrent, main_host,
-  power_loss, read_file, run_command, start_command, write_file,
+  power_loss, read_file, remove_file, run_command, start_command, write_file,
 }
 import ./handoff
 import ./tables
@@ -376,5 +376,67 @@ test "the review follows a campaign that has lost the selected version" with sce
     shown = screen(process)
     expect shown.contains("4 versions ready") and shown.contains("Row 1: Ely · sofa · £499")
     expect shown.count("✓") == 4 and shown.count("Row ") == shown.count("Row 1:")
+  })
+}
+
+// Each file's correction keeps its size, and changes what's exported.
+table CsvFile | file: Str    | wrong: Str        | right: Str {
+  widths      | "widths.csv" | "Sans Bold,e,556" | "Sans Bold,e,999"
+  spaces      | "spaces.csv" | "20,140"          | "20,240"
+  rows        | "data.csv"   | "£499"            | "£449"
+}
+
+type Edit = restore | correct | spoil(Damage)
+type Damage = missing | empty | not_utf8
+type Presses = Int where 0 <= it <= 2
+data Step { target: CsvFile, change: Edit, switches_screen: Bool, exports: Presses }
+
+// Presses Ctrl-X, and returns what it exported.
+fn ask_for_export(process: HostProcess, notice: Str) -> Text? {
+  remove_file("sale/final.txt")
+  process.type_text("\x18")
+  _ = tasks.sleep(1s)  // The last notice may be the same one.
+  expect screen(process).lines().any(line => line.starts_with(notice))
+  read_file("sale/final.txt")
+}
+
+test "Ctrl-X exports the files as they are, once it has taken them in" (steps: [Step; 5])
+    with scenarios {
+  with_sample(() => {
+    write_file("sale/data.csv", "town,product,price\nEly,sofa,£499\n")
+    originals = CsvFile.all.map(target => sample_text(target.file))
+    var taken_in = originals
+    process = open_sample()
+    for step in steps {
+      (path, original) = ("sale/{step.target.file}", originals[Int(step.target)])
+      match step.change {
+        :restore => write_file(path, original)
+        :correct => write_file(path, original.replace(step.target.wrong, step.target.right))
+        :spoil(:missing) => remove_file(path)
+        :spoil(:empty) => write_file(path, "")
+        :spoil(:not_utf8) => write_file(path, [0xff])
+      }
+
+      if step.switches_screen { process.type_text("\x12") }
+      for _ in 0..step.exports {
+        // A fresh start says what the folder should give.
+        if run_command("sale --export").stderr.strip_prefix("copyfit: ") is some(reason) {
+          expect ask_for_export(process, reason.trim()) is none
+          continue
+        }
+
+        expected = sample_text("final.txt")
+        current = CsvFile.all.map(target => sample_text(target.file))
+        changed = CsvFile.all.filter(target => current[Int(target)] != taken_in[Int(target)])
+        taken_in = current
+        match changed.first() {
+          some(first) => expect ask_for_export(process, first.file) is none
+          none => expect ask_for_export(process, "Wrote final.txt") == expected
+        }
+
+        shown = screen(process)
+        expect CsvFile.all.filter(target => shown.contains(target.file)) == changed
+      }
+    }
   })
 }
