@@ -3,7 +3,6 @@
 ## Open questions
 - **May small print have fallbacks?** SPEC.md offers "shorter fallbacks", and also says that small print is never shortened. The second wins here: small print has one wording.
 - **What counts as a price?** SPEC.md doesn't say. Here it's the whole cell of a column with "price" in its name, and any amount in digits beside a symbol or a listed currency. So outside a price column, "five pounds", "£5 m", "Ksh 500", "49 :-", "2 for £5" and "£5 - £10" can break. The lists can grow, but each new word also holds text that isn't a price.
-- **Should an export read the folder again?** Ctrl-X uses the CSV files as they were when the form opened, so a price that was corrected since goes out as it was. Reading them again would export versions that the form hasn't shown.
 - **Is final.txt for people only, and may they see every column?** Its titles have all of a row's cells, even those that no blank uses. Copy isn't quoted, so a line such as "=== SALE ===" looks like a title.
 
 ## What must always hold
@@ -17,6 +16,7 @@ A *version* is one ad space filled from one row of the campaign's data.
 6. What I typed is there when I come back, and designers never get half a file.
 7. My forced line breaks are kept, except inside a price. One above a number is kept, unless it parts a bare currency symbol from its amount.
 8. The panel never hides an overflow behind a milder one.
+9. An export is made only from the CSV files as they are when I ask for it, and only once the form has taken them in.
 
 ## Other rules
 - The headline and the body each have a box, and fall back independently.
@@ -33,5 +33,6 @@ A *version* is one ad space filled from one row of the campaign's data.
 - A CSV file may use semicolons. Sizes and widths of boxes have a decimal point and two decimals at most.
 - The panel shows each space's worst row. Overflows that leave a version unready come first, and then the largest, by the width outside the box as a share of its line, before it's rounded up to a tenth. Of rows that tie, it shows the first, and spaces that tie are in the order of spaces.csv.
 - Empty wordings are skipped and aren't saved, so the ones after them have moved up at the next start.
-- The folder is read once, when the form opens, and only one form can have it open. final.txt changes only at an export.
+- copy.json is read once, when the form opens, and only one form can have a folder open. final.txt changes only at an export.
+- A CSV file has changed if its bytes have, even if that's only its line endings. When new files are taken in, the review stays as far down its list, or goes to the last version if there are now too few.
 - If the copy can't be saved, the form says so and keeps trying. At the end it's printed instead, and the exit code is 1.

@@ -16,7 +16,7 @@ Two of the sample's 32 versions aren't ready. Press Shift-Tab to see why, and re
 | Ctrl-J | Force a line break. In a field that has one, ↑ and ↓ stay among its lines. |
 | Page Up, Page Down | Scroll the overflows. |
 | Ctrl-R | Review each version's lines. There, `n` finds the next that isn't ready, and Esc goes back. |
-| Ctrl-X | Export final.txt. |
+| Ctrl-X | Save your copy, read the CSV files again, and export final.txt if they haven't changed. |
 | Ctrl-Q | Quit. Your copy is saved in copy.json as you type. |
 
 Above each wording are the numbers of versions in which it's **used**, is **over** its box, or is **faulty**, which means that it can't be measured.
@@ -32,6 +32,8 @@ You supply three CSV files in UTF-8. sample/ has one of each.
 - **widths.csv** has `font,letter,width`. A width is a whole number of thousandths of the type size. A letter is written as itself, as `space`, or as a code such as `U+00A0`.
 - **spaces.csv** has `space,part,font,size,width,lines`, with a row for each space's `headline`, `body` and `small print`. The type's size and the box's width are in the same unit, such as points. A space with no headline or no body gives it 0 lines.
 - **data.csv** has a column for each blank. A cell is never broken across lines if its column has "price" in its name.
+
+You can edit them while the form is open. If Ctrl-X finds that any has changed, it exports nothing: the form takes in all three and names those that changed, so that you can check and press Ctrl-X again. If one is missing or refused, the form says why, exports nothing and keeps all that it had.
 
 final.txt has every space for every row, either as its final lines or with the reason that it isn't ready:
 
@@ -59,12 +61,14 @@ For any copy, and any campaign once its files have been read:
 - **Choice.** Each box gets the first wording that fits, unless a faulty one comes before it. A wording is skipped as empty only if it's all white space, and is too long only if no choice of allowed breaks would fit. It's faulty only if it has a stray brace, an unknown blank, an empty cell or a letter with no width.
 - **The designers' text.** It has every space for every row, once and in order, each with all of its lines or at least one reason that it isn't ready. A version is reported only if a box has no usable wording, and the two totals are right.
 - **The worst overflows.** Those that the panel is given are real, and have the right amounts, with the worst first. No row that's been tried is worse than the one that's given for its space.
+- **Fresh files.** Ctrl-X exports only a campaign that it has just loaded, and only if the three files' contents are those that the form last took in. The form takes in all of a new campaign or none of it, and doing so keeps your wordings and the field that you're in.
 - **Saving.** Files are only written by replacing them whole, and a save or an export fails if its write does. Telling you so is only tested. The form tries to save your copy before each export.
 
 The proofs don't rule out a panic, which ends an export and leaves the earlier final.txt.
 
 ## What's only tested
 - Reading the CSV files and copy.json. Generated files are read back.
+- That Ctrl-X does export when nothing has changed, and otherwise names the right files or gives the right reason. Files are edited at random under an open form, and each Ctrl-X is compared with `--export`.
 - Matching a blank's name to a column in any case.
 - Which characters are digits and currency symbols, and which words are listed currencies. So are other shapes of price, such as `5,- €/month`, `kr. 49`, `5 million euros`, `US $5` and `19 €99`. Every listed currency is tried with a dozen kinds of amount.
 - Whether a forced break is kept beside other shapes, as it is below `5,- €` and above `US$ 5`, and isn't between `5` and `€ for 2`.

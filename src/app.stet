@@ -37,6 +37,19 @@ fn App.set_deck(edit self, take written: Deck) {
   @continue_survey()
 }
 
+// Replaces the campaign, and starts the counts again.
+pub fn App.take_in(edit self, take supplied: Campaign) {
+  require supplied.version_count() > 0
+  claim identical(@campaign.value, old supplied)
+  claim @deck() == (old self).deck() and @active == old @active
+  claim @selected_version < @campaign.version_count()
+
+  @selected_version = min(@selected_version, supplied.version_count() - 1)
+  @survey = Survey.new(@deck())
+  @campaign = Frozen.of(supplied)
+  @continue_survey()
+}
+
 pub fn App.is_surveying(self) -> Bool { not @survey.is_done(@campaign) }
 
 pub fn App.continue_survey(edit self) { @survey.advance(@campaign, versions_per_slice) }

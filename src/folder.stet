@@ -11,12 +11,31 @@ const final_file = "final.txt"
 
 pub data Failure { message: Text }
 
-pub fn load_campaign(folder: Path) -> Campaign {
-  tables.read_campaign(
-    io.read_text("{folder}/{tables.widths_file}"),
-    io.read_text("{folder}/{tables.spaces_file}"),
-    io.read_text("{folder}/{tables.data_file}"),
-  ) catch e {
+// The contents of the three CSV files.
+pub data Sources { widths: Text, spaces: Text, data: Text }
+
+// Returns the names of the files that differ.
+pub fn Sources.changed_since(self, earlier: Sources) -> List<Text> {
+  claim result.is_empty() == (self == earlier)
+
+  var names = List<Text>()
+  if @widths != earlier.widths { names.push(tables.widths_file) }
+  if @spaces != earlier.spaces { names.push(tables.spaces_file) }
+  if @data != earlier.data { names.push(tables.data_file) }
+  names
+}
+
+// Also returns what the campaign was read from.
+pub fn load_campaign(folder: Path) -> (Campaign, Sources) {
+  {
+    sources = Sources {
+      widths: io.read_text("{folder}/{tables.widths_file}"),
+      spaces: io.read_text("{folder}/{tables.spaces_file}"),
+      data: io.read_text("{folder}/{tables.data_file}"),
+    }
+
+    (tables.read_campaign(sources.widths, sources.spaces, sources.data), sources)
+  } catch e {
     match e {
       io.Error(error) => fail Failure { message: error.unquoted() }
       tables.Invalid(invalid) => fail Failure { message: invalid.message }
@@ -70,3 +89,8 @@ pub fn export(folder: Path, supplied: Campaign, written: Deck) -> Totals {
 }
 
 pub fn export_notice(totals: Totals) -> Text { "Wrote {final_file}: {totals.summary()}" }
+
+pub fn change_notice(changed: [Text]) -> Text {
+  names = if changed is [a, b, c] { "{a}, {b} and {c}" } else { changed.join(" and ") }
+  "{names} changed. Check, and press Ctrl-X again to export."
+}

@@ -9,7 +9,7 @@ import terminal
 import extra/term_ui as ui
 import ./app { App, Notice }
 import ./deck { Deck }
-import ./folder { Failure }
+import ./folder { Failure, Sources }
 import ./view
 
 // Files are only ever replaced whole, so neither the copy nor an export can be left half written.
@@ -32,7 +32,8 @@ const time_to_stop = 5s
 const save_interval = 500ms
 
 // `saved` is the deck that the folder holds. After a failed save that isn't known.
-type State { app: App, saved: Deck? }
+// `taken_in` is what the app's campaign was read from.
+type State { app: App, saved: Deck?, taken_in: Frozen<Sources> }
 
 fn State.save(edit self, path: Path) {
   // A save is skipped only if the folder has this copy already, and a failed one is never counted.
@@ -59,16 +60,30 @@ fn export_from_form(path: Path, edit state: State) -> Notice {
   // A long export holds up the timed save, and may outlast `time_to_stop`.
   claim before folder.export(_, _, _) { State.save called }
 
-  // What's exported has been read from the folder since the key was pressed.
-  claim before folder.export(_, supplied, _) {
-    last folder.load_campaign returned loaded and identical(loaded, supplied)
+  // What's exported has been read since the key was pressed, from files that the form had taken in.
+  claim before folder.export(_, exported, _) {
+    last folder.load_campaign returned loaded
+      and identical(exported, loaded.0)
+      and loaded.1 == (old state).taken_in.value
   }
+
+  // The form takes in all that was read, or keeps all that it had.
+  claim (state.taken_in == old state.taken_in
+      and identical(state.app.campaign, old state.app.campaign))
+    or (last folder.load_campaign returned loaded
+      and identical(state.app.campaign.value, loaded.0)
+      and state.taken_in.value == loaded.1)
 
   autosave(path, edit state)
-  totals = folder.export(path, state.app.campaign, state.app.deck()) catch e {
-    return Notice { text: e.message, is_bad: true }
+  (supplied, sources) = folder.load_campaign(path)
+  changed = sources.changed_since(state.taken_in)
+  if not changed.is_empty() {
+    state.app.take_in(supplied)
+    state.taken_in = Frozen.of(sources)
+    return Notice { text: folder.change_notice(changed), is_bad: true }
   }
 
+  totals = folder.export(path, supplied, state.app.deck())
   Notice { text: folder.export_notice(totals), is_bad: totals.reported > 0 }
 }
 
@@ -77,7 +92,9 @@ fn run_on_screen(path: Path, edit state: State) -> ui.Ending {
   (ending, received) = terminal.full_screen(time_to_stop, screen => with ScreenIo = screen.io() {
     ui.run(edit state, (edit draft, edit provider) => with ui.View = edit provider {
       if ui.is_pressed(:char('x'), mods: :ctrl, help: "export") {
-        draft.app.export_notice = export_from_form(path, edit draft)
+        draft.app.export_notice = export_from_form(path, edit draft) catch e {
+          Notice { text: e.message, is_bad: true }
+        }
       }
 
       view.show(edit draft.app)
@@ -95,7 +112,8 @@ fn run_on_screen(path: Path, edit state: State) -> ui.Ending {
 fn open_form(path: Path) -> u8 {
   _lock = folder.lock(path)
   saved = folder.load_deck(path).without_empty_wordings()
-  var state = State { app: App.new(folder.load_campaign(path), saved), saved }
+  (supplied, sources) = folder.load_campaign(path)
+  var state = State { app: App.new(supplied, saved), saved, taken_in: Frozen.of(sources) }
   ending = run_on_screen(path, edit state)
 
   state.save(path) catch e {
@@ -110,7 +128,8 @@ fn open_form(path: Path) -> u8 {
 }
 
 fn export_only(path: Path) -> u8 {
-  totals = folder.export(path, folder.load_campaign(path), folder.load_deck(path))
+  (supplied, _) = folder.load_campaign(path)
+  totals = folder.export(path, supplied, folder.load_deck(path))
   Console.print(folder.export_notice(totals))
   if totals.reported == 0 { 0 } else { 3 }
 }

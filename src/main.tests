@@ -359,6 +359,24 @@ test "Ctrl-X takes in none of the files while one is refused" with scenarios {
   })
 }
 
+test "new files bring their blanks and overflows, and my place in my wordings stays"
+    with scenarios {
+  with_sample(() => {
+    process = open_sample()
+    press(process, "\t\x15In \{city}\x1b[H", "Can't be measured")
+    correct_sample("widths.csv", "Sans Bold,I,278", "Sans Bold,I,60000")
+    correct_sample("spaces.csv", "Skyscraper", "Tower")
+    correct_sample("data.csv", "town,", "city,")
+    press(process, "\x18", "widths.csv, spaces.csv and data.csv changed")
+    expect saved_deck().headlines[1] == `In {city}`
+    for text in [`Blanks: {city} {product}`, "32 over", "Tower", "“In” is wider"] {
+      expect screen(process).contains(text)
+    }
+
+    press(process, "Sale ", `Sale In {city}`)
+  })
+}
+
 test "a file that's only saved again hasn't changed" with scenarios {
   with_sample(() => {
     process = open_sample()

@@ -43,6 +43,16 @@ test "a large campaign isn't called ready until its last row has been tried" {
   }
 }
 
+test "a large campaign that's taken in is tried from its first row to its last" {
+  var screen = Screen.new(sofa_deck()), supplied = sofa_campaign()
+  expect screen.press("").contains("1 of 6 versions not ready")
+  supplied.rows = [supplied.rows[2]] + List.filled(599, supplied.rows[0]) + [supplied.rows[2]]
+  screen.app.take_in(supplied)
+  expect screen.press("").contains("Trying every row… 83%")
+  screen.session.advance(1ms)
+  expect screen.press("").contains("2 of 1,202 versions not ready")
+}
+
 test "any keys and clicks work on a screen of any size" (choices: [u8; 20], columns: u8, rows: u8) {
   var screen = Screen.new(sofa_deck())
   screen.session.resize((Int(columns) / 2, Int(rows) / 6))
