@@ -26,19 +26,26 @@ pub fn excess(box: TextBox, lines: [Line]) -> Int {
 pub data Share { part: Int, whole: Int } where whole > 0
 
 pub fn share_of_line(box: TextBox, width: Int) -> Share {
+  claim never panics
+
   Share { part: width * box.type_size.units, whole: box.width.units * 1000 }
 }
 
 pub fn Share.exceeds(self, other: Share) -> Bool {
+  claim never panics
+
   i128(@part) * other.whole > i128(other.part) * @whole
 }
 
 // This is for showing, and is rounded up.
 pub fn percent_of_line(box: TextBox, width: Int) -> Int {
+  claim never panics
+
   (width * box.type_size.units).ceil_div(box.width.units * 10)
 }
 
 pub fn tenths_of_line(box: TextBox, width: Int) -> Int {
+  claim never panics
   claim (result - 1) * box.width.units * 100
     < width * box.type_size.units
     <= result * box.width.units * 100
