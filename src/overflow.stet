@@ -22,38 +22,40 @@ pub fn excess(box: TextBox, lines: [Line]) -> Int {
   total
 }
 
-// An exact fraction of a box's line, which lets boxes of any size be compared.
-pub data Share { part: Int, whole: Int } where whole > 0
+// An exact fraction of a box's line, which lets boxes of any size be compared. Its bounds follow
+// from those of Int and Length, and leave room to multiply any part by any whole.
+pub data Share { part: i128, whole: Int }
+  where -(1 << 90) <= part <= 1 << 90 and 0 < whole < 1 << 37
 
 pub fn share_of_line(box: TextBox, width: Int) -> Share {
   claim never panics
 
-  Share { part: width * box.type_size.units, whole: box.width.units * 1000 }
+  Share { part: i128(width) * box.type_size.units, whole: box.width.units * 1000 }
 }
 
 pub fn Share.exceeds(self, other: Share) -> Bool {
   claim never panics
 
-  i128(@part) * other.whole > i128(other.part) * @whole
+  @part * other.whole > other.part * @whole
 }
 
 // This is for showing, and is rounded up.
-pub fn percent_of_line(box: TextBox, width: Int) -> Int {
+pub fn percent_of_line(box: TextBox, width: Int) -> i128 {
   claim never panics
 
-  (width * box.type_size.units).ceil_div(box.width.units * 10)
+  (i128(width) * box.type_size.units).div_round(box.width.units * 10, :ceiling) else never
 }
 
-pub fn tenths_of_line(box: TextBox, width: Int) -> Int {
+pub fn tenths_of_line(box: TextBox, width: Int) -> i128 {
   claim never panics
   claim (result - 1) * box.width.units * 100
     < width * box.type_size.units
     <= result * box.width.units * 100
 
-  percent_of_line(box, width).ceil_div(10)
+  percent_of_line(box, width).div_round(10, :ceiling) else never
 }
 
-pub fn amount_text(tenths: Int) -> Text { "{tenths / 10}.{tenths % 10} lines over" }
+pub fn amount_text(tenths: i128) -> Text { "{tenths / 10}.{tenths % 10} lines over" }
 
 // Names the first thing that doesn't fit.
 fn describe(box: TextBox, text: [Letter], lines: [Line]) -> Text {

@@ -12,6 +12,12 @@ test "an overflow counts what's too wide and what's left over, and is rounded up
   expect amount(box_of(6, 1, type_size: 2), "abcd") == "0.4 lines over"
 }
 
+test "the largest overflows are still exact" {
+  (box, widest) = (box_of(0.01, 1, type_size: 1_000_000), Int.max_value())
+  expect amount_text(tenths_of_line(box, widest)) == "922337203685477580700000.0 lines over"
+  expect share_of_line(box, widest).exceeds(share_of_line(box, widest - 1))
+}
+
 test "an objection names the words that don't fit" {
   box = box_of(8, 2)
   expect objection(box, draft_of("Sale in Ely")) is none

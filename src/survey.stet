@@ -10,7 +10,7 @@ import ./versions
 import ./wording { Mistake }
 
 // `used` is the rank of the wording that the version gets instead, if any.
-pub data Overflow { space: Size, row: Size, share: Share, tenths: Int, used: Size? }
+pub data Overflow { space: Size, row: Size, share: Share, tenths: i128, used: Size? }
 
 // An overflow that leaves its box without a text is worse than any that doesn't.
 fn Overflow.is_worse_than(self, other: Overflow) -> Bool {

@@ -24,8 +24,8 @@ form.press("", "98302499999.0 lines over")
 
 set_box_width(0.01)
 form.press("\x18", "spaces.csv changed")
-form.press("\x12", "room for 3 lines")  # Ctrl-R
-form.press("\x18", "Wrote final.txt")
+form.press("\x12", "✗ Bus · Row 1: WWW")  # Ctrl-R
+form.press("\x18", "0 versions ready")
 form.quit()
 
 assert Path("final.txt").read_text(encoding="utf-8").endswith("=== 0 versions ready, 1 not ready\n")
