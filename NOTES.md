@@ -1,9 +1,7 @@
 # Notes
 
 ## Open questions
-- **May small print have fallbacks?** SPEC.md offers "shorter fallbacks", and also says that small print is never shortened. The second wins here: small print has one wording.
-- **What counts as a price?** SPEC.md doesn't say. Here it's the whole cell of a column with "price" in its name, and any amount in digits beside a symbol or a listed currency. So outside a price column, "five pounds", "£5 m", "Ksh 500", "49 :-", "2 for £5" and "£5 - £10" can break. The lists can grow, but each new word also holds text that isn't a price.
-- **Is final.txt for people only, and may they see every column?** Its titles have all of a row's cells, even those that no blank uses. Copy isn't quoted, so a line such as "=== SALE ===" looks like a title.
+None.
 
 ## What must always hold
 A *version* is one ad space filled from one row of the campaign's data.
@@ -19,7 +17,7 @@ A *version* is one ad space filled from one row of the campaign's data.
 9. An export is made only from the CSV files as they are when I ask for it, and only once the form has taken them in.
 
 ## Other rules
-- The headline and the body each have a box, and fall back independently.
+- The headline and the body each have a box, and fall back independently. Small print has one wording and no fallback.
 - Every box needs a text, so nothing is ready until the small print is written.
 - Only a wording that's too long falls back. A version that reaches an unknown blank, a stray brace, an empty cell or a letter with no width is reported. Copy can't have braces of its own.
 - Lines are filled from the top. Words aren't hyphenated or broken at hyphens, and there's no kerning.
@@ -35,4 +33,5 @@ A *version* is one ad space filled from one row of the campaign's data.
 - Empty wordings are skipped and aren't saved, so the ones after them have moved up at the next start.
 - copy.json is read once, when the form opens, and only one form can have a folder open. final.txt changes only at an export.
 - A CSV file has changed if its bytes have, even if that's only its line endings. When new files are taken in, the review stays as far down its list, or goes to the last version if there are now too few.
+- Copy isn't quoted in final.txt, so a line such as "=== SALE ===" looks like a title.
 - If the copy can't be saved, the form says so and keeps trying. At the end it's printed instead, and the exit code is 1.

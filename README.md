@@ -22,12 +22,14 @@ Two of the sample's 32 versions aren't ready. Press Shift-Tab to see why, and re
 Above each wording are the numbers of versions in which it's **used**, is **over** its box, or is **faulty**, which means that it can't be measured.
 
 ## Prices and line breaks
+A price is the whole cell of a column with "price" in its name, or an amount in digits beside a currency symbol or a listed currency. So outside a price column, `five pounds`, `£5 m`, `Ksh 500` and `2 for £5` can break. To keep such a phrase whole, put it in a price column and use its blank. Or write it with no-break spaces, and give `U+00A0` a width for each font in widths.csv.
+
 A price is kept on one line, even if you force a break inside it, as with `5` above `€`. But once the blanks are filled, your break is kept if the line below it begins with a digit, or with a currency and then its number, as in `€ 799` or `CHF 799`. There's one exception: a currency symbol with no amount of its own is joined to a digit below it. So `Only £` above `5` is joined, and `499 €` above `429 €` isn't.
 
 That has a limit: if you force a break between `EUR` and `5`, or between `1` and `299 €`, you're believed, and the price is split.
 
 ## A campaign's folder
-You supply three CSV files in UTF-8. sample/ has one of each.
+You supply three CSV files in UTF-8. sample/ has one of each. A file that's a link out of the folder is refused.
 
 - **widths.csv** has `font,letter,width`. A width is a whole number of thousandths of the type size. A letter is written as itself, as `space`, or as a code such as `U+00A0`.
 - **spaces.csv** has `space,part,font,size,width,lines`, with a row for each space's `headline`, `body` and `small print`. The type's size and the box's width are in the same unit, such as points. A space with no headline or no body gives it 0 lines.
@@ -48,6 +50,8 @@ final.txt has every space for every row, either as its final lines or with the r
 
     === Phone banner · Row 5: Newcastle upon Tyne · bookcase · £89.99
     !!! NOT READY. Small print: needs 2 lines and has 1, so there's no room for “last.”
+
+final.txt is for people to read. **Its titles show every column of data.csv, even those that no blank uses,** so leave out of that file anything that designers shouldn't see.
 
 `--export` exits with 0 if all versions are ready, 3 if some aren't, and 1 if it couldn't write the file.
 
@@ -73,5 +77,5 @@ The proofs don't rule out a panic, which ends an export and leaves the earlier f
 - Which characters are digits and currency symbols, and which words are listed currencies. So are other shapes of price, such as `5,- €/month`, `kr. 49`, `5 million euros`, `US $5` and `19 €99`. Every listed currency is tried with a dozen kinds of amount.
 - Whether a forced break is kept beside other shapes, as it is below `5,- €` and above `US$ 5`, and isn't between `5` and `€ for 2`.
 - Getting the designers' text into final.txt, and the wording of its titles, reasons and last line. The export is compared with two independent models, and is all or nothing through crashes and disk faults.
-- Drawing the screens, their counts, and that the form goes on until it has tried every row.
+- Drawing the screens, their counts, and that the form goes on until it has tried every row. It opens on a cell of 1,500,000 letters in the largest type.
 - That your copy is saved as you type and at the end, and survives crashes and disk faults.
