@@ -15,12 +15,20 @@ A *version* is one ad space filled from one row of the campaign's data.
 7. My forced line breaks are kept, except inside a price. One above a number is kept, unless it parts a bare currency symbol from its amount.
 8. The panel never hides an overflow behind a milder one.
 9. An export is made only from the CSV files as they are when I ask for it, and only once the form has taken them in.
+10. Of the allowed ways to break a wording that fit its box, the designers get the best by my order.
+11. Nicer breaks never cost a version its wording: one is too long only if no allowed breaks make it fit.
 
 ## Other rules
 - The headline and the body each have a box, and fall back independently. Small print has one wording and no fallback.
 - Every box needs a text, so nothing is ready until the small print is written.
 - Only a wording that's too long falls back. A version that reaches an unknown blank, a stray brace, an empty cell or a letter with no width is reported. Copy can't have braces of its own.
-- Lines are filled from the top. Words aren't hyphenated or broken at hyphens, and there's no kerning.
+- A headline's order is: the fewest breaks at hyphens, the fewest at spaces inside cells, the fewest lines, and the smallest sum of the squares of their widths. A body's or small print's is: the fewest breaks at hyphens, the fewest lines, the fewest breaks inside cells, and no lone last word. After that it's the longest first line, then the longest second, and so on.
+- Of two lines from the same start, the longer is the one with more letters, even if those have no width.
+- In a headline or a body, a word that's too wide for the box by itself may break after a `-` between two letters, unless it has any of a price cell or is held to another word by a price or a tie. No hyphen is ever added, and there's no kerning.
+- A letter beside a hyphen may be of any script, and its accent may be a separate character. No other dash counts as a hyphen.
+- An overflow is measured with lines filled from the top, using the breaks at hyphens too.
+- A tie is U+00A0, and is as wide as a space unless widths.csv gives it a width. A line doesn't break at U+2007 or U+202F either, but they aren't ties: they have no mark, need their own widths, and don't stop an overlong word beside them from breaking.
+- A ready version is awkward if it breaks at a hyphen, splits a cell in its headline, or has a lone last word in its body or small print. A last line such as "2 for £150" has a space in it, so it isn't a lone word.
 - Runs of spaces become one, and empty lines are dropped. A line break in a cell is a space, and so is a word processor's soft return (U+000B or U+2028) in a wording.
 - Outside a price column, an amount stays with a currency symbol, a currency code or a common name (src/prices.stet lists them), a word such as "million", and its own groups of digits. A symbol that touches a later number belongs to that one, as in "2 £5 vouchers", and takes no second currency before it but a code, as in "CAD $5". Punctuation around the price doesn't matter, and an abbreviation that's listed with a full stop may do without it.
 - A price also stays with its country or its cents, as in "US $5", "5 Swiss francs", "19 €99" and "5 pounds 50", unless a line break is forced there.
