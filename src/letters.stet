@@ -1,5 +1,8 @@
 // Text that knows where its lines may break.
 
+// The no-break space with which the copywriter holds two words together.
+pub const tie: Char = '\u{a0}'
+
 pub type Letter =
   | fixed(Char)   // A line never breaks here. The spaces inside a price are fixed too.
   | priced(Char)  // Nor here, in a price column's cell.

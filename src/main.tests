@@ -461,7 +461,7 @@ test "Ctrl-X exports the files as they are, once it has taken them in" (steps: [
 
 test "a phrase that's typed with no-break spaces is kept whole" with scenarios {
   with_sample(() => {
-    write_file("sale/widths.csv", sample_text("widths.csv") + "Sans Bold,U+00A0,278\n")
+    write_file("sale/widths.csv", sample_text("widths.csv") + each("", "Sans Bold,U+00A0,278\n"))
     press(open_sample(), "\x15Only five\u{a0}pounds\x18", "Wrote final.txt")
     expect exported_headline("Skyscraper") == "Headline\nOnly\nfive\u{a0}pounds"
   })

@@ -102,7 +102,7 @@ fn read_fonts(text: Str) -> Map<Text, Frozen<Font>> {
       else fail BadRow { reason: "the width must be a whole number from 0 to 65535" }
 
     edit font = by_name.get_or_insert(name, Font.new(name))
-    if font.width(char) is some(earlier) and earlier != width {
+    if font.listed_width(char) is some(earlier) and earlier != width {
       fail BadRow { reason: "this letter already has a width of {earlier} in {name}" }
     }
 

@@ -154,3 +154,8 @@ test "each box gets its own sizes and font, whatever the order of the rows" (
     expect box.font.width('a') is none
   }
 }
+
+test "a tie's own width counts, whether it's listed before the space's or after" {
+  rows = each("Sans,space,278\nSans,U+00A0,100", "Sans,\u{a0},100\nSans,space,278")
+  expect read_fonts("font,letter,width\n{rows}")["Sans"].width('\u{a0}') == 100
+}
