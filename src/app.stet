@@ -1,4 +1,5 @@
 // The state of the form, and what the copywriter can do to it. It knows nothing of the screen.
+import extra/tui { Editor }
 import ./campaign { Campaign }
 import ./deck { Deck, Field }
 import ./survey { Overflow, SpaceOverflows, Survey }
@@ -14,6 +15,7 @@ pub type App {
   pub readonly campaign: Frozen<Campaign>,
   pub readonly survey: Survey,
   pub active: Field = Field { part: :headline },
+  pub editors: Map<Field, Editor> = Map(),  // Each has its field's cursor, and what can be undone.
   pub is_reviewing: Bool = false,
   pub selected_version: Size = 0,
   pub export_notice: Notice? = none,  // It lasts until the deck changes.

@@ -3,12 +3,10 @@ import extra/term_ui as ui
 import extra/tui { Run }
 import ./app { App }
 import ./campaign { Part }
+import ./copy_input
 import ./deck { Field }
 import ./styles
 import ./survey { Tally }
-
-// A longer text scrolls inside its field.
-const max_field_rows = 6
 
 pub fn show(edit app: App) {
   // These come first, or the arrows would only scroll.
@@ -68,10 +66,8 @@ fn show_field(edit app: App, field: Field) {
 
   ui.row(padding: (2, 0), () => {
     var text = app.deck().text(field)
-    if ui.text_input(name, edit text, placeholder: hint(field), max_rows: max_field_rows) {
-      move_focus(app, 1)
-    }
-
+    edit editor = app.editors.get_or_insert(field, tui.Editor.new([]))
+    if copy_input.show(name, edit text, edit editor, hint(field)) { move_focus(app, 1) }
     if text != app.deck().text(field) { app.write(field, text) }
   })
 }

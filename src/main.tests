@@ -466,3 +466,32 @@ test "a phrase that's typed with no-break spaces is kept whole" with scenarios {
     expect exported_headline("Skyscraper") == "Headline\nOnly\nfive\u{a0}pounds"
   })
 }
+
+test "a tie that's typed with Ctrl-T is exported, saved and shown again" with scenarios {
+  with_sample(() => {
+    process = open_sample()
+    for help in ["ctrl+t tie", "ctrl+x export", "ctrl+r review versions", "ctrl+q quit"] {
+      expect screen(process).contains(help)
+    }
+
+    press(process, "\x15Get free delivery now\x18", "Wrote final.txt")
+    expect exported_headline("Skyscraper") == "Headline\nGet free\ndelivery now"
+
+    press(process, "\x15Get free\x14delivery now", "Get free‿delivery now")
+    press(process, "\x18", "Wrote final.txt")
+    expect exported_headline("Skyscraper") == "Headline\nGet\nfree\u{a0}delivery\nnow"
+
+    process.type_text("\x11")
+    expect process.wait_for_exit(1s) == 0
+    expect saved_deck().headlines[0] == "Get free\u{a0}delivery now"
+    expect screen(open_sample()).contains("Get free‿delivery now")
+  })
+}
+
+test "tied words that are too wide are over, and not faulty" with scenarios {
+  with_sample(() => {
+    process = open_sample()
+    press(process, "\x15Winter\x14sale\x14now on", "Winter‿sale‿now on")
+    expect screen(process).contains("24 used  8 over") and not screen(process).contains("faulty")
+  })
+}

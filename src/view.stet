@@ -29,7 +29,10 @@ fn show_writing(edit app: App) {
 
   blanks = app.campaign.columns.filter(name => not name.is_empty()).map(name => "\{{name}}")
   ui.column(height: :at_most(2), () => ui.text("Blanks: {blanks.join(" ")}", style: styles.muted))
-  if ui.is_pressed(:char('r'), mods: :ctrl, help: "review versions") { app.is_reviewing = true }
+  if ui.is_pressed(:char('r'), mods: :ctrl, help: "review versions") {
+    app.is_reviewing = true
+    app.editors.clear()
+  }
 }
 
 fn title_bar(app: App) {

@@ -58,7 +58,8 @@ test "any keys and clicks work on a screen of any size" (choices: [u8; 20], colu
   screen.session.resize((Int(columns) / 2, Int(rows) / 6))
   _ = screen.press("")
   for choice in choices {
-    events = screen.session.active_events()
+    // The session doesn't know which keys a field's editor takes.
+    events = screen.session.active_events() + [:key(:char('a'), :plain), :key(:backspace, :plain)]
     screen.session.send_event(events[choice % events.size])
     _ = screen.press("")
     expect screen.app.deck().fields().has(screen.app.active)
