@@ -1,9 +1,11 @@
 // The box that holds one text in an ad, and the choice of a wording that fits it.
+import ./campaign { Part }
 import ./fonts { Font }
+import ./hyphens
 import ./letters { Letter, text_of }
 import ./spacing
 import ./wording { Mistake, Row, Wording }
-import ./wrap { Line }
+import ./wrap { Line, Measured }
 
 pub type Hundredths = Decimal(2)
 
@@ -16,6 +18,12 @@ pub data TextBox { font: Frozen<Font>, type_size: Length, width: Length, max_lin
 
 // The box's width in the font's units.
 pub fn TextBox.room(self) -> Int { @width.units * 1000 / @type_size.units }
+
+pub fn TextBox.measure(self, part: Part, text: [Letter]) -> Measured {
+  widths = @font.measure(text)
+  if part is :small_print { return Measured { text, widths } }
+  Measured { text: hyphens.allow_breaks(text, widths, @room()), widths }
+}
 
 // One wording, filled in from one row.
 pub type Draft = empty | ready(List<Letter>) | mistaken(Mistake)
@@ -34,14 +42,14 @@ pub fn Draft.of(source: Str, columns: [Text], row: Row) -> Draft {
 // How one draft fares in one box.
 pub type Trial = empty | fits(List<Line>) | overflows(List<Line>) | mistaken(Mistake)
 
-pub fn TextBox.try_draft(self, draft: Draft) -> Trial {
+pub fn TextBox.try_draft(self, part: Part, draft: Draft) -> Trial {
   claim (result is :empty) == (draft is :empty)
   claim (result is :fits(_) | :overflows(_))
     == (draft is :ready(text) and every letter in text { @font.width(letter.char()) is not none })
   claim if result is :fits(lines) | :overflows(lines) {
     draft is :ready(text)
-      and @font.measure(text) returns widths
-      and lines == wrap.wrap(text, widths, @room())
+      and @measure(part, text) returns measured
+      and lines == wrap.wrap(measured.text, measured.widths, @room())
       and (result is :fits(_))
         == (lines.size <= @max_lines
           and every line in lines { line.width * @type_size.units <= @width.units * 1000 })
@@ -51,9 +59,9 @@ pub fn TextBox.try_draft(self, draft: Draft) -> Trial {
     :empty => :empty
     :mistaken(mistake) => :mistaken(mistake)
     :ready(text) => {
-      widths = @font.measure(text) catch e { return :mistaken(:no_width(e.char)) }
+      measured = @measure(part, text) catch e { return :mistaken(:no_width(e.char)) }
       room = @room()
-      lines = wrap.wrap(text, widths, room)
+      lines = wrap.wrap(measured.text, measured.widths, room)
       fits = lines.size <= @max_lines and lines.all(line => line.width <= room)
       if fits { :fits(lines) } else { :overflows(lines) }
     }
@@ -87,7 +95,8 @@ pub spec fn fits_across(line: [Char], box: TextBox) -> Bool {
       <= box.width.units * 1000
 }
 
-// The lines are the whole text. It's broken only at gaps, and at every one of its line breaks.
+// The lines are the whole text. It's broken only at gaps and marked hyphens, and at every one of
+// its line breaks.
 pub spec fn spells_out(lines: [Text], text: [Letter]) -> Bool {
   decreases lines.size
 
@@ -99,10 +108,17 @@ pub spec fn spells_out(lines: [Text], text: [Letter]) -> Bool {
     and if lines.size == 1 {
       chars.size == text.size
     } else {
-      chars.size < text.size
-        and text[chars.size] is :space | :line_break
-        and spells_out(lines[1..], text[chars.size + 1..])
+      chars.size < text.size and match text[chars.size] {
+        :space | :line_break => spells_out(lines[1..], text[chars.size + 1..])
+        :after_hyphen(_) => spells_out(lines[1..], text[chars.size..])
+        :fixed(_) | :priced(_) => false
+      }
     }
+}
+
+// The lines are the whole text, broken only where this box may break it.
+pub spec fn is_setting(lines: [Text], text: [Letter], box: TextBox, part: Part) -> Bool {
+  box.measure(part, text) returns measured and spells_out(lines, measured.text)
 }
 
 fn line_texts(text: [Letter], lines: [Line]) -> List<Text> {
@@ -114,24 +130,28 @@ fn line_texts(text: [Letter], lines: [Line]) -> List<Text> {
   lines.map(line => text_of(text[line.start..line.end]))
 }
 
-pub fn TextBox.trials(self, drafts: [Draft]) -> List<Trial> {
-  claim result.size == drafts.size and every at, draft in drafts { result[at] == @try_draft(draft) }
+pub fn TextBox.trials(self, part: Part, drafts: [Draft]) -> List<Trial> {
+  claim result.size == drafts.size
+    and every at, draft in drafts { result[at] == @try_draft(part, draft) }
 
-  drafts.map(draft => @try_draft(draft))
+  drafts.map(draft => @try_draft(part, draft))
 }
 
-pub fn TextBox.place(self, drafts: [Draft]) -> Placed? {
-  claim result?.rank == chosen(@trials(drafts))
+pub fn TextBox.place(self, part: Part, drafts: [Draft]) -> Placed? {
+  claim result?.rank == chosen(@trials(part, drafts))
   claim if result is some(placed) { fits_in(placed.lines, self) }
   claim if result is some(placed) {
-    drafts.get(placed.rank) is some(:ready(text)) and spells_out(placed.lines, text)
+    drafts.get(placed.rank) is some(:ready(text)) and is_setting(placed.lines, text, self, part)
   }
 
-  trials = @trials(drafts)
+  trials = @trials(part, drafts)
   rank = try chosen(trials)
   (:ready(text), :fits(lines)) = (drafts[rank], trials[rank]) else panic("the chosen draft fits")
   texts = line_texts(text, lines)
-  proof if @font.measure(text) returns widths { rest_is_spelled_out(text, widths, lines, texts, 0) }
+  proof if @measure(part, text) returns measured {
+    rest_is_spelled_out(measured.text, measured.widths, lines, texts, 0)
+  }
+
   Placed { rank, lines: texts }
 }
 

@@ -1,6 +1,6 @@
 import ./samples { box_of, draft_of }
 
-fn placed(box: TextBox, sources: [Str]) -> Placed? { box.place(sources.map(draft_of)) }
+fn placed(box: TextBox, sources: [Str]) -> Placed? { box.place(:headline, sources.map(draft_of)) }
 
 test "the first wording that fits is chosen, even if a later one is longer" {
   sources = ["our big winter sale", "sale", "big sale"]

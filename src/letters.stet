@@ -4,10 +4,11 @@
 pub const tie: Char = '\u{a0}'
 
 pub type Letter =
-  | fixed(Char)   // A line never breaks here. The spaces inside a price are fixed too.
-  | priced(Char)  // Nor here, in a price column's cell.
-  | space         // A line may break here.
-  | line_break    // The copywriter asked for a new line here.
+  | fixed(Char)         // A line never breaks here. The spaces inside a price are fixed too.
+  | priced(Char)        // Nor here, in a price column's cell.
+  | after_hyphen(Char)  // A line may start here, in a word that's too wide for its box.
+  | space               // A line may break here.
+  | line_break          // The copywriter asked for a new line here.
 
 pub fn Letter.of(char: Char) -> Letter {
   claim result.char() == if char == '\n' { ' ' } else { char }
@@ -20,10 +21,13 @@ pub fn Letter.of(char: Char) -> Letter {
 }
 
 pub fn Letter.char(self) -> Char {
-  if self is :fixed(char) | :priced(char) { char } else { ' ' }
+  if self is :fixed(char) | :priced(char) | :after_hyphen(char) { char } else { ' ' }
 }
 
 pub fn Letter.is_gap(self) -> Bool { self is :space | :line_break }
+
+// Unlike a gap, this includes a tie and a space inside a price.
+pub fn Letter.is_white(self) -> Bool { @char().is_space() }
 
 pub fn text_from(chars: [Char]) -> Text {
   claim result.chars.remaining() == chars

@@ -1,5 +1,6 @@
 // Measures and describes what falls outside a box.
 import ./boxes { Draft, TextBox, Trial }
+import ./campaign { Part }
 import ./letters { Letter, text_of }
 import ./wrap { Line }
 
@@ -75,8 +76,8 @@ pub fn deciding_rank(trials: [Trial]) -> Size? {
 }
 
 // Says why a draft can't be used in a box, or returns none if it can.
-pub fn objection(box: TextBox, draft: Draft) -> Text? {
-  match box.try_draft(draft) {
+pub fn objection(box: TextBox, part: Part, draft: Draft) -> Text? {
+  match box.try_draft(part, draft) {
     :fits(_) => none
     :empty => "nothing is written yet"
     :mistaken(mistake) => mistake.message()

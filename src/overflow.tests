@@ -1,7 +1,7 @@
 import ./samples { box_of, draft_of }
 
 fn amount(box: TextBox, source: Str) -> Text {
-  :overflows(lines) = box.try_draft(draft_of(source)) else return "none"
+  :overflows(lines) = box.try_draft(:body, draft_of(source)) else return "none"
   amount_text(tenths_of_line(box, excess(box, lines)))
 }
 
@@ -20,9 +20,10 @@ test "the largest overflows are still exact" {
 
 test "an objection names the words that don't fit" {
   box = box_of(8, 2)
-  expect objection(box, draft_of("Sale in Ely")) is none
-  expect objection(box, draft_of("In Wolverhampton")) == "“Wolverhampton” is wider than the box"
-  expect objection(box, draft_of("Big sale in Ely all this week"))
+  expect objection(box, :body, draft_of("Sale in Ely")) is none
+  expect objection(box, :body, draft_of("In Wolverhampton"))
+    == "“Wolverhampton” is wider than the box"
+  expect objection(box, :body, draft_of("Big sale in Ely all this week"))
     == "needs 4 lines and has 2, so there's no room for “all this week”"
 }
 
@@ -31,4 +32,14 @@ test "a box is settled by its choice, its mistake or its last resort" {
   expect deciding_rank([:mistaken(:stray_brace), :fits([])]) == 0
   expect deciding_rank([:overflows([]), :overflows([]), :empty]) == 1
   expect deciding_rank([:empty]) is none
+}
+
+test "an overflow's lines are filled from the top, with the breaks at hyphens" {
+  town = "In Ashby-de-la-Zouch"
+  expect amount(box_of(10, 2), town) == "0.5 lines over"
+  expect objection(box_of(10, 2), :headline, draft_of(town))
+    == "needs 3 lines and has 2, so there's no room for “Zouch”"
+  expect objection(box_of(5, 9), :body, draft_of(town)) == "“Ashby-” is wider than the box"
+  expect objection(box_of(10, 9), :small_print, draft_of(town))
+    == "“Ashby-de-la-Zouch” is wider than the box"
 }

@@ -48,7 +48,7 @@ fn preview(app: App, version: Size) {
 fn show_box(app: App, row: Size, part: Part, box: TextBox) {
   drafts =
     versions.drafts_of(app.deck().wordings(part), app.campaign.columns, app.campaign.rows[row])
-  trials = box.trials(drafts)
+  trials = box.trials(part, drafts)
   rank = overflow.deciding_rank(trials) else 0  // If nothing is written, the first field says so.
 
   title =
@@ -58,7 +58,7 @@ fn show_box(app: App, row: Size, part: Part, box: TextBox) {
     show_lines(box, text, lines)
   }
 
-  if overflow.objection(box, drafts[rank]) is some(reason) {
+  if overflow.objection(box, part, drafts[rank]) is some(reason) {
     ui.text("✗ {reason}", style: styles.bad)
   }
 }

@@ -88,5 +88,5 @@ fn show_overflows(app: App, found: SpaceOverflows) {
 fn objection(app: App, found: Overflow) -> Text {
   box = app.campaign.spaces[found.space].box(app.active.part) else panic("only a box can overflow")
   draft = Draft.of(app.deck().text(app.active), app.campaign.columns, app.campaign.rows[found.row])
-  overflow.objection(box, draft) else panic("the survey is of the current deck")
+  overflow.objection(box, app.active.part, draft) else panic("the survey is of the current deck")
 }

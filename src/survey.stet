@@ -140,7 +140,7 @@ fn PartTally.add_row(
     }
 
     box = space.box(part) else continue
-    if not @add(box, box.trials(drafts), at, row) { is_reported[at] = true }
+    if not @add(box, box.trials(part, drafts), at, row) { is_reported[at] = true }
   }
 }
 

@@ -45,7 +45,7 @@ pub spec fn occurs(
   row = supplied.rows.get(found.row) else return false
   space = supplied.spaces.get(found.space) else return false
   box = space.box(part) else return false
-  trials = box.trials(versions.drafts_of(written.wordings(part), supplied.columns, row))
+  trials = box.trials(part, versions.drafts_of(written.wordings(part), supplied.columns, row))
   describes(found, box, trials, rank)
 }
 

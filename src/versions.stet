@@ -1,5 +1,5 @@
 // A version is one ad space, filled from one row of data.
-import ./boxes { Draft, Placed, TextBox, fits_in, spells_out }
+import ./boxes { Draft, Placed, TextBox, fits_in, is_setting }
 import ./campaign { Campaign, Part, Space }
 import ./deck { Deck }
 import ./overflow
@@ -49,38 +49,38 @@ pub fn wording_title(part: Part, rank: Size) -> Text {
 }
 
 // The lines fit the box, and are one of the drafts in full.
-spec fn is_from(placed: Placed, drafts: [Draft], box: TextBox) -> Bool {
+spec fn is_from(placed: Placed, drafts: [Draft], box: TextBox, part: Part) -> Bool {
   fits_in(placed.lines, box)
     and drafts.get(placed.rank) is some(:ready(text))
-    and spells_out(placed.lines, text)
+    and is_setting(placed.lines, text, box, part)
 }
 
 fn Drafts.ad(self, space: Space) -> Ad? {
   claim if result is some(ad) {
     every part: Part {
       match space.box(part) {
-        some(box) => ad.placed(part) is some(placed) and is_from(placed, @of(part), box)
+        some(box) => ad.placed(part) is some(placed) and is_from(placed, @of(part), box, part)
         none => ad.placed(part) is none
       }
     }
   }
 
   Ad {
-    headline: if space.headline is some(box) { try box.place(@headlines) } else { none },
-    body: if space.body is some(box) { try box.place(@bodies) } else { none },
-    small_print: try space.small_print.place(@small_print),
+    headline: if space.headline is some(box) { try box.place(:headline, @headlines) } else { none },
+    body: if space.body is some(box) { try box.place(:body, @bodies) } else { none },
+    small_print: try space.small_print.place(:small_print, @small_print),
   }
 }
 
 fn Drafts.problem(self, space: Space, part: Part) -> Text? {
   claim (result is not none)
-    == (space.box(part) is some(box) and boxes.chosen(box.trials(@of(part))) is none)
+    == (space.box(part) is some(box) and boxes.chosen(box.trials(part, @of(part))) is none)
 
   box = try space.box(part)
   drafts = @of(part)
-  rank =
-    overflow.deciding_rank(box.trials(drafts)) else return "{part.title}: nothing is written yet"
-  "{wording_title(part, rank)}: {try overflow.objection(box, drafts[rank])}"
+  rank = overflow.deciding_rank(box.trials(part, drafts))
+    else return "{part.title}: nothing is written yet"
+  "{wording_title(part, rank)}: {try overflow.objection(box, part, drafts[rank])}"
 }
 
 // The lines fit the box, and are this wording in full, with its blanks filled from the row.
@@ -90,18 +90,23 @@ pub spec fn is_final_text(
   columns: [Text],
   row: Row,
   box: TextBox,
+  part: Part,
 ) -> Bool {
-  fits_in(lines, box) and Draft.of(source, columns, row) is :ready(text) and spells_out(lines, text)
+  fits_in(lines, box)
+    and Draft.of(source, columns, row) is :ready(text)
+    and is_setting(lines, text, box, part)
 }
 
 // Each of the space's boxes has a final text, and the ad has no other.
 pub spec fn is_complete(ad: Ad, written: Deck, columns: [Text], row: Row, space: Space) -> Bool {
-  is_final_text(ad.small_print.lines, written.small_print, columns, row, space.small_print)
+  is_final_text(
+    ad.small_print.lines, written.small_print, columns, row, space.small_print, :small_print,
+  )
     and every part: Part {
       match space.box(part) {
         some(box) => ad.placed(part) is some(placed)
           and written.wordings(part).get(placed.rank) is some(source)
-          and is_final_text(placed.lines, source, columns, row, box)
+          and is_final_text(placed.lines, source, columns, row, box, part)
         none => ad.placed(part) is none
       }
     }
@@ -109,7 +114,7 @@ pub spec fn is_complete(ad: Ad, written: Deck, columns: [Text], row: Row, space:
 
 pub spec fn choice(written: Deck, columns: [Text], row: Row, space: Space, part: Part) -> Placed? {
   box = try space.box(part)
-  box.place(drafts_of(written.wordings(part), columns, row))
+  box.place(part, drafts_of(written.wordings(part), columns, row))
 }
 
 // Returns the row's version for each space.

@@ -2,13 +2,33 @@
 import ./fonts { Width }
 import ./letters { Letter }
 
+// A text as one box may break it, and the width of each of its letters.
+pub data Measured { text: List<Letter>, widths: List<Width> } where text.size == widths.size
+
 // The letters in `start..end`. The gap at which a line breaks belongs to neither line.
 pub data Line { start: Size, end: Size, width: Int }
 
-// A line ends at a gap or at the end of the text, and doesn't run past a line break.
+// Where the line starts that's below one that ends at `end`. A break at a hyphen drops nothing.
+pub fn next_start(text: [Letter], end: Size) -> Size {
+  require end < text.size
+
+  if text[end].is_gap() { end + 1 } else { end }
+}
+
+// Whether a line from `start` may break just before the letter at `end`.
+pub fn may_break(text: [Letter], start: Size, end: Size) -> Bool {
+  require end < text.size
+
+  text[end].is_gap() or (text[end] is :after_hyphen(_) and start < end)
+}
+
+// A line ends at a gap, after a hyphen that may break or at the end of the text, and doesn't run
+// past a line break.
 pub spec fn may_be_line(text: [Letter], start: Int, end: Int) -> Bool {
   0 <= start <= end <= text.size
-    and (end == text.size or text[end] is :space | :line_break)
+    and (end == text.size
+      or text[end] is :space | :line_break
+      or (text[end] is :after_hyphen(_) and start < end))
     and every at in start..end { text[at] is not :line_break }
 }
 
@@ -18,13 +38,19 @@ pub spec fn is_line_of(line: Line, text: [Letter], widths: [Width]) -> Bool {
     and line.width == widths[line.start..line.end].sum()
 }
 
-// The lines hold the whole text in order, with nothing but one gap between each two.
+// Nothing but one gap is between the lines, or nothing at all after a hyphen.
+pub spec fn is_below(line: Line, above: Line, text: [Letter]) -> Bool {
+  text.get(above.end) is some(letter)
+    and line.start == if letter is :space | :line_break { above.end + 1 } else { above.end }
+}
+
+// The lines hold the whole text in order.
 pub spec fn is_wrapping(lines: [Line], text: [Letter], widths: [Width]) -> Bool {
   lines.size > 0
     and lines[0].start == 0
     and lines[lines.size - 1].end == text.size
     and every line in lines { is_line_of(line, text, widths) }
-    and every at in 1..lines.size { lines[at].start == lines[at - 1].end + 1 }
+    and every at in 1..lines.size { is_below(lines[at], lines[at - 1], text) }
 }
 
 // If any line from the same start fits, this one does too, and is at least as long.
@@ -36,7 +62,7 @@ pub spec fn is_fullest(line: Line, text: [Letter], widths: [Width], room: Int) -
   }
 }
 
-// Takes as many words as fit in `room`, or one if none does.
+// Takes as much as fits in `room`, or as little as it can if nothing does.
 fn next_line(text: [Letter], widths: [Width], start: Size, room: Int) -> Line {
   require start <= text.size, text.size == widths.size
   claim result.start == start and is_line_of(result, text, widths)
@@ -51,10 +77,10 @@ fn next_line(text: [Letter], widths: [Width], start: Size, room: Int) -> Line {
     }
 
     invariant every at in start..end {
-      if text[at].is_gap() { longest is some(line) and line.end >= at }
+      if may_break(text, start, at) { longest is some(line) and line.end >= at }
     }
 
-    if text[end].is_gap() {
+    if may_break(text, start, end) {
       line = Line { start, end, width }
       if width > room { return longest else line }
       if text[end] is :line_break { return line }
@@ -75,12 +101,16 @@ pub fn wrap(text: [Letter], widths: [Width], room: Int) -> List<Line> {
 
   var lines = List<Line>(), start: Size = 0
   loop {
-    invariant start == if lines.last() is some(last) { last.end + 1 } else { 0 }
+    invariant if lines.last() is some(last) {
+      last.end < text.size and start == next_start(text, last.end)
+    } else {
+      start == 0
+    }
 
     line = next_line(text, widths, start, room)
     lines.push(line)
     if line.end == text.size { return lines }
-    start = line.end + 1
+    start = next_start(text, line.end)
   }
 }
 
@@ -114,7 +144,7 @@ proof fn stays_ahead(
   decreases other.size - other_at
 
   (line, rival) = (lines[at], other[other_at])
-  if line.start > rival.end {
+  if other_at + 1 < other.size and line.start >= other[other_at + 1].start {
     stays_ahead(text, widths, room, lines, other, at, other_at + 1)
   } else {
     // The rest of the rival fits on this line, so this line reaches at least as far.

@@ -1,0 +1,72 @@
+// The owner's examples of line breaks, on the campaign in sample/.
+import json
+import ./app { App }
+import ./campaign { Campaign, Part }
+import ./deck { Deck, Field }
+import ./overflow
+import ./tables
+import ./versions
+
+const widths_csv: Str = embed "../sample/widths.csv"
+const spaces_csv: Str = embed "../sample/spaces.csv"
+const data_csv: Str = embed "../sample/data.csv"
+const copy_json: Str = embed "../sample/copy.json"
+
+const skyscraper = 2
+
+data Sample { supplied: Campaign, written: Deck }
+
+// `old_box` is replaced with `new_box` in spaces.csv.
+fn Sample.new(old_box: Str = "\n", new_box: Str = "\n") -> Sample {
+  Sample {
+    supplied: tables.read_campaign(widths_csv, spaces_csv.replace(old_box, new_box), data_csv),
+    written: json.decode_saved<Deck>(copy_json),
+  }
+}
+
+fn Sample.preferring(take self, part: Part, source: Str) -> Sample {
+  @written.write(Field { part }, source)
+  self
+}
+
+// The final lines with a / between each two, if the version is ready with the wording at `rank`.
+fn Sample.lines(self, space: Size, row_number: Size, part: Part, rank: Size = 0) -> Text? {
+  made = versions.of_row(@supplied, @written, @supplied.rows[row_number - 1])
+  :ready(ad) = made[space] else return none
+  placed = try ad.placed(part)
+  if placed.rank == rank { placed.lines.join(" / ") } else { none }
+}
+
+fn Sample.headline(take self, space: Size, source: Str, row_number: Size = 1) -> Text? {
+  @preferring(:headline, source).lines(space, row_number, :headline)
+}
+
+test "Ashby-de-la-Zouch gets a better headline by breaking at a hyphen" {
+  sample = Sample()
+  expect sample.lines(skyscraper, 6, :headline, 1)
+    == "New in Ashby- / de-la-Zouch: / the extending / dining table"
+
+  shown = App.new(sample.supplied, sample.written)
+  expect shown.survey.of(:headline).wordings.map(tally => tally.used) == [20, 4, 8, 0]
+
+  box = sample.supplied.spaces[skyscraper].headline else panic("the sample has it")
+  drafts =
+    versions.drafts_of(sample.written.headlines, sample.supplied.columns, sample.supplied.rows[5])
+  expect overflow.objection(box, :headline, drafts[0])
+    == "needs 5 lines and has 4, so there's no room for “here”"
+}
+
+test "a word that fits a line, a number and a price don't break at their hyphens" {
+  expect Sample("20,140,4", "20,140,2").headline(skyscraper, "Buy our well-made sofa") is none
+  expect Sample().headline(skyscraper, "0800-123-456-789") is none
+
+  var sample = Sample()
+  sample.supplied.rows[0].cells = ["Ely", "two-for-one-today", "two-for-one-today"]
+  expect sample.headline(skyscraper, `{price}`) is none
+  expect sample.headline(skyscraper, `{product}`) is not none
+}
+
+test "small print doesn't break at its hyphens" {
+  sample = Sample().preferring(:small_print, "Use code SAVE-MORE-ON-EVERY-SOFA-TODAY")
+  expect sample.lines(skyscraper, each(1..9), :small_print) is none
+}
