@@ -1,4 +1,5 @@
 // The box that holds one text in an ad, and the choice of a wording that fits it.
+import ./best_breaks
 import ./campaign { Part }
 import ./fonts { Font }
 import ./hyphens
@@ -39,20 +40,31 @@ pub fn Draft.of(source: Str, columns: [Text], row: Row) -> Draft {
   if text.is_empty() { :empty } else { :ready(text) }
 }
 
-// How one draft fares in one box.
-pub type Trial = empty | fits(List<Line>) | overflows(List<Line>) | mistaken(Mistake)
+// How one draft fares in one box. Filling lines from the top settles that, so the best breaks are
+// only looked for once a draft is chosen.
+pub type Trial = empty | fits(Measured) | overflows(List<Line>) | mistaken(Mistake)
+
+spec fn TextBox.is_verdict(self, trial: Trial, measured: Measured, lines: [Line]) -> Bool {
+  if @holds(lines) {
+    trial == :fits(measured)
+  } else {
+    trial is :overflows(shown) and shown == lines
+  }
+}
+
+spec fn TextBox.holds(self, lines: [Line]) -> Bool {
+  lines.size <= @max_lines
+    and every line in lines { line.width * @type_size.units <= @width.units * 1000 }
+}
 
 pub fn TextBox.try_draft(self, part: Part, draft: Draft) -> Trial {
   claim (result is :empty) == (draft is :empty)
   claim (result is :fits(_) | :overflows(_))
     == (draft is :ready(text) and every letter in text { @font.width(letter.char()) is not none })
-  claim if result is :fits(lines) | :overflows(lines) {
+  claim if result is :fits(_) | :overflows(_) {
     draft is :ready(text)
       and @measure(part, text) returns measured
-      and lines == wrap.wrap(measured.text, measured.widths, @room())
-      and (result is :fits(_))
-        == (lines.size <= @max_lines
-          and every line in lines { line.width * @type_size.units <= @width.units * 1000 })
+      and @is_verdict(result, measured, wrap.wrap(measured.text, measured.widths, @room()))
   }
 
   match draft {
@@ -63,7 +75,7 @@ pub fn TextBox.try_draft(self, part: Part, draft: Draft) -> Trial {
       room = @room()
       lines = wrap.wrap(measured.text, measured.widths, room)
       fits = lines.size <= @max_lines and lines.all(line => line.width <= room)
-      if fits { :fits(lines) } else { :overflows(lines) }
+      if fits { :fits(measured) } else { :overflows(lines) }
     }
   }
 }
@@ -109,7 +121,7 @@ pub spec fn spells_out(lines: [Text], text: [Letter]) -> Bool {
       chars.size == text.size
     } else {
       chars.size < text.size and match text[chars.size] {
-        :space | :line_break => spells_out(lines[1..], text[chars.size + 1..])
+        :space | :cell_space | :line_break => spells_out(lines[1..], text[chars.size + 1..])
         :after_hyphen(_) => spells_out(lines[1..], text[chars.size..])
         :fixed(_) | :priced(_) => false
       }
@@ -117,7 +129,7 @@ pub spec fn spells_out(lines: [Text], text: [Letter]) -> Bool {
 }
 
 // The lines are the whole text, broken only where this box may break it.
-pub spec fn is_setting(lines: [Text], text: [Letter], box: TextBox, part: Part) -> Bool {
+pub spec fn is_set_in(lines: [Text], text: [Letter], box: TextBox, part: Part) -> Bool {
   box.measure(part, text) returns measured and spells_out(lines, measured.text)
 }
 
@@ -137,21 +149,32 @@ pub fn TextBox.trials(self, part: Part, drafts: [Draft]) -> List<Trial> {
   drafts.map(draft => @try_draft(part, draft))
 }
 
+// The final lines of a text whose trial found that it fits.
+pub fn TextBox.best_lines(self, part: Part, measured: Measured) -> List<Line> {
+  job = best_breaks.Job {
+    part,
+    text: measured.text,
+    widths: measured.widths,
+    room: @room(),
+    max_lines: @max_lines,
+  }
+
+  job.best_lines() else panic("filling lines from the top is one way to fit")
+}
+
 pub fn TextBox.place(self, part: Part, drafts: [Draft]) -> Placed? {
   claim result?.rank == chosen(@trials(part, drafts))
   claim if result is some(placed) { fits_in(placed.lines, self) }
   claim if result is some(placed) {
-    drafts.get(placed.rank) is some(:ready(text)) and is_setting(placed.lines, text, self, part)
+    drafts.get(placed.rank) is some(:ready(text)) and is_set_in(placed.lines, text, self, part)
   }
 
   trials = @trials(part, drafts)
   rank = try chosen(trials)
-  (:ready(text), :fits(lines)) = (drafts[rank], trials[rank]) else panic("the chosen draft fits")
-  texts = line_texts(text, lines)
-  proof if @measure(part, text) returns measured {
-    rest_is_spelled_out(measured.text, measured.widths, lines, texts, 0)
-  }
-
+  :fits(measured) = trials[rank] else panic("the chosen draft fits")
+  lines = @best_lines(part, measured)
+  texts = line_texts(measured.text, lines)
+  proof rest_is_spelled_out(measured.text, measured.widths, lines, texts, 0)
   Placed { rank, lines: texts }
 }
 

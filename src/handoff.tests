@@ -15,8 +15,8 @@ test "the file has each version's lines, or why it isn't ready" {
   expect file_text(supplied, sofa_deck()) == """
     === Poster · Row 1: Ashby de la Zouch · £1 299
     --- Headline
-    Sofas in Ashby de la
-    Zouch
+    Sofas in
+    Ashby de la Zouch
     --- Body
     Take one home for
     £1 299
@@ -31,18 +31,21 @@ test "the file has each version's lines, or why it isn't ready" {
     """
 }
 
-// The model below is written from SPEC.md, and calls none of the program's code. It knows the
-// unbreakable words that each token stands for in each of two rows. A word that has to start a line
-// begins with a newline.
+// The model below is written from SPEC.md and NOTES.md, and calls none of the program's code. It
+// knows the words that each token stands for in each of two rows, where a price or a tied phrase is
+// one word. One that has to start a line begins with a newline, and one that continues a cell
+// with +.
 table Token   | source: Str  | first_row: Str | second_row: Str {
   narrow      | "ii"         | "ii"           | "ii"
   wide        | "WW"         | "WW"           | "WW"
-  town        | `{town}`     | "Ely"          | "St|Ives"
+  town        | `{town}`     | "Ely"          | "St|+Ives"
   price       | `{price}`    | "£9"           | "2 for £5"
   typed_price | "(5 €)"      | "(5 €)"        | "(5 €)"
   line_break  | "i \n\nW"    | "i|\nW"        | "i|\nW"
   two_prices  | "(9 €\n5 €)" | "(9 €|\n5 €)"  | "(9 €|\n5 €)"
   bare_symbol | "(£\n5)"     | "(£ 5)"        | "(£ 5)"
+  hyphenated  | "WW-i-WW"    | "WW-i-WW"      | "WW-i-WW"
+  tied        | "W-W\u{a0}i" | "W-W\u{a0}i"   | "W-W\u{a0}i"
 }
 
 type Phrase = List<Token> where 1 <= it.size <= 4
@@ -55,32 +58,85 @@ fn model_width(char: Char) -> Int {
   match char {
     'i' => 250
     'W' => 950
-    ' ' => 300
+    ' ' | '\u{a0}' => 300
     else => 500
   }
 }
 
-// Tries every way to break the words, with the longest first line first. The type size is 3.
-fn model_lines(words: [Text], width: Int, lines_left: Int) -> List<Text>? {
-  if words.is_empty() { return [] }
-  if lines_left == 0 { return none }
+// The type size is 3.
+fn model_fits(line: Str, shape: Shape) -> Bool {
+  line.char_list().sum(model_width) * 3 <= shape.width * 1000
+}
 
-  for count in reverse 1..words.size + 1 {
-    line = words[..count].join(" ").replace("\n", "")
-    if words[1..count].any(word => word.starts_with("\n")) { continue }
-    if line.char_list().sum(model_width) * 3 > width * 1000 { continue }
-    if model_lines(words[count..], width, lines_left - 1) is some(rest) { return [line] + rest }
+type Joint = space | in_cell | hyphen | forced
+
+// Part of a line or all of one, and what comes before it.
+data Chunk { joint: Joint, text: Text }
+
+fn model_chunks(word: Str, shape: Shape, title: Str) -> List<Chunk> {
+  joint: Joint = match word[0] {
+    '\n' => :forced
+    '+' => :in_cell
+    else => :space
   }
 
-  none
+  text = word.trim_prefix("\n").trim_prefix("+")
+  if title == "Small print" or text.contains("\u{a0}") or model_fits(text, shape) {
+    return [Chunk { joint, text }]
+  }
+
+  var chunks =
+    text.replace("-", "-|").split('|').map(piece => Chunk { joint: :hyphen, text: piece })
+  chunks[0].joint = joint
+  chunks
+}
+
+// Every way to break the chunks that fits, with the longest first line first.
+fn model_ways(chunks: [Chunk], shape: Shape, lines_left: Int) -> List<List<Chunk>> {
+  if chunks.is_empty() { return [[]] }
+  if lines_left == 0 { return [] }
+
+  var ways = List<List<Chunk>>()
+  for count in reverse 1..chunks.size + 1 {
+    var line = copy chunks[0]
+    for chunk in chunks[1..count] {
+      line.text.add(if chunk.joint is :hyphen { chunk.text } else { " {chunk.text}" })
+    }
+
+    if chunks[1..count].any(chunk => chunk.joint is :forced) { continue }
+    if not model_fits(line.text, shape) { continue }
+    for rest in model_ways(chunks[count..], shape, lines_left - 1) { ways.push([line] + rest) }
+  }
+
+  ways
+}
+
+fn model_order(title: Str, lines: [Chunk]) -> (Int, Int, Int, Int) {
+  hyphens = lines.count(line => line.joint is :hyphen)
+  splits = lines.count(line => line.joint is :in_cell)
+  if title == "Headline" {
+    return (
+      hyphens,
+      splits,
+      lines.size,
+      lines.sum(line => line.text.char_list().sum(model_width).pow(2)),
+    )
+  }
+
+  last = lines[lines.size - 1]
+  is_lone = lines.size > 1
+    and last.joint is not :forced
+    and not last.text.chars.any(char => char is ' ' | '\u{a0}')
+  (hyphens, lines.size, splits, Int(is_lone))
 }
 
 fn model_part(title: Str, phrases: [Phrase], row: Int, shape: Shape) -> Text? {
   for rank, phrase in phrases {
     filled =
       phrase.map(token => if row == 0 { token.first_row } else { token.second_row }).join("|")
-    lines =
-      model_lines(filled.split('|').map(word => "{word}"), shape.width, shape.lines) else continue
+    chunks = filled.split('|').list().flat_map(word => model_chunks(word, shape, title))
+    ways = model_ways(chunks, shape, shape.lines).sorted_by(way => model_order(title, way))
+    lines = (ways.first() else continue).map(line => line.text)
     heading = if rank == 0 { "{title}" } else { "{title} fallback {rank}" }
     return "--- {heading}\n{lines.join("\n")}"
   }
@@ -90,7 +146,7 @@ fn model_part(title: Str, phrases: [Phrase], row: Int, shape: Shape) -> Text? {
 
 fn real_box(shape: Shape) -> boxes.TextBox {
   var font = fonts.Font.new("Sans")
-  for char in "iW ElyStIves£€259for()".chars { font.set_width(char, u16(model_width(char))) }
+  for char in "iW ElyStIves£€259for()-".chars { font.set_width(char, u16(model_width(char))) }
   width = boxes.Hundredths.units(shape.width * 100)
   boxes.TextBox { font: Frozen.of(font), type_size: 3, width, max_lines: shape.lines }
 }

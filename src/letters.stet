@@ -8,6 +8,7 @@ pub type Letter =
   | priced(Char)        // Nor here, in a price column's cell.
   | after_hyphen(Char)  // A line may start here, in a word that's too wide for its box.
   | space               // A line may break here.
+  | cell_space          // Or here, but it would split a blank's cell.
   | line_break          // The copywriter asked for a new line here.
 
 pub fn Letter.of(char: Char) -> Letter {
@@ -24,7 +25,7 @@ pub fn Letter.char(self) -> Char {
   if self is :fixed(char) | :priced(char) | :after_hyphen(char) { char } else { ' ' }
 }
 
-pub fn Letter.is_gap(self) -> Bool { self is :space | :line_break }
+pub fn Letter.is_gap(self) -> Bool { self is :space | :cell_space | :line_break }
 
 // Unlike a gap, this includes a tie and a space inside a price.
 pub fn Letter.is_white(self) -> Bool { @char().is_space() }

@@ -355,7 +355,7 @@ test "Ctrl-X takes in none of the files while one is refused" with scenarios {
 
     press(process, "\x18", "Wrote final.txt")
     expect count_in_export("Bus shelter · Row 1: Ely · sofa · £449") == 1
-    expect exported_headline("Bus shelter") == "Headline\nEly, your new sofa is\nhere"
+    expect exported_headline("Bus shelter") == "Headline\nEly, your new\nsofa is here"
   })
 }
 

@@ -28,8 +28,9 @@ test "an objection names the words that don't fit" {
 }
 
 test "a box is settled by its choice, its mistake or its last resort" {
-  expect deciding_rank([:overflows([]), :fits([]), :mistaken(:stray_brace)]) == 1
-  expect deciding_rank([:mistaken(:stray_brace), :fits([])]) == 0
+  fitting = box_of(9, 1).try_draft(:body, draft_of("Sale"))
+  expect deciding_rank([:overflows([]), fitting, :mistaken(:stray_brace)]) == 1
+  expect deciding_rank([:mistaken(:stray_brace), fitting]) == 0
   expect deciding_rank([:overflows([]), :overflows([]), :empty]) == 1
   expect deciding_rank([:empty]) is none
 }

@@ -66,7 +66,7 @@ spec fn is_between_amounts(text: [Letter], gap: Size) -> Bool {
 // A digit is at `at`, or after one space there.
 spec fn is_number_next(text: [Letter], at: Int) -> Bool {
   is_at(text, at, is_digit)
-    or (text.get(at) is some(:space | :priced(' ')) and is_at(text, at + 1, is_digit))
+    or (text.get(at) is some(:space | :cell_space | :priced(' ')) and is_at(text, at + 1, is_digit))
 }
 
 // A forced break above "100 stores", "€ 799" or "CHF 799".

@@ -187,7 +187,7 @@ fn is_inside_price(text: [Letter], gap: Size) -> Bool {
   // Ordinary words are free to break.
   claim if result {
     may_be_price(word_before(text, gap), word_after(text, gap))
-      or (text[gap] is :space
+      or (text[gap] is :space | :cell_space
         and may_be_in_longer_price(word_before(text, gap), word_after(text, gap)))
   }
 
@@ -196,7 +196,7 @@ fn is_inside_price(text: [Letter], gap: Size) -> Bool {
   proof name_ends_its_word(text, gap)
   sides = Sides.of(text, gap)
   Sides { first, second, .. } = sides
-  is_space = text[gap] is :space
+  is_space = text[gap] is :space | :cell_space
   leads = is_currency_then_amount(first, second) or (is_space and sides.leads_longer_price())
   continues =
     is_amount_then_currency(first, second) or (is_space and sides.continues_longer_price())

@@ -54,7 +54,9 @@ fn show_box(app: App, row: Size, part: Part, box: TextBox) {
   title =
     "{versions.wording_title(part, rank)} · room for {box.max_lines.with_noun("line", "lines")}"
   ui.label(title, style: styles.heading)
-  if drafts[rank] is :ready(text) and trials[rank] is :fits(lines) | :overflows(lines) {
+  if trials[rank] is :fits(measured) {
+    show_lines(box, measured.text, box.best_lines(part, measured))
+  } else if drafts[rank] is :ready(text) and trials[rank] is :overflows(lines) {
     show_lines(box, text, lines)
   }
 

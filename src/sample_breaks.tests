@@ -12,6 +12,7 @@ const spaces_csv: Str = embed "../sample/spaces.csv"
 const data_csv: Str = embed "../sample/data.csv"
 const copy_json: Str = embed "../sample/copy.json"
 
+const bus_shelter = 0
 const skyscraper = 2
 
 data Sample { supplied: Campaign, written: Deck }
@@ -41,10 +42,42 @@ fn Sample.headline(take self, space: Size, source: Str, row_number: Size = 1) ->
   @preferring(:headline, source).lines(space, row_number, :headline)
 }
 
+test "a headline keeps its cells whole, even with another line, and then is even" {
+  sample = Sample()
+  expect sample.lines(bus_shelter, 3, :headline) == "Leeds, your new / dining chair is here"
+  expect sample.lines(bus_shelter, 7, :headline)
+    == "Royal Tunbridge Wells, / your new / memory foam mattress is here"
+  expect sample.lines(skyscraper, 3, :headline) == "Leeds, / your new / dining chair / is here"
+}
+
+test "a body or small print keeps its cells whole and has no lone word, if that takes no more lines" {
+  sample = Sample()
+  expect sample.lines(skyscraper, 1, :body)
+    == "Take the sofa home / for just £499, with free / delivery anywhere / in Ely."
+  expect sample.lines(skyscraper, 1, :small_print)
+    == "Offer ends 28 February. £499 at / our Ely store only, while / stocks last."
+  expect sample.lines(skyscraper, 4, :body)
+    == "Take the corner sofa / bed home for just / £1,299, with free / delivery anywhere / in Wolverhampton."
+  expect sample.preferring(:body, `Free delivery to {town} today`).lines(skyscraper, 8, :body)
+    == "Free delivery to / St Ives today"
+}
+
+test "of headlines that are as even, the one with the longest first line is taken" {
+  expect Sample().headline(skyscraper, "Sale Sale Sale Sale Sale") == "Sale Sale Sale / Sale Sale"
+}
+
+test "a headline is evened out around its forced breaks and its prices" {
+  expect Sample().headline(bus_shelter, "Sale!\n\{town}, your new \{product} is here", 3)
+    == "Sale! / Leeds, your new / dining chair is here"
+  expect Sample().headline(bus_shelter, "Your new armchair is now only 1 299 €")
+    == "Your new armchair / is now only 1 299 €"
+}
+
 test "Ashby-de-la-Zouch gets a better headline by breaking at a hyphen" {
   sample = Sample()
   expect sample.lines(skyscraper, 6, :headline, 1)
     == "New in Ashby- / de-la-Zouch: / the extending / dining table"
+  expect sample.headline(skyscraper, `{town}`, 6) == "Ashby-de- / la-Zouch"
 
   shown = App.new(sample.supplied, sample.written)
   expect shown.survey.of(:headline).wordings.map(tally => tally.used) == [20, 4, 8, 0]
@@ -63,7 +96,7 @@ test "a word that fits a line, a number and a price don't break at their hyphens
   var sample = Sample()
   sample.supplied.rows[0].cells = ["Ely", "two-for-one-today", "two-for-one-today"]
   expect sample.headline(skyscraper, `{price}`) is none
-  expect sample.headline(skyscraper, `{product}`) is not none
+  expect sample.headline(skyscraper, `{product}`) == "two-for- / one-today"
 }
 
 test "small print doesn't break at its hyphens" {

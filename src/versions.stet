@@ -1,5 +1,5 @@
 // A version is one ad space, filled from one row of data.
-import ./boxes { Draft, Placed, TextBox, fits_in, is_setting }
+import ./boxes { Draft, Placed, TextBox, fits_in, is_set_in }
 import ./campaign { Campaign, Part, Space }
 import ./deck { Deck }
 import ./overflow
@@ -52,7 +52,7 @@ pub fn wording_title(part: Part, rank: Size) -> Text {
 spec fn is_from(placed: Placed, drafts: [Draft], box: TextBox, part: Part) -> Bool {
   fits_in(placed.lines, box)
     and drafts.get(placed.rank) is some(:ready(text))
-    and is_setting(placed.lines, text, box, part)
+    and is_set_in(placed.lines, text, box, part)
 }
 
 fn Drafts.ad(self, space: Space) -> Ad? {
@@ -94,7 +94,7 @@ pub spec fn is_final_text(
 ) -> Bool {
   fits_in(lines, box)
     and Draft.of(source, columns, row) is :ready(text)
-    and is_setting(lines, text, box, part)
+    and is_set_in(lines, text, box, part)
 }
 
 // Each of the space's boxes has a final text, and the ad has no other.

@@ -76,7 +76,8 @@ spec fn cell_letters(row: Row, column: Int, is_price: Bool) -> List<Letter> {
     return cell.chars.remaining().map(char => Letter.priced(char))
   }
 
-  cell.chars.remaining().map(char => if char != ' ' { Letter.fixed(char) } else { Letter.space })
+  cell.chars.remaining()
+    .map(char => if char != ' ' { Letter.fixed(char) } else { Letter.cell_space })
 }
 
 // The text is all of the wording with its blanks filled, and its prices are kept together.
@@ -188,7 +189,7 @@ fn Piece.fill(self, row: Row) -> List<Letter> {
       cell = row.cells[it.column].char_list()
       if cell.is_empty() { fail Mistake.empty_cell(it.name) }
       if it.is_price { return cell.map(char => Letter.priced(char)) }
-      cell.map(char => if char == ' ' { Letter.space } else { Letter.fixed(char) })
+      cell.map(char => if char == ' ' { Letter.cell_space } else { Letter.fixed(char) })
     }
   }
 }

@@ -27,7 +27,7 @@ pub fn may_break(text: [Letter], start: Size, end: Size) -> Bool {
 pub spec fn may_be_line(text: [Letter], start: Int, end: Int) -> Bool {
   0 <= start <= end <= text.size
     and (end == text.size
-      or text[end] is :space | :line_break
+      or text[end] is :space | :cell_space | :line_break
       or (text[end] is :after_hyphen(_) and start < end))
     and every at in start..end { text[at] is not :line_break }
 }
@@ -41,7 +41,8 @@ pub spec fn is_line_of(line: Line, text: [Letter], widths: [Width]) -> Bool {
 // Nothing but one gap is between the lines, or nothing at all after a hyphen.
 pub spec fn is_below(line: Line, above: Line, text: [Letter]) -> Bool {
   text.get(above.end) is some(letter)
-    and line.start == if letter is :space | :line_break { above.end + 1 } else { above.end }
+    and line.start
+      == if letter is :space | :cell_space | :line_break { above.end + 1 } else { above.end }
 }
 
 // The lines hold the whole text in order.

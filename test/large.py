@@ -4,7 +4,9 @@ import json
 import random
 import string
 import sys
+from bisect import bisect_right
 from functools import cache
+from itertools import accumulate, pairwise
 from pathlib import Path
 
 from terminal import Form
@@ -42,31 +44,44 @@ boxes = {
 }
 
 
+def plain(text):
+    """Until the lines are made, a price's spaces are _, and a word that continues a cell has a +."""
+    return text.replace("_", " ").replace("+", "")
+
+
 @cache
 def word_width(word):
-    return sum(widths[char] for char in word)
+    return sum(widths[char] for char in plain(word))
 
 
-def fitted(wording, row, box):
+def fitted(part, wording, row, box):
+    """Lists the ways to break the wording that fit, and returns the lines of the best."""
     size, room, max_lines = box
-    # Until the lines are made, a price's spaces are written as _.
-    words = wording.format(**{**row, "price": row["price"].replace(" ", "_")}).split()
-    lines, used = [], 0
-    for word in (word.replace("_", " ") for word in words):
-        used += widths[" "] + word_width(word)
-        if lines and used * size <= room * 1000:
-            lines[-1] += " " + word
-        else:
-            lines.append(word)
-            used = word_width(word)
-        if used * size > room * 1000 or len(lines) > max_lines:
-            return None
-    return lines
+    cells = {column: cell.replace(" ", "_" if column == "price" else " +") for column, cell in row.items()}
+    words = wording.format(**cells).split()
+    edges = [0, *accumulate(word_width(word) + widths[" "] for word in words)]
+    furthest = [bisect_right(edges, edge + widths[" "] + room * 1000 // size) - 1 for edge in edges]
+
+    def order(way):
+        split_cells = sum(words[start][0] == "+" for start in way[:-1])
+        if part == "Headline":
+            squares = sum((edges[end] - edges[start] - widths[" "]) ** 2 for start, end in pairwise(way))
+            return split_cells, len(way), squares
+        return split_cells, len(way) > 2 and way[-2] == len(words) - 1 and "_" not in words[-1]
+
+    # A way lists the words at which its lines start and end. The longest first lines come first.
+    ways, whole = [[0]], []
+    for _ in range(max_lines):
+        whole += [way + [len(words)] for way in ways if way[-1] < furthest[way[-1]] == len(words)]
+        if whole and part != "Headline":
+            break
+        ways = [way + [end] for way in ways for end in range(furthest[way[-1]], way[-1], -1)]
+    return [plain(" ".join(words[start:end])) for start, end in pairwise(min(whole, key=order, default=[]))]
 
 
 def expected_part(space, part, row):
     for rank, wording in enumerate(WORDINGS[part]):
-        if lines := fitted(wording, row, boxes[space, part]):
+        if lines := fitted(part, wording, row, boxes[space, part]):
             return [f"--- {part} fallback {rank}" if rank else f"--- {part}"] + lines
     return None
 
