@@ -3,7 +3,7 @@ import extra/tui { Editor }
 import ./campaign { Campaign }
 import ./deck { Deck, Field }
 import ./survey { Overflow, SpaceOverflows, Survey }
-import ./versions
+import ./versions { Ad }
 
 // This is few enough to try between two keys.
 const versions_per_slice = 1000
@@ -98,9 +98,10 @@ pub fn App.reorder(edit self, step: Int) {
   @active = other
 }
 
-pub fn App.is_ready(self, version: Size) -> Bool {
+// Returns none if the version isn't ready.
+pub fn App.ad(self, version: Size) -> Ad? {
   row = @campaign.rows[@campaign.row_of(version)]
-  versions.is_ready(@deck(), @campaign.columns, row, @campaign.space_of(version))
+  versions.ad_of(@deck(), @campaign.columns, row, @campaign.space_of(version))
 }
 
 // Looks only in the rows that the survey has reached.
@@ -108,7 +109,7 @@ fn App.first_reported(self, from: Size) -> Size? {
   per_row = @campaign.spaces.size
   for row in @survey.rows_with_reports {
     for version in max(row * per_row, from)..(row + 1) * per_row {
-      if not @is_ready(version) { return version }
+      if @ad(version) is none { return version }
     }
   }
 

@@ -1,6 +1,7 @@
 // The box that holds one text in an ad, and the choice of a wording that fits it.
 import ./best_breaks
 import ./campaign { Part }
+import ./flaws { Flaw }
 import ./fonts { Font }
 import ./hyphens
 import ./letters { Letter, text_of }
@@ -94,7 +95,7 @@ pub fn chosen(trials: [Trial]) -> Size? {
 }
 
 // The final text for a box. `rank` is its wording's place in the order of preference, from 0.
-pub data Placed { rank: Size, lines: List<Text> }
+pub data Placed { rank: Size, lines: List<Text>, flaws: List<Flaw> = [] }
 
 // The rules for a final text are stated on its characters, as a designer gets them.
 pub spec fn fits_in(lines: [Text], box: TextBox) -> Bool {
@@ -175,7 +176,7 @@ pub fn TextBox.place(self, part: Part, drafts: [Draft]) -> Placed? {
   lines = @best_lines(part, measured)
   texts = line_texts(measured.text, lines)
   proof rest_is_spelled_out(measured.text, measured.widths, lines, texts, 0)
-  Placed { rank, lines: texts }
+  Placed { rank, lines: texts, flaws: flaws.of(part, measured.text, lines) }
 }
 
 proof fn rest_is_spelled_out(

@@ -11,7 +11,7 @@ pub fn Totals.summary(self) -> Text {
 }
 
 spec fn section(part: Part, placed: Placed?) -> [u8] {
-  Placed { rank, lines } = placed else return []
+  Placed { rank, lines, .. } = placed else return []
   "--- {versions.wording_title(part, rank)}\n".bytes + lines.flat_map(line => "{line}\n".bytes)
 }
 

@@ -3,6 +3,7 @@ import extra/term_ui as ui
 import ./app { App }
 import ./boxes { TextBox }
 import ./campaign { Part }
+import ./flaws
 import ./letters { Letter, text_of }
 import ./overflow
 import ./styles
@@ -29,23 +30,28 @@ pub fn show(edit app: App) {
 fn list_item(app: App, version: Size) {
   name =
     "{app.campaign.space_of(version).name} · {app.campaign.row_title(app.campaign.row_of(version))}"
-  if app.is_ready(version) { ui.label("✓ {name}") } else { ui.label("✗ {name}", style: styles.bad) }
+  match app.ad(version) {
+    none => ui.label("✗ {name}", style: styles.bad)
+    some(ad) if ad.is_awkward() => ui.label("△ {name}", style: styles.warning)
+    some(_) => ui.label("✓ {name}")
+  }
 }
 
 fn preview(app: App, version: Size) {
   row = app.campaign.row_of(version)
   space = app.campaign.space_of(version)
+  is_ready = app.ad(version) is not none
   ui.panel(space.name, width: :fill, padding: (1, 0), () => {
     ui.scroll("preview", () => ui.column(gap: 1, () => {
       ui.text(app.campaign.row_title(row), style: styles.muted)
       for part in Part.all {
-        if space.box(part) is some(box) { ui.column(() => show_box(app, row, part, box)) }
+        if space.box(part) is some(box) { ui.column(() => show_box(app, row, part, box, is_ready)) }
       }
     }))
   })
 }
 
-fn show_box(app: App, row: Size, part: Part, box: TextBox) {
+fn show_box(app: App, row: Size, part: Part, box: TextBox, is_ready: Bool) {
   drafts =
     versions.drafts_of(app.deck().wordings(part), app.campaign.columns, app.campaign.rows[row])
   trials = box.trials(part, drafts)
@@ -55,7 +61,13 @@ fn show_box(app: App, row: Size, part: Part, box: TextBox) {
     "{versions.wording_title(part, rank)} · room for {box.max_lines.with_noun("line", "lines")}"
   ui.label(title, style: styles.heading)
   if trials[rank] is :fits(measured) {
-    show_lines(box, measured.text, box.best_lines(part, measured))
+    lines = box.best_lines(part, measured)
+    show_lines(box, measured.text, lines)
+    if is_ready {
+      for flaw in flaws.of(part, measured.text, lines) {
+        ui.text("△ {flaw.message}", style: styles.warning)
+      }
+    }
   } else if drafts[rank] is :ready(text) and trials[rank] is :overflows(lines) {
     show_lines(box, text, lines)
   }

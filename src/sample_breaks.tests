@@ -4,6 +4,7 @@ import ./app { App }
 import ./campaign { Campaign, Part }
 import ./deck { Deck, Field }
 import ./overflow
+import ./screens { Screen, down }
 import ./tables
 import ./versions
 
@@ -102,4 +103,63 @@ test "a word that fits a line, a number and a price don't break at their hyphens
 test "small print doesn't break at its hyphens" {
   sample = Sample().preferring(:small_print, "Use code SAVE-MORE-ON-EVERY-SOFA-TODAY")
   expect sample.lines(skyscraper, each(1..9), :small_print) is none
+}
+
+// The review, on a screen that has room for every version and every line.
+fn Sample.review(self) -> Screen {
+  var screen = Screen.of(@supplied, @written)
+  screen.session.resize((240, 40))
+  _ = screen.press("\x12")
+  screen
+}
+
+fn has_in_order(shown: Str, texts: [Str]) -> Bool {
+  first = texts.first() else return true
+  shown.cut_text(first).1 is some(rest) and has_in_order(rest, texts[1..])
+}
+
+test "the review marks two versions as awkward, and gives each reason beside its part" {
+  var screen = Sample().review()
+  list = screen.press("")
+  expect list.contains("△ Skyscraper · Row 5") and list.contains("△ Skyscraper · Row 6")
+  expect list.count("△") == 2
+    and list.count("✓") == 28
+    and list.contains("2 of 32 versions not ready")
+
+  newcastle = screen.press(down.repeat(18))
+  expect has_in_order(newcastle, ["Headline", "△ splits a cell", "Body"])
+    and newcastle.count("△") == 3
+
+  ashby = screen.press(down.repeat(4))
+  expect has_in_order(ashby, ["Headline", "at a hyphen", "△ splits a cell", "Body"])
+    and ashby.count("△") == 4
+}
+
+test "a lone last word is awkward, unless I forced the break above it" {
+  (gap, is_awkward) = each((" ", true), ("\n", false))
+  sample = Sample("14,140,6", "14,110,6").preferring(:body, "Visit{gap}\{town}")
+  expect sample.lines(skyscraper, 4, :body) == "Visit / Wolverhampton"
+
+  var screen = sample.review()
+  shown = screen.press(down.repeat(14))
+  expect shown.contains("△ Skyscraper · Row 4") == is_awkward
+  expect has_in_order(shown, ["Body", "△ has a lone last word", "Small print"]) == is_awkward
+}
+
+test "the review's lines are those that are exported" {
+  sample = Sample()
+  var screen = sample.review()
+  for row in sample.supplied.rows {
+    for version in versions.of_row(sample.supplied, sample.written, row) {
+      shown = screen.press("")
+        .lines()
+        .filter_map(line => some("{(try line.cut_text("% │ ").1).trim_suffix("│").trim()}"))
+      if version is :ready(ad) {
+        expect shown
+          == Part.all.filter_map(part => ad.placed(part)).flat_map(placed => placed.lines)
+      }
+
+      _ = screen.press(down)
+    }
+  }
 }

@@ -4,5 +4,5 @@ import extra/tui { Style }
 pub const heading = Style { bold: true }
 pub const muted = Style { dim: true }
 pub const good = Style { color: :green }
-pub const warning = Style { color: :yellow }  // Something is too long, but a fallback fits.
+pub const warning = Style { color: :yellow }  // It's awkward, or too long with a fallback.
 pub const bad = Style { color: :red, bold: true }

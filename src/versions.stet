@@ -15,6 +15,10 @@ pub fn Ad.placed(self, part: Part) -> Placed? {
   }
 }
 
+pub fn Ad.is_awkward(self) -> Bool {
+  Part.all.any(part => @placed(part) is some(placed) and not placed.flaws.is_empty())
+}
+
 // A reported version has the reasons, and no text.
 pub type Version = ready(Ad) | reported(List<Text>)
 
@@ -148,10 +152,17 @@ pub fn of_row(supplied: Campaign, written: Deck, row: Row) -> List<Version> {
   })
 }
 
-pub fn is_ready(written: Deck, columns: [Text], row: Row, space: Space) -> Bool {
-  claim result == every part: Part {
+// Returns none if the version isn't ready.
+pub fn ad_of(written: Deck, columns: [Text], row: Row, space: Space) -> Ad? {
+  claim (result is not none) == every part: Part {
     space.box(part) is none or choice(written, columns, row, space, part) is not none
   }
 
-  Drafts.new(written, columns, row).ad(space) is not none
+  claim if result is some(ad) {
+    every part: Part {
+      ad.placed(part) == choice(written, columns, row, space, part)
+    }
+  }
+
+  Drafts.new(written, columns, row).ad(space)
 }
