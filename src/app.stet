@@ -3,12 +3,16 @@ import extra/tui { Editor }
 import ./campaign { Campaign }
 import ./deck { Deck, Field }
 import ./survey { Overflow, SpaceOverflows, Survey }
-import ./versions { Ad }
+import ./versions { Ad, Version }
 
 // This is few enough to try between two keys.
 const versions_per_slice = 1000
 
 pub data Notice { text: Text, is_bad: Bool }
+
+// The search for the next awkward version. It counts the versions that it has tried, after the
+// selected one.
+pub type Search = idle | running(Size) | found_none
 
 // The state is copied for every key, so the campaign is shared.
 pub type App {
@@ -18,6 +22,7 @@ pub type App {
   pub editors: Map<Field, Editor> = Map(),  // Each has its field's cursor, and what can be undone.
   pub is_reviewing: Bool = false,
   pub selected_version: Size = 0,
+  pub search: Search = :idle,
   pub export_notice: Notice? = none,  // It lasts until the deck changes.
   pub save_error: Text? = none,
 }
@@ -47,6 +52,7 @@ pub fn App.take_in(edit self, take supplied: Campaign) {
   claim @selected_version < @campaign.version_count()
 
   @selected_version = min(@selected_version, supplied.version_count() - 1)
+  @search = :idle
   @survey = Survey.new(@deck())
   @campaign = Frozen.of(supplied)
   @continue_survey()
@@ -119,4 +125,30 @@ fn App.first_reported(self, from: Size) -> Size? {
 pub fn App.select_next_reported(edit self) {
   next = @first_reported(@selected_version + 1) else @first_reported(0)
   if next is some(version) { @selected_version = version }
+}
+
+// The survey doesn't look for the best breaks, which would slow typing, so this has to search.
+pub fn App.select_next_awkward(edit self) {
+  if @search is :idle { @search = :running(0) }
+  @continue_search()
+}
+
+pub fn App.continue_search(edit self) {
+  :running(tried) = @search else return
+  (count, per_row) = (@campaign.version_count(), @campaign.spaces.size)
+  end = min(tried + versions_per_slice, count)
+  var in_row = List<Version>()
+  for step in tried..end {
+    version = (@selected_version + 1 + step) % count
+    if step == tried or version % per_row == 0 {
+      in_row = versions.of_row(@campaign, @deck(), @campaign.rows[@campaign.row_of(version)])
+    }
+
+    if in_row[version % per_row] is :ready(ad) and ad.is_awkward() {
+      (@selected_version, @search) = (version, :idle)
+      return
+    }
+  }
+
+  @search = if end == count { :found_none } else { :running(end) }
 }

@@ -495,3 +495,13 @@ test "tied words that are too wide are over, and not faulty" with scenarios {
     expect screen(process).contains("24 used  8 over") and not screen(process).contains("faulty")
   })
 }
+
+test "the review's help has room for every key" with scenarios {
+  with_sample(() => {
+    process = open_sample()
+    press(process, "\x12", "a next awkward")
+    for help in ["n next not ready", "back", "ctrl+x export", "ctrl+q quit"] {
+      expect screen(process).contains(help)
+    }
+  })
+}

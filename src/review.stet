@@ -11,6 +11,7 @@ import ./versions
 import ./wrap { Line }
 
 pub fn show(edit app: App) {
+  selected = app.selected_version
   ui.row(() => {
     ui.panel("Versions", width: :percent(40), () => {
       count = app.campaign.version_count()
@@ -22,8 +23,24 @@ pub fn show(edit app: App) {
   })
 
   if ui.is_pressed(:char('n'), help: "next not ready") { app.select_next_reported() }
+  if ui.is_pressed(:char('a'), help: "next awkward") { app.select_next_awkward() }
   if ui.is_pressed(:escape, help: "back") or ui.is_pressed(:char('r'), mods: :ctrl) {
     app.is_reviewing = false
+  }
+
+  if app.selected_version != selected or not app.is_reviewing { app.search = :idle }
+  show_search(edit app)
+}
+
+fn show_search(edit app: App) {
+  match app.search {
+    :idle => {}
+    :found_none => ui.label("No version is awkward.", style: styles.good)
+    :running(tried) => {
+      percent = tried * 100 / app.campaign.version_count()
+      ui.label("Looking for an awkward version… {percent}%", style: styles.warning)
+      if ui.every("search", 1ms) { app.continue_search() }
+    }
   }
 }
 
