@@ -1,5 +1,5 @@
 // The box that holds one text in an ad, and the choice of a wording that fits it.
-import ./best_breaks
+import ./best_breaks { Job }
 import ./campaign { Part }
 import ./flaws { Flaw }
 import ./fonts { Font }
@@ -21,7 +21,28 @@ pub data TextBox { font: Frozen<Font>, type_size: Length, width: Length, max_lin
 // The box's width in the font's units.
 pub fn TextBox.room(self) -> Int { @width.units * 1000 / @type_size.units }
 
+spec fn TextBox.has_widths(self, measured: Measured) -> Bool {
+  every at, letter in measured.text { @font.width(letter.char()) == measured.widths[at] }
+}
+
 pub fn TextBox.measure(self, part: Part, text: [Letter]) -> Measured {
+  claim fails == text.any(letter => @font.width(letter.char()) is none)
+  claim if succeeds { @has_widths(result) }
+
+  // The text reads the same, and neither small print nor a price cell gains a place to break.
+  claim if succeeds {
+    result.text.size == text.size and every at, letter in text {
+      result.text[at] == letter
+        or (part is not :small_print
+          and letter is :fixed(char)
+          and result.text[at] == :after_hyphen(char))
+    }
+  }
+
+  claim if succeeds and part is not :small_print {
+    result.text == hyphens.allow_breaks(text, result.widths, @room())
+  }
+
   widths = @font.measure(text)
   if part is :small_print { return Measured { text, widths } }
   Measured { text: hyphens.allow_breaks(text, widths, @room()), widths }
@@ -68,6 +89,15 @@ pub fn TextBox.try_draft(self, part: Part, draft: Draft) -> Trial {
       and @is_verdict(result, measured, wrap.wrap(measured.text, measured.widths, @room()))
   }
 
+  // A wording that fits has best breaks.
+  claim if result is :fits(measured) { @job(part, measured).best_lines() is not none }
+
+  // A wording is too long only if no allowed breaks make it fit.
+  claim if result is :overflows(_) and draft is :ready(text) {
+    @measure(part, text) returns measured
+      and every other: List<Line> { not @job(part, measured).allows(other) }
+  }
+
   match draft {
     :empty => :empty
     :mistaken(mistake) => :mistaken(mistake)
@@ -76,6 +106,13 @@ pub fn TextBox.try_draft(self, part: Part, draft: Draft) -> Trial {
       room = @room()
       lines = wrap.wrap(measured.text, measured.widths, room)
       fits = lines.size <= @max_lines and lines.all(line => line.width <= room)
+      prove every other: List<Line> {
+        if @job(part, measured).allows(other) { fits }
+      } by {
+        wrap.no_wrapping_is_better(measured.text, measured.widths, room, other)
+      }
+
+      prove if fits { @job(part, measured).allows(lines) }
       if fits { :fits(measured) } else { :overflows(lines) }
     }
   }
@@ -150,17 +187,15 @@ pub fn TextBox.trials(self, part: Part, drafts: [Draft]) -> List<Trial> {
   drafts.map(draft => @try_draft(part, draft))
 }
 
+fn TextBox.job(self, part: Part, measured: Measured) -> Job {
+  Job { part, text: measured.text, widths: measured.widths, room: @room(), max_lines: @max_lines }
+}
+
 // The final lines of a text whose trial found that it fits.
 pub fn TextBox.best_lines(self, part: Part, measured: Measured) -> List<Line> {
-  job = best_breaks.Job {
-    part,
-    text: measured.text,
-    widths: measured.widths,
-    room: @room(),
-    max_lines: @max_lines,
-  }
+  claim @job(part, measured).is_best(result)
 
-  job.best_lines() else panic("filling lines from the top is one way to fit")
+  @job(part, measured).best_lines() else panic("filling lines from the top is one way to fit")
 }
 
 pub fn TextBox.place(self, part: Part, drafts: [Draft]) -> Placed? {
@@ -170,13 +205,30 @@ pub fn TextBox.place(self, part: Part, drafts: [Draft]) -> Placed? {
     drafts.get(placed.rank) is some(:ready(text)) and is_set_in(placed.lines, text, self, part)
   }
 
+  // It has the best breaks, and just their flaws.
+  claim if result is some(placed) {
+    @try_draft(part, drafts[placed.rank]) is :fits(measured)
+      and placed.lines == line_texts(measured.text, @best_lines(part, measured))
+      and placed.flaws == flaws.of(part, measured.text, @best_lines(part, measured))
+  }
+
   trials = @trials(part, drafts)
   rank = try chosen(trials)
   :fits(measured) = trials[rank] else panic("the chosen draft fits")
   lines = @best_lines(part, measured)
   texts = line_texts(measured.text, lines)
+  prove every at, line in lines { fits_across(texts[at].chars.remaining(), self) } by {
+    line_fits_across(self, measured, line)
+  }
+
   proof rest_is_spelled_out(measured.text, measured.widths, lines, texts, 0)
   Placed { rank, lines: texts, flaws: flaws.of(part, measured.text, lines) }
+}
+
+proof fn line_fits_across(box: TextBox, measured: Measured, line: Line) {
+  require box.has_widths(measured)
+  require wrap.is_line_of(line, measured.text, measured.widths), line.width <= box.room()
+  claim fits_across(measured.text[line.start..line.end].map(letter => letter.char()), box)
 }
 
 proof fn rest_is_spelled_out(
