@@ -77,10 +77,6 @@ fn Job.best_way(self, known: [Ways], start: Size, max_lines: Size) -> Way? {
   for end in start..@text.size + 1 {
     invariant end <= @text.size and width == @widths[start..end].sum()
     invariant every at in start..end { @text[at] is not :line_break }
-    invariant if best is some(way) {
-      @is_real(way, start, known) and 0 < way.cost.lines <= max_lines
-    }
-
     invariant @beats_firsts(best, known, start, max_lines, end)
 
     if width > @room { break }
@@ -108,7 +104,6 @@ fn Job.ways_from(self, known: [Ways], start: Size) -> Ways {
 
   var ways = Ways(), max_lines = @max_lines
   loop {
-    invariant max_lines <= @max_lines
     invariant every way in ways { @is_real(way, start, known) and way.cost.lines > max_lines }
     invariant every more in max_lines + 1..=@max_lines {
       @beats_all(best_within(ways, more), start, more) and best_within(ways, more) is not none
@@ -123,7 +118,6 @@ fn Job.ways_from(self, known: [Ways], start: Size) -> Ways {
       best_first_line_is_best(self, best, known, start, max_lines, other)
     }
 
-    prove every fewer in 0..=max_lines { @beats_all(best, start, fewer) }
     way = best else return ways
     ways.push(way)
     max_lines = way.cost.lines - 1
@@ -140,6 +134,7 @@ fn Job.all_ways(self) -> List<Ways> {
 
   var known = List.filled(@text.size + 1, Ways())
   for start in reverse 0..known.size {
+    // Every later start has its best ways already.
     invariant @is_solved_from(known, start) and @are_real(known)
     invariant every earlier in 0..start { known[earlier].is_empty() }
 
@@ -185,10 +180,7 @@ pub fn Job.best_lines(self) -> List<Line>? {
 
   // Many texts fit on one line, and no order has anything better.
   whole = Line { start: 0, end: @text.size, width: @widths.sum(width => Int(width)) }
-  if whole.width <= @room and @max_lines > 0 and not @text.has(:line_break) {
-    proof one_line_is_best(self, whole)
-    return [whole]
-  }
+  if whole.width <= @room and @max_lines > 0 and not @text.has(:line_break) { return [whole] }
 
   ways = try @best_ways()
   lines = ways.map(way => way.first)

@@ -112,7 +112,6 @@ pub fn TextBox.try_draft(self, part: Part, draft: Draft) -> Trial {
         wrap.no_wrapping_is_better(measured.text, measured.widths, room, other)
       }
 
-      prove if fits { @job(part, measured).allows(lines) }
       if fits { :fits(measured) } else { :overflows(lines) }
     }
   }

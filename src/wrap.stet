@@ -148,9 +148,11 @@ proof fn stays_ahead(
   if other_at + 1 < other.size and line.start >= other[other_at + 1].start {
     stays_ahead(text, widths, room, lines, other, at, other_at + 1)
   } else {
-    // The rest of the rival fits on this line, so this line reaches at least as far.
+    // The rest of the rival fits on this line.
     prove may_be_line(text, line.start, rival.end)
     prove widths[line.start..rival.end].sum() <= rival.width
+
+    // So this line reaches at least as far.
     prove line.end >= rival.end and line.width <= room
     if at + 1 < lines.size {
       stays_ahead(text, widths, room, lines, other, at + 1, other_at + 1)

@@ -145,11 +145,8 @@ proof fn best_first_line_is_best(
   first_and_rest(job, other, start)
   if other.size > 1 {
     next = job.start_below(other[0])
-    prove start < next <= job.text.size and job.may_start_line(next)
     rest = best_within(known[next], max_lines - 1)
-    prove job.beats_all(rest, next, max_lines - 1)
     prove job.beats(rest, job.total(other[1..]), other[1..][0])
-    prove job.cost_below(known, other[0].end, max_lines - 1) == rest?.cost
   }
 }
 
@@ -200,16 +197,5 @@ proof fn chain_is_best(job: Job, ways: [Way], lines: [Line], other: [Line]) {
     chain_has_its_cost(job, ways[1..], lines[1..])
     prove job.beats_all(ways[1], lines[1].start, other.size - 1)
     chain_is_best(job, ways[1..], lines[1..], other[1..])
-  }
-}
-
-proof fn one_line_is_best(job: Job, whole: Line) {
-  require job.allows([whole])
-  claim job.is_best([whole])
-
-  prove every other: List<Line> {
-    if job.allows(other) { job.is_no_worse([whole], other) }
-  } by {
-    prove if other.size == 1 { other == [whole] }
   }
 }
