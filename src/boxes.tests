@@ -42,3 +42,9 @@ test "a fallback doesn't hide a mistake" {
   expect placed(box_of(9, 1), [mistaken, "sale"]) is none
   expect placed(box_of(9, 1), ["sale", mistaken])?.rank == 0
 }
+
+test "a hyphen is avoided with another line, but only if the box has one" {
+  (part, drafts) = (each(Part.headline, Part.body), [draft_of("aaaaa bb-cccc-dddd-ee fffff")])
+  expect box_of(10, 4).place(part, drafts)?.lines == ["aaaaa", "bb-cccc-", "dddd-ee", "fffff"]
+  expect box_of(10, 3).place(part, drafts)?.lines == ["aaaaa bb-", "cccc-dddd-", "ee fffff"]
+}
