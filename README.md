@@ -14,15 +14,34 @@ Two of the sample's 32 versions aren't ready. Press Shift-Tab to see why, and re
 | Tab, Shift-Tab, Enter, ↑, ↓ | Move between fields. There's always an empty one for another fallback. |
 | Alt-↑, Alt-↓ | Make a wording more or less preferred. To remove one, empty it. |
 | Ctrl-J | Force a line break. In a field that has one, ↑ and ↓ stay among its lines. |
+| Ctrl-T | Type a tie: a space at which no line breaks. The field shows it as `‿`. |
 | Page Up, Page Down | Scroll the overflows. |
-| Ctrl-R | Review each version's lines. There, `n` finds the next that isn't ready, and Esc goes back. |
+| Ctrl-R | Review each version's lines. There, `n` finds the next that isn't ready, `a` the next that's awkward, and Esc goes back. |
 | Ctrl-X | Save your copy, read the CSV files again, and export final.txt if they haven't changed. |
 | Ctrl-Q | Quit. Your copy is saved in copy.json as you type. |
 
 Above each wording are the numbers of versions in which it's **used**, is **over** its box, or is **faulty**, which means that it can't be measured.
 
+## How lines are broken
+A box gets your most preferred wording that fits, however it breaks. Of all the allowed ways to break it that fit, designers get the best. Each test settles only what the earlier ones leave level.
+
+| | Headline | Body or small print |
+|-|-|-|
+| 1 | The fewest breaks at hyphens | The fewest breaks at hyphens |
+| 2 | The fewest breaks at spaces inside cells | The fewest lines |
+| 3 | The fewest lines | The fewest breaks at spaces inside cells |
+| 4 | The most even lines: the smallest sum of the squares of their widths | No lone last word |
+
+After that it's the longest first line, then the longest second, and so on. A *lone last word* is a last line that has no space or tie in it, below a break that you didn't force.
+
+**Hyphens.** In a headline or a body, a word that's too wide for the box by itself, with its punctuation, may break after a `-` that has a letter on each side, as in `Ashby-de-` above `la-Zouch`. That never happens in small print, or in a word that has any of a price cell or is held to another word by a price or a tie. An overflow is measured with lines filled from the top, using these breaks too.
+
+**Ties.** A tie is a no-break space (U+00A0), and is saved and exported as one. A line never breaks at it, whether you type it with Ctrl-T, paste it or have it in a cell. It's as wide as its font's space, unless widths.csv gives `U+00A0` a width. A tie beside a space, or at either end of a wording, is dropped.
+
+**Awkward versions.** The review marks a version ✓ if it's ready, ✗ if it isn't, and △ if it's ready but awkward: it breaks a word at a hyphen, its headline splits a cell, or its body or small print has a lone last word. Each reason is below its part's lines. `a` finds the next one or says that there's none. In a large campaign that takes a while, and moving in the list stops it. An awkward version counts as ready, and final.txt and the exit code say nothing of it.
+
 ## Prices and line breaks
-A price is the whole cell of a column with "price" in its name, or an amount in digits beside a currency symbol or a listed currency. So outside a price column, `five pounds`, `£5 m`, `Ksh 500` and `2 for £5` can break. To keep such a phrase whole, put it in a price column and use its blank. Or write it with no-break spaces, and give `U+00A0` a width for each font in widths.csv.
+A price is the whole cell of a column with "price" in its name, or an amount in digits beside a currency symbol or a listed currency. So outside a price column, `five pounds`, `£5 m`, `Ksh 500` and `2 for £5` can break. To keep such a phrase whole, write it with ties, or put it in a price column and use its blank.
 
 A price is kept on one line, even if you force a break inside it, as with `5` above `€`. But once the blanks are filled, your break is kept if the line below it begins with a digit, or with a currency and then its number, as in `€ 799` or `CHF 799`. There's one exception: a currency symbol with no amount of its own is joined to a digit below it. So `Only £` above `5` is joined, and `499 €` above `429 €` isn't.
 
@@ -60,7 +79,8 @@ For any copy, and any campaign once its files have been read:
 
 - **Your words.** Tidying a wording or a cell changes only its white space. A ready version has all of its small print, and one whole wording in each of its other boxes, with each blank replaced by its whole cell.
 - **Fitting.** Each of its lines fits its box by the supplied widths, and no box has too many lines.
-- **Breaks.** Lines break only at spaces and at your own line breaks. Each of your line breaks is kept, unless it's inside a blank's braces or what's taken for a price, or would make an empty line. A break above a digit, or above a price shaped like `€799`, `€ 799` or `CHF 799`, is kept unless it's between a currency symbol and a digit. Even there it's kept after a price shaped like `499€` or `499 €`.
+- **Breaks.** Lines break only at spaces, at your own line breaks and after hyphens. They never break at a tie, or at a hyphen in small print or a price cell. Each of your line breaks is kept, unless it's inside a blank's braces or what's taken for a price, or would make an empty line. A break above a digit, or above a price shaped like `€799`, `€ 799` or `CHF 799`, is kept unless it's between a currency symbol and a digit. Even there it's kept after a price shaped like `499€` or `499 €`.
+- **The best breaks.** Of the allowed ways to break the chosen wording that fit its box, none is better than the one that designers get, by the order above.
 - **Prices.** A line never breaks inside a price column's cell, or at the space in prices shaped like `£ 5`, `5 €`, `EUR 5`, `5 euros`, `5 million` and `1 299`, whatever punctuation is around them. Nor does it break where you force it to in those shapes, if the line below has no digit, or in the shape of `Only £` above `5`. The exception is that a price cell with a digit is never joined to another such cell, or to a digit beside it. Apart from those cells and no-break spaces, two words are held together only if they have an amount and also a currency or more of that amount, or if each has an amount, a currency or a country.
 - **Choice.** Each box gets the first wording that fits, unless a faulty one comes before it. A wording is skipped as empty only if it's all white space, and is too long only if no choice of allowed breaks would fit. It's faulty only if it has a stray brace, an unknown blank, an empty cell or a letter with no width.
 - **The designers' text.** It has every space for every row, once and in order, each with all of its lines or at least one reason that it isn't ready. A version is reported only if a box has no usable wording, and the two totals are right.
@@ -75,6 +95,9 @@ The proofs don't rule out a panic, which ends an export and leaves the earlier f
 - That Ctrl-X does export when nothing has changed, and otherwise names the right files or gives the right reason. Files are edited at random under an open form, and each Ctrl-X is compared with `--export`.
 - Matching a blank's name to a column in any case.
 - Which characters are digits and currency symbols, and which words are listed currencies. So are other shapes of price, such as `5,- €/month`, `kr. 49`, `5 million euros`, `US $5` and `19 €99`. Every listed currency is tried with a dozen kinds of amount.
+- Which characters count as letters beside a hyphen, which words are too wide or are held by a price or a tie, and how wide a tie is.
+- Which versions are marked as awkward and why, that `a` finds them, and that the review's lines are those that are exported.
+- Typing and showing ties. In other ways, a field is compared with the library's own input, on random keys.
 - Whether a forced break is kept beside other shapes, as it is below `5,- €` and above `US$ 5`, and isn't between `5` and `€ for 2`.
 - Getting the designers' text into final.txt, and the wording of its titles, reasons and last line. The export is compared with two independent models, and is all or nothing through crashes and disk faults.
 - Drawing the screens, their counts, and that the form goes on until it has tried every row. It opens on a cell of 1,500,000 letters in the largest type.
