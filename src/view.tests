@@ -65,3 +65,11 @@ test "any keys and clicks work on a screen of any size" (choices: [u8; 20], colu
     expect screen.app.deck().fields().has(screen.app.active)
   }
 }
+
+test "the last field stays in view as it grows, with its ties" {
+  var screen = Screen.new(Deck { headlines: List.filled(12, "Sale") })
+  _ = screen.press(down.repeat(14))
+  for number in 0..30 {
+    expect screen.press(" clause\x14{number}").contains("clause‿{number}")
+  }
+}
