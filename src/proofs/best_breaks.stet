@@ -144,9 +144,17 @@ proof fn best_first_line_is_best(
 
   first_and_rest(job, other, start)
   if other.size > 1 {
+    // The rival's second line starts where the best ways are known.
     next = job.start_below(other[0])
+    prove start < next <= job.text.size and job.may_start_line(next)  // It's below a break.
     rest = best_within(known[next], max_lines - 1)
+
+    // So the rest of the rival is no better than the best from there.
+    prove job.beats_all(rest, next, max_lines - 1)
     prove job.beats(rest, job.total(other[1..]), other[1..][0])
+
+    // And that's what its first line was tried with.
+    prove job.cost_below(known, other[0].end, max_lines - 1) == rest?.cost
   }
 }
 
