@@ -1,15 +1,15 @@
 # Notes
 
 ## Open questions
-None.
+- Should small print ever take short forms? "Short names for tight spaces" asks for them in any wording that's too long and doesn't mention small print, but SPEC.md says that it's never shortened, and so does rule 1. So it takes none, and its version is reported if it's too long in full. To have a short name there, write `{short town}`.
 
 ## What must always hold
 A *version* is one ad space filled from one row of the campaign's data.
 
-1. My small print is in every exported version, word for word.
+1. My small print is in every exported version, word for word. No short form stands in for any of it.
 2. Every exported line fits its box by the supplied widths, and no box has too many lines.
 3. A price is never split across lines. No price runs across a break that rule 7 keeps above a number.
-4. Each version gets the wording that I most prefer, of those that fit.
+4. Each version gets the wording that I most prefer, of those that fit in full or with their short forms.
 5. Every version is either exported whole or reported. Nothing is cut off or left out silently.
 6. What I typed is there when I come back, and designers never get half a file.
 7. My forced line breaks are kept, except inside a price. One above a number is kept, unless it parts a bare currency symbol from its amount.
@@ -17,11 +17,16 @@ A *version* is one ad space filled from one row of the campaign's data.
 9. An export is made only from the CSV files as they are when I ask for it, and only once the form has taken them in.
 10. Of the allowed ways to break a wording that fit its box, the designers get the best by my order.
 11. Nicer breaks never cost a version its wording: one is too long only if no allowed breaks make it fit.
+12. A short form stands in only where the same wording in full is too long for that box.
+13. A campaign with no column of short forms gets every wording in full.
 
 ## Other rules
 - The headline and the body each have a box, and fall back independently. Small print has one wording and no fallback.
 - Every box needs a text, so nothing is ready until the small print is written.
-- Only a wording that's too long falls back. A version that reaches an unknown blank, a stray brace, an empty cell or a letter with no width is reported. Copy can't have braces of its own.
+- Only a wording that's too long both in full and with its short forms falls back. A version that reaches an unknown blank, a stray brace, an empty cell or a letter with no width is reported. Copy can't have braces of its own.
+- A short form doesn't make up for an empty cell in its full column, and is taken at its word even if it's the longer. `short short town` shortens `{short town}`, and never `{town}`.
+- The form tries each fallback as if it were needed, so one that's too long in full counts as faulty if its short form has a letter with no width. That holds back only the versions that reach it.
+- Only a text that fits has `, short` in its heading. If a wording is too long both ways, its reason and its lines in the review are those with the short forms, under the plain heading.
 - A headline's order is: the fewest breaks at hyphens, the fewest at spaces inside cells, the fewest lines, and the smallest sum of the squares of their widths. A body's or small print's is: the fewest breaks at hyphens, the fewest lines, the fewest breaks inside cells, and no lone last word. After that it's the longest first line, then the longest second, and so on.
 - Of two lines from the same start, the longer is the one with more letters, even if those have no width.
 - In a headline or a body, a word that's too wide for the box by itself may break after a `-` between two letters, unless it has any of a price cell or is held to another word by a price or a tie. No hyphen is ever added, and there's no kerning.
