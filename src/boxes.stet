@@ -5,6 +5,7 @@ import ./flaws { Flaw }
 import ./fonts { Font }
 import ./hyphens
 import ./letters { Letter, text_of }
+import ./short_forms
 import ./spacing
 import ./wording { Mistake, Row, Wording }
 import ./wrap { Line, Measured }
@@ -62,6 +63,26 @@ pub fn Draft.of(source: Str, columns: [Text], row: Row) -> Draft {
   if text.is_empty() { :empty } else { :ready(text) }
 }
 
+// One wording's drafts from one row. It has a short one only if short forms change it.
+pub data Candidate { full: Draft, short: Draft? = none }
+
+pub fn Candidate.of(source: Str, columns: [Text], row: Row) -> Candidate {
+  claim result.full == Draft.of(source, columns, row)
+  claim match short_forms.shortened(columns, row) {
+    some(short_row) => result.draft(true) == Draft.of(source, columns, short_row)
+    none => result.short is none
+  }
+
+  full = Draft.of(source, columns, row)
+  short_row = short_forms.shortened(columns, row) else return Candidate { full }
+  short = Draft.of(source, columns, short_row)
+  Candidate { short: if short == full { none } else { short }, full }
+}
+
+pub fn Candidate.draft(self, is_short: Bool) -> read Draft {
+  if is_short and @short is some(short) { short } else { @full }
+}
+
 // How one draft fares in one box. Filling lines from the top settles that, so the best breaks are
 // only looked for once a draft is chosen.
 pub type Trial = empty | fits(Measured) | overflows(List<Line>) | mistaken(Mistake)
@@ -117,21 +138,42 @@ pub fn TextBox.try_draft(self, part: Part, draft: Draft) -> Trial {
   }
 }
 
-// Returns the most preferred wording that fits. Only a wording that's too long gives way to its
-// fallback. One with a mistake might have fitted, so nothing after it is chosen.
-pub fn chosen(trials: [Trial]) -> Size? {
-  claim if result is some(at) { at < trials.size }
-  claim every at, trial in trials {
-    (result == at)
-      == (trial is :fits(_) and every earlier in trials[..at] { earlier is :empty | :overflows(_) })
+// How a wording fares in one box, by the last of its drafts that was tried.
+pub data Attempt { trial: Trial, is_short: Bool = false }
+
+// A wording that's too long in full is tried once more, with its short forms. Small print isn't,
+// since it's never shortened.
+pub fn TextBox.attempt(self, part: Part, candidate: Candidate) -> Attempt {
+  claim result.trial == @try_draft(part, candidate.draft(result.is_short))
+  claim result.is_short
+    == (part is not :small_print
+      and candidate.short is not none
+      and @try_draft(part, candidate.full) is :overflows(_))
+
+  trial = @try_draft(part, candidate.full)
+  if trial is :overflows(_) and part is not :small_print and candidate.short is some(short) {
+    return Attempt { trial: @try_draft(part, short), is_short: true }
   }
 
-  at = try trials.find_where(trial => trial is :fits(_) | :mistaken(_))
-  if trials[at] is :fits(_) { at } else { none }
+  Attempt { trial }
+}
+
+// Returns the most preferred wording that fits. Only a wording that's too long gives way to its
+// fallback. One with a mistake might have fitted, so nothing after it is chosen.
+pub fn chosen(attempts: [Attempt]) -> Size? {
+  claim if result is some(at) { at < attempts.size }
+  claim every at, attempt in attempts {
+    (result == at)
+      == (attempt.trial is :fits(_)
+        and every earlier in attempts[..at] { earlier.trial is :empty | :overflows(_) })
+  }
+
+  at = try attempts.find_where(attempt => attempt.trial is :fits(_) | :mistaken(_))
+  if attempts[at].trial is :fits(_) { at } else { none }
 }
 
 // The final text for a box. `rank` is its wording's place in the order of preference, from 0.
-pub data Placed { rank: Size, lines: List<Text>, flaws: List<Flaw> = [] }
+pub data Placed { rank: Size, is_short: Bool = false, lines: List<Text>, flaws: List<Flaw> = [] }
 
 // The rules for a final text are stated on its characters, as a designer gets them.
 pub spec fn fits_in(lines: [Text], box: TextBox) -> Bool {
@@ -179,11 +221,11 @@ fn line_texts(text: [Letter], lines: [Line]) -> List<Text> {
   lines.map(line => text_of(text[line.start..line.end]))
 }
 
-pub fn TextBox.trials(self, part: Part, drafts: [Draft]) -> List<Trial> {
-  claim result.size == drafts.size
-    and every at, draft in drafts { result[at] == @try_draft(part, draft) }
+pub fn TextBox.attempts(self, part: Part, candidates: [Candidate]) -> List<Attempt> {
+  claim result.size == candidates.size
+    and every at, candidate in candidates { result[at] == @attempt(part, candidate) }
 
-  drafts.map(draft => @try_draft(part, draft))
+  candidates.map(candidate => @attempt(part, candidate))
 }
 
 fn TextBox.job(self, part: Part, measured: Measured) -> Job {
@@ -197,23 +239,26 @@ pub fn TextBox.best_lines(self, part: Part, measured: Measured) -> List<Line> {
   @job(part, measured).best_lines() else panic("filling lines from the top is one way to fit")
 }
 
-pub fn TextBox.place(self, part: Part, drafts: [Draft]) -> Placed? {
-  claim result?.rank == chosen(@trials(part, drafts))
+pub fn TextBox.place(self, part: Part, candidates: [Candidate]) -> Placed? {
+  claim result?.rank == chosen(@attempts(part, candidates))
   claim if result is some(placed) { fits_in(placed.lines, self) }
   claim if result is some(placed) {
-    drafts.get(placed.rank) is some(:ready(text)) and is_set_in(placed.lines, text, self, part)
+    candidates.get(placed.rank) is some(candidate)
+      and placed.is_short == @attempt(part, candidate).is_short
+      and candidate.draft(placed.is_short) is :ready(text)
+      and is_set_in(placed.lines, text, self, part)
   }
 
   // It has the best breaks, and just their flaws.
   claim if result is some(placed) {
-    @try_draft(part, drafts[placed.rank]) is :fits(measured)
+    @try_draft(part, candidates[placed.rank].draft(placed.is_short)) is :fits(measured)
       and placed.lines == line_texts(measured.text, @best_lines(part, measured))
       and placed.flaws == flaws.of(part, measured.text, @best_lines(part, measured))
   }
 
-  trials = @trials(part, drafts)
-  rank = try chosen(trials)
-  :fits(measured) = trials[rank] else panic("the chosen draft fits")
+  attempts = @attempts(part, candidates)
+  rank = try chosen(attempts)
+  Attempt { trial: :fits(measured), is_short } = attempts[rank] else panic("the chosen draft fits")
   lines = @best_lines(part, measured)
   texts = line_texts(measured.text, lines)
   prove every at, line in lines { fits_across(texts[at].chars.remaining(), self) } by {
@@ -221,7 +266,7 @@ pub fn TextBox.place(self, part: Part, drafts: [Draft]) -> Placed? {
   }
 
   proof rest_is_spelled_out(measured.text, measured.widths, lines, texts, 0)
-  Placed { rank, lines: texts, flaws: flaws.of(part, measured.text, lines) }
+  Placed { rank, is_short, lines: texts, flaws: flaws.of(part, measured.text, lines) }
 }
 
 proof fn line_fits_across(box: TextBox, measured: Measured, line: Line) {

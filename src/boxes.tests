@@ -1,6 +1,8 @@
-import ./samples { box_of, draft_of }
+import ./samples { box_of, candidate_of }
 
-fn placed(box: TextBox, sources: [Str]) -> Placed? { box.place(:headline, sources.map(draft_of)) }
+fn placed(box: TextBox, sources: [Str]) -> Placed? {
+  box.place(:headline, sources.map(candidate_of))
+}
 
 test "the first wording that fits is chosen, even if a later one is longer" {
   sources = ["our big winter sale", "sale", "big sale"]
@@ -44,7 +46,49 @@ test "a fallback doesn't hide a mistake" {
 }
 
 test "a hyphen is avoided with another line, but only if the box has one" {
-  (part, drafts) = (each(Part.headline, Part.body), [draft_of("aaaaa bb-cccc-dddd-ee fffff")])
-  expect box_of(10, 4).place(part, drafts)?.lines == ["aaaaa", "bb-cccc-", "dddd-ee", "fffff"]
-  expect box_of(10, 3).place(part, drafts)?.lines == ["aaaaa bb-", "cccc-dddd-", "ee fffff"]
+  (part, candidates) =
+    (each(Part.headline, Part.body), [candidate_of("aaaaa bb-cccc-dddd-ee fffff")])
+  expect box_of(10, 4).place(part, candidates)?.lines == ["aaaaa", "bb-cccc-", "dddd-ee", "fffff"]
+  expect box_of(10, 3).place(part, candidates)?.lines == ["aaaaa bb-", "cccc-dddd-", "ee fffff"]
+}
+
+fn town_candidates(sources: [Str], town: Str, short_town: Str) -> List<Candidate> {
+  row = Row { cells: [town, short_town] }
+  sources.map(source => Candidate.of(source, ["town", "short town"], row))
+}
+
+test "a wording is tried in full, then short, and only then gives way" {
+  part = each(Part.headline, Part.body)
+  candidates = town_candidates([`Sale in {town}`, `In {town}`, "Go"], "Ashby Magna", "Ashby")
+  for (width, rank, is_short, line) in [
+    (19, 0, false, "Sale in Ashby Magna"),
+    (18, 0, true, "Sale in Ashby"),
+    (13, 0, true, "Sale in Ashby"),
+    (12, 1, true, "In Ashby"),
+    (7, 2, false, "Go"),
+  ] {
+    expect box_of(Hundredths.units(width * 100), 1).place(part, candidates)
+      == Placed { rank, is_short, lines: [line] }
+  }
+}
+
+test "a wording that fits in full is used, however badly it breaks" {
+  expect box_of(6, 2).place(:headline, town_candidates([`{town}`], "Ashby-Magna", "Ashby"))
+    == Placed { rank: 0, lines: ["Ashby-", "Magna"], flaws: [:hyphen] }
+}
+
+test "small print is never shortened" {
+  candidates = town_candidates([`In {town}`], "Ashby Magna", "Ashby")
+  expect box_of(13, 1).place(:small_print, candidates) is none
+}
+
+test "a faulty wording isn't tried again" {
+  candidates = town_candidates([`{town}`, "Go"], each("", "Åshby Magna"), "Ashby")
+  expect box_of(5, 1).place(:headline, candidates) is none
+}
+
+test "a short form with no width is a fault only where it's tried" {
+  candidates = town_candidates([`{town}`, "Go"], "Ashby Magna", "Åshby")
+  expect box_of(11, 1).place(:headline, candidates)?.lines == ["Ashby Magna"]
+  expect box_of(10, 1).place(:headline, candidates) is none
 }

@@ -1,11 +1,11 @@
-import ./boxes { Draft }
+import ./boxes { Candidate }
 import ./samples { box_of }
 import ./wording { Row }
 
 // The box is 8 letters wide.
 fn flaws_in(part: Part, source: Str) -> List<Flaw>? {
-  draft = Draft.of(source, ["town", "price"], Row { cells: ["Great Ayton", "2 for £5"] })
-  box_of(8, 9).place(part, [draft])?.flaws
+  candidate = Candidate.of(source, ["town", "price"], Row { cells: ["Great Ayton", "2 for £5"] })
+  box_of(8, 9).place(part, [candidate])?.flaws
 }
 
 test "a split cell is awkward only in a headline, and a lone last word only elsewhere" {

@@ -1,5 +1,5 @@
 // Measures and describes what falls outside a box.
-import ./boxes { Draft, TextBox, Trial }
+import ./boxes { Attempt, Draft, TextBox }
 import ./campaign { Part }
 import ./letters { Letter, text_of }
 import ./wrap { Line }
@@ -70,9 +70,9 @@ fn describe(box: TextBox, text: [Letter], lines: [Line]) -> Text {
 
 // The wording that settles a box: the one that's chosen, or the one with a mistake, or else the
 // last resort.
-pub fn deciding_rank(trials: [Trial]) -> Size? {
-  trials.find_where(trial => trial is :fits(_) | :mistaken(_))
-    else trials.find_last_where(trial => trial is :overflows(_))
+pub fn deciding_rank(attempts: [Attempt]) -> Size? {
+  attempts.find_where(attempt => attempt.trial is :fits(_) | :mistaken(_))
+    else attempts.find_last_where(attempt => attempt.trial is :overflows(_))
 }
 
 // Says why a draft can't be used in a box, or returns none if it can.

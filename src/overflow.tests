@@ -1,3 +1,4 @@
+import ./boxes
 import ./samples { box_of, draft_of }
 
 fn amount(box: TextBox, source: Str) -> Text {
@@ -27,12 +28,16 @@ test "an objection names the words that don't fit" {
     == "needs 4 lines and has 2, so there's no room for “all this week”"
 }
 
+fn rank_among(trials: [boxes.Trial]) -> Size? {
+  deciding_rank(trials.map(trial => Attempt { trial }))
+}
+
 test "a box is settled by its choice, its mistake or its last resort" {
   fitting = box_of(9, 1).try_draft(:body, draft_of("Sale"))
-  expect deciding_rank([:overflows([]), fitting, :mistaken(:stray_brace)]) == 1
-  expect deciding_rank([:mistaken(:stray_brace), fitting]) == 0
-  expect deciding_rank([:overflows([]), :overflows([]), :empty]) == 1
-  expect deciding_rank([:empty]) is none
+  expect rank_among([:overflows([]), fitting, :mistaken(:stray_brace)]) == 1
+  expect rank_among([:mistaken(:stray_brace), fitting]) == 0
+  expect rank_among([:overflows([]), :overflows([]), :empty]) == 1
+  expect rank_among([:empty]) is none
 }
 
 test "an overflow's lines are filled from the top, with the breaks at hyphens" {

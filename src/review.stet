@@ -1,7 +1,7 @@
 // The screen that lists every version, and shows one with its line breaks.
 import extra/term_ui as ui
 import ./app { App }
-import ./boxes { TextBox }
+import ./boxes { Attempt, TextBox }
 import ./campaign { Part }
 import ./flaws
 import ./letters { Letter, text_of }
@@ -69,15 +69,17 @@ fn preview(app: App, version: Size) {
 }
 
 fn show_box(app: App, row: Size, part: Part, box: TextBox, is_ready: Bool) {
-  drafts =
-    versions.drafts_of(app.deck().wordings(part), app.campaign.columns, app.campaign.rows[row])
-  trials = box.trials(part, drafts)
-  rank = overflow.deciding_rank(trials) else 0  // If nothing is written, the first field says so.
+  candidates =
+    versions.candidates_of(app.deck().wordings(part), app.campaign.columns, app.campaign.rows[row])
+  attempts = box.attempts(part, candidates)
+  rank = overflow.deciding_rank(attempts) else 0  // If nothing is written, the first field says so.
+  Attempt { trial, is_short } = attempts[rank]
+  draft = candidates[rank].draft(is_short)
 
   title =
     "{versions.wording_title(part, rank)} · room for {box.max_lines.with_noun("line", "lines")}"
   ui.label(title, style: styles.heading)
-  if trials[rank] is :fits(measured) {
+  if trial is :fits(measured) {
     lines = box.best_lines(part, measured)
     show_lines(box, measured.text, lines)
     if is_ready {
@@ -85,11 +87,11 @@ fn show_box(app: App, row: Size, part: Part, box: TextBox, is_ready: Bool) {
         ui.text("△ {flaw.message}", style: styles.warning)
       }
     }
-  } else if drafts[rank] is :ready(text) and trials[rank] is :overflows(lines) {
+  } else if draft is :ready(text) and trial is :overflows(lines) {
     show_lines(box, text, lines)
   }
 
-  if overflow.objection(box, part, drafts[rank]) is some(reason) {
+  if overflow.objection(box, part, draft) is some(reason) {
     ui.text("✗ {reason}", style: styles.bad)
   }
 }

@@ -84,9 +84,12 @@ test "Ashby-de-la-Zouch gets a better headline by breaking at a hyphen" {
   expect shown.survey.of(:headline).wordings.map(tally => tally.used) == [20, 4, 8, 0]
 
   box = sample.supplied.spaces[skyscraper].headline else panic("the sample has it")
-  drafts =
-    versions.drafts_of(sample.written.headlines, sample.supplied.columns, sample.supplied.rows[5])
-  expect overflow.objection(box, :headline, drafts[0])
+  candidates = versions.candidates_of(
+    sample.written.headlines,
+    sample.supplied.columns,
+    sample.supplied.rows[5],
+  )
+  expect overflow.objection(box, :headline, candidates[0].full)
     == "needs 5 lines and has 4, so there's no room for “here”"
 }
 

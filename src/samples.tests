@@ -1,5 +1,5 @@
 // Small campaigns for tests.
-import ./boxes { Draft, Length, TextBox }
+import ./boxes { Candidate, Draft, Length, TextBox }
 import ./campaign { Campaign, Space }
 import ./deck { Deck }
 import ./fonts { Font }
@@ -14,6 +14,8 @@ pub fn box_of(width: Length, max_lines: Size, type_size: Length = 1) -> TextBox 
 }
 
 pub fn draft_of(source: Str) -> Draft { Draft.of(source, [], Row { cells: [] }) }
+
+pub fn candidate_of(source: Str) -> Candidate { Candidate { full: draft_of(source) } }
 
 pub fn sofa_campaign() -> Campaign {
   Campaign {

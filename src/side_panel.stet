@@ -1,7 +1,7 @@
 // The panel beside the form, which shows the active wording's mistakes and worst overflows.
 import extra/term_ui as ui
 import ./app { App }
-import ./boxes { Draft }
+import ./boxes { Candidate }
 import ./overflow
 import ./spacing
 import ./styles
@@ -87,6 +87,8 @@ fn show_overflows(app: App, found: SpaceOverflows) {
 
 fn objection(app: App, found: Overflow) -> Text {
   box = app.campaign.spaces[found.space].box(app.active.part) else panic("only a box can overflow")
-  draft = Draft.of(app.deck().text(app.active), app.campaign.columns, app.campaign.rows[found.row])
+  candidate =
+    Candidate.of(app.deck().text(app.active), app.campaign.columns, app.campaign.rows[found.row])
+  draft = candidate.draft(box.attempt(app.active.part, candidate).is_short)
   overflow.objection(box, app.active.part, draft) else panic("the survey is of the current deck")
 }

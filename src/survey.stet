@@ -2,7 +2,7 @@
 // large campaign doesn't hold up typing.
 part survey_rules
 
-import ./boxes { TextBox, Trial }
+import ./boxes { Attempt, TextBox }
 import ./campaign { Campaign, Part }
 import ./deck { Deck }
 import ./overflow { Share }
@@ -74,31 +74,31 @@ fn Tally.add_overflow(edit self, found: Overflow) {
 pub data PartTally { wordings: List<Tally>, unfilled: Size = 0 }
 
 // Returns whether the box gets a text.
-fn PartTally.add(edit self, box: TextBox, trials: [Trial], space: Size, row: Size) -> Bool {
-  require trials.size == @wordings.size
-  claim @wordings.size == trials.size
+fn PartTally.add(edit self, box: TextBox, attempts: [Attempt], space: Size, row: Size) -> Bool {
+  require attempts.size == @wordings.size
+  claim @wordings.size == attempts.size
   claim every rank, tally in @wordings {
     tally.adds_to(
       (old @wordings)[rank],
-      found => (found.space, found.row) == (space, row) and describes(found, box, trials, rank),
+      found => (found.space, found.row) == (space, row) and describes(found, box, attempts, rank),
     )
   }
 
-  used = boxes.chosen(trials)
-  for rank, trial in trials {
+  used = boxes.chosen(attempts)
+  for rank, attempt in attempts {
     invariant every done in 0..rank {
       @wordings[done].adds_to(
         (old @wordings)[done],
-        found => (found.space, found.row) == (space, row) and describes(found, box, trials, done),
+        found => (found.space, found.row) == (space, row) and describes(found, box, attempts, done),
       )
     }
 
-    invariant every later in rank..trials.size {
+    invariant every later in rank..attempts.size {
       identical(@wordings[later], (old @wordings)[later])
     }
 
     edit tally = @wordings[rank]
-    match trial {
+    match attempt.trial {
       :empty => {}
       :fits(_) => if used == rank { tally.used += 1 }
       :overflows(lines) => {
@@ -133,14 +133,14 @@ fn PartTally.add_row(
     @is_of(supplied, written, part, row + 1, 0)
   }
 
-  drafts = versions.drafts_of(written.wordings(part), supplied.columns, supplied.rows[row])
+  candidates = versions.candidates_of(written.wordings(part), supplied.columns, supplied.rows[row])
   for at, space in supplied.spaces {
     invariant if (old self).is_of(supplied, written, part, row, 0) {
       @is_of(supplied, written, part, row, at)
     }
 
     box = space.box(part) else continue
-    if not @add(box, box.trials(part, drafts), at, row) { is_reported[at] = true }
+    if not @add(box, box.attempts(part, candidates), at, row) { is_reported[at] = true }
   }
 }
 

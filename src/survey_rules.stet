@@ -23,15 +23,16 @@ pub spec fn stands_for(shown: [SpaceOverflows], found: Overflow) -> Bool {
 }
 
 // The wording at `rank` overflows, and `found` says by how much, and what's used in its place.
-spec fn describes(found: Overflow, box: TextBox, trials: [Trial], rank: Int) -> Bool {
+spec fn describes(found: Overflow, box: TextBox, attempts: [Attempt], rank: Int) -> Bool {
   opaque
 
   Share { part, whole } = found.share
-  trials.get(rank) is some(:overflows(lines))
+  attempts.get(rank) is some(attempt)
+    and attempt.trial is :overflows(lines)
     and part == overflow.width_outside(box, lines) * box.type_size.units
     and whole == box.width.units * 1000
     and (found.tenths - 1) * whole < part * 10 <= found.tenths * whole
-    and found.used == boxes.chosen(trials)
+    and found.used == boxes.chosen(attempts)
 }
 
 // The wording really does overflow like this, in the version that `found` names.
@@ -45,8 +46,9 @@ pub spec fn occurs(
   row = supplied.rows.get(found.row) else return false
   space = supplied.spaces.get(found.space) else return false
   box = space.box(part) else return false
-  trials = box.trials(part, versions.drafts_of(written.wordings(part), supplied.columns, row))
-  describes(found, box, trials, rank)
+  attempts =
+    box.attempts(part, versions.candidates_of(written.wordings(part), supplied.columns, row))
+  describes(found, box, attempts, rank)
 }
 
 spec fn Tally.shows(self, found: Overflow) -> Bool {

@@ -1,8 +1,9 @@
 // A version is one ad space, filled from one row of data.
-import ./boxes { Draft, Placed, TextBox, fits_in, is_set_in }
+import ./boxes { Candidate, Draft, Placed, TextBox, fits_in, is_set_in }
 import ./campaign { Campaign, Part, Space }
 import ./deck { Deck }
 import ./overflow
+import ./short_forms
 import ./wording { Row, Wording }
 
 pub data Ad { headline: Placed?, body: Placed?, small_print: Placed }
@@ -23,17 +24,17 @@ pub fn Ad.is_awkward(self) -> Bool {
 pub type Version = ready(Ad) | reported(List<Text>)
 
 // The whole deck, filled from one row. All the spaces share it.
-data Drafts { headlines: List<Draft>, bodies: List<Draft>, small_print: List<Draft> }
+data Drafts { headlines: List<Candidate>, bodies: List<Candidate>, small_print: List<Candidate> }
 
 fn Drafts.new(written: Deck, columns: [Text], row: Row) -> Drafts {
   Drafts {
-    headlines: drafts_of(written.headlines, columns, row),
-    bodies: drafts_of(written.bodies, columns, row),
-    small_print: drafts_of([written.small_print], columns, row),
+    headlines: candidates_of(written.headlines, columns, row),
+    bodies: candidates_of(written.bodies, columns, row),
+    small_print: candidates_of([written.small_print], columns, row),
   }
 }
 
-fn Drafts.of(self, part: Part) -> [Draft] {
+fn Drafts.of(self, part: Part) -> [Candidate] {
   match part {
     :headline => @headlines
     :body => @bodies
@@ -41,21 +42,23 @@ fn Drafts.of(self, part: Part) -> [Draft] {
   }
 }
 
-pub fn drafts_of(sources: [Text], columns: [Text], row: Row) -> List<Draft> {
+pub fn candidates_of(sources: [Text], columns: [Text], row: Row) -> List<Candidate> {
   claim result.size == sources.size
-  claim every at, source in sources { result[at] == Draft.of(source, columns, row) }
+  claim every at, source in sources { result[at] == Candidate.of(source, columns, row) }
 
-  sources.map(source => Draft.of(source, columns, row))
+  sources.map(source => Candidate.of(source, columns, row))
 }
 
 pub fn wording_title(part: Part, rank: Size) -> Text {
   if rank == 0 { part.title } else { "{part.title} fallback {rank}" }
 }
 
-// The lines fit the box, and are one of the drafts in full.
-spec fn is_from(placed: Placed, drafts: [Draft], box: TextBox, part: Part) -> Bool {
+// The lines fit the box, and are the whole of the draft that a candidate was last tried in.
+spec fn is_from(placed: Placed, candidates: [Candidate], box: TextBox, part: Part) -> Bool {
   fits_in(placed.lines, box)
-    and drafts.get(placed.rank) is some(:ready(text))
+    and candidates.get(placed.rank) is some(candidate)
+    and placed.is_short == box.attempt(part, candidate).is_short
+    and candidate.draft(placed.is_short) is :ready(text)
     and is_set_in(placed.lines, text, box, part)
 }
 
@@ -78,16 +81,17 @@ fn Drafts.ad(self, space: Space) -> Ad? {
 
 fn Drafts.problem(self, space: Space, part: Part) -> Text? {
   claim (result is not none)
-    == (space.box(part) is some(box) and boxes.chosen(box.trials(part, @of(part))) is none)
+    == (space.box(part) is some(box) and boxes.chosen(box.attempts(part, @of(part))) is none)
 
   box = try space.box(part)
-  drafts = @of(part)
-  rank = overflow.deciding_rank(box.trials(part, drafts))
-    else return "{part.title}: nothing is written yet"
-  "{wording_title(part, rank)}: {try overflow.objection(box, part, drafts[rank])}"
+  candidates = @of(part)
+  attempts = box.attempts(part, candidates)
+  rank = overflow.deciding_rank(attempts) else return "{part.title}: nothing is written yet"
+  draft = candidates[rank].draft(attempts[rank].is_short)
+  "{wording_title(part, rank)}: {try overflow.objection(box, part, draft)}"
 }
 
-// The lines fit the box, and are this wording in full, with its blanks filled from the row.
+// The lines fit the box, and are the whole of this wording, with its blanks filled from the row.
 pub spec fn is_final_text(
   lines: [Text],
   source: Str,
@@ -101,7 +105,22 @@ pub spec fn is_final_text(
     and is_set_in(lines, text, box, part)
 }
 
-// Each of the space's boxes has a final text, and the ad has no other.
+// The lines are a final text with the row's short forms, of a wording that's too long without them.
+pub spec fn is_short_text(
+  lines: [Text],
+  source: Str,
+  columns: [Text],
+  row: Row,
+  box: TextBox,
+  part: Part,
+) -> Bool {
+  box.try_draft(part, Draft.of(source, columns, row)) is :overflows(_)
+    and short_forms.shortened(columns, row) is some(short_row)
+    and is_final_text(lines, source, columns, short_row, box, part)
+}
+
+// Each of the space's boxes has a final text, and the ad has no other. The small print's is always
+// in full.
 pub spec fn is_complete(ad: Ad, written: Deck, columns: [Text], row: Row, space: Space) -> Bool {
   is_final_text(
     ad.small_print.lines, written.small_print, columns, row, space.small_print, :small_print,
@@ -110,7 +129,11 @@ pub spec fn is_complete(ad: Ad, written: Deck, columns: [Text], row: Row, space:
       match space.box(part) {
         some(box) => ad.placed(part) is some(placed)
           and written.wordings(part).get(placed.rank) is some(source)
-          and is_final_text(placed.lines, source, columns, row, box, part)
+          and if placed.is_short {
+            is_short_text(placed.lines, source, columns, row, box, part)
+          } else {
+            is_final_text(placed.lines, source, columns, row, box, part)
+          }
         none => ad.placed(part) is none
       }
     }
@@ -118,7 +141,7 @@ pub spec fn is_complete(ad: Ad, written: Deck, columns: [Text], row: Row, space:
 
 pub spec fn choice(written: Deck, columns: [Text], row: Row, space: Space, part: Part) -> Placed? {
   box = try space.box(part)
-  box.place(part, drafts_of(written.wordings(part), columns, row))
+  box.place(part, candidates_of(written.wordings(part), columns, row))
 }
 
 // Returns the row's version for each space.
