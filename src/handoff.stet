@@ -11,8 +11,8 @@ pub fn Totals.summary(self) -> Text {
 }
 
 spec fn section(part: Part, placed: Placed?) -> [u8] {
-  Placed { rank, lines, .. } = placed else return []
-  "--- {versions.wording_title(part, rank)}\n".bytes + lines.flat_map(line => "{line}\n".bytes)
+  Placed { rank, is_short, lines, .. } = placed else return []
+  "--- {versions.heading(part, rank, is_short)}\n".bytes + lines.flat_map(line => "{line}\n".bytes)
 }
 
 // All of a version's lines in order, or all of its reasons, and nothing else.
@@ -37,7 +37,7 @@ spec fn entries(spaces: [Space], title: Str, row: [Version]) -> [u8] {
 fn add_section(edit text: Text, part: Part, placed: Placed) {
   claim text == old text + section(part, placed)
 
-  text.add("--- {versions.wording_title(part, placed.rank)}\n")
+  text.add("--- {versions.heading(part, placed.rank, placed.is_short)}\n")
   for line in placed.lines { text.add("{line}\n") }
 }
 

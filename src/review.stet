@@ -76,8 +76,8 @@ fn show_box(app: App, row: Size, part: Part, box: TextBox, is_ready: Bool) {
   Attempt { trial, is_short } = attempts[rank]
   draft = candidates[rank].draft(is_short)
 
-  title =
-    "{versions.wording_title(part, rank)} · room for {box.max_lines.with_noun("line", "lines")}"
+  heading = versions.heading(part, rank, is_short and trial is :fits(_))
+  title = "{heading} · room for {box.max_lines.with_noun("line", "lines")}"
   ui.label(title, style: styles.heading)
   if trial is :fits(measured) {
     lines = box.best_lines(part, measured)

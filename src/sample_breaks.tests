@@ -16,17 +16,17 @@ const copy_json: Str = embed "../sample/copy.json"
 const bus_shelter = 0
 const skyscraper = 2
 
-data Sample { supplied: Campaign, written: Deck }
+pub data Sample { supplied: Campaign, written: Deck }
 
 // `old_box` is replaced with `new_box` in spaces.csv.
-fn Sample.new(old_box: Str = "\n", new_box: Str = "\n") -> Sample {
+pub fn Sample.new(old_box: Str = "\n", new_box: Str = "\n", data: Str = data_csv) -> Sample {
   Sample {
-    supplied: tables.read_campaign(widths_csv, spaces_csv.replace(old_box, new_box), data_csv),
+    supplied: tables.read_campaign(widths_csv, spaces_csv.replace(old_box, new_box), data),
     written: json.decode_saved<Deck>(copy_json),
   }
 }
 
-fn Sample.preferring(take self, part: Part, source: Str) -> Sample {
+pub fn Sample.preferring(take self, part: Part, source: Str) -> Sample {
   @written.write(Field { part }, source)
   self
 }
@@ -109,14 +109,14 @@ test "small print doesn't break at its hyphens" {
 }
 
 // The review, on a screen that has room for every version and every line.
-fn Sample.review(self) -> Screen {
+pub fn Sample.review(self) -> Screen {
   var screen = Screen.of(@supplied, @written)
   screen.session.resize((240, 40))
   _ = screen.press("\x12")
   screen
 }
 
-fn has_in_order(shown: Str, texts: [Str]) -> Bool {
+pub fn has_in_order(shown: Str, texts: [Str]) -> Bool {
   first = texts.first() else return true
   shown.cut_text(first).1 is some(rest) and has_in_order(rest, texts[1..])
 }

@@ -53,6 +53,12 @@ pub fn wording_title(part: Part, rank: Size) -> Text {
   if rank == 0 { part.title } else { "{part.title} fallback {rank}" }
 }
 
+// What stands above a text, in the designers' file and in the review.
+pub fn heading(part: Part, rank: Size, is_short: Bool) -> Text {
+  title = wording_title(part, rank)
+  if is_short { "{title}, short" } else { title }
+}
+
 // The lines fit the box, and are the whole of the draft that a candidate was last tried in.
 spec fn is_from(placed: Placed, candidates: [Candidate], box: TextBox, part: Part) -> Bool {
   fits_in(placed.lines, box)
