@@ -1,7 +1,7 @@
 // The owner's examples of short forms, on the campaign in sample/ with other data.
 import ./handoff
 import ./sample_breaks { Sample, has_in_order }
-import ./screens { down }
+import ./screens { Screen, down }
 
 const space_names: List<Text> = ["Bus shelter", "Leaderboard", "Skyscraper", "Phone banner"]
 
@@ -71,6 +71,40 @@ test "a blank with no short form stays in full, and each fallback is tried both 
     == "Headline fallback 1, short / New in Wolverhampton: the sofa bed"
   expect exported(sample, "Skyscraper", 1)[0] == "Headline fallback 2 / Winter sale / now on"
   expect not exported(sample, each(space_names), 3).any(text => text.contains("short"))
+}
+
+test "a wording is over only if it's too long both ways, and is then measured short" {
+  sample = with_short_town()
+  var screen = Screen.of(sample.supplied, sample.written)
+  screen.session.resize((240, 40))
+  shown = screen.press("")
+  tallies = screen.app.survey.of(:headline).wordings
+  expect tallies.map(tally => (tally.used, tally.overflows)) == [(10, 2), (1, 1), (1, 0), (0, 0)]
+  expect has_in_order(shown, ["Preferred", "10 used  2 over", "Fallback 1", "1 used  1 over"])
+  expect shown.contains("Skyscraper") and not shown.contains("Leaderboard")
+  expect has_in_order(shown, ["Phone banner", "0.2 lines over", "Row 1", "no room for “here”"])
+}
+
+test "the last resort is reported and reviewed with its short forms, under its plain heading" {
+  var sample = with_short_town()
+  sample.written.headlines.truncate(1)
+  reason = "needs 2 lines and has 1, so there's no room for “here”"
+  expect exported(sample, "Phone banner", 1) == ["!!! NOT READY. Headline: {reason}"]
+
+  var screen = sample.review()
+  expect has_in_order(screen.press(down.repeat(3)), [
+    "Headline · room",
+    "│ Wolverhampton, your new sofa bed is ",
+    "│ here ",
+    "✗ {reason}",
+  ])
+}
+
+test "a short form's missing width is counted only where the full wording is too long" {
+  sample = with_short_town("Åshby")
+  survey = Screen.of(sample.supplied, sample.written).app.survey
+  expect survey.of(:headline).wordings.map(tally => tally.mistakes) == [3, 2, 0, 0]
+  expect survey.of(:small_print).wordings[0].mistakes == 0 and survey.reported == 3
 }
 
 test "a short form is a cell like any other" {

@@ -124,17 +124,30 @@ fn model_order(found: ModelOverflow) -> (Bool, F64) {
   (found.used is not none, -F64(found.letters) / F64(found.across))
 }
 
-// A wording's overflows in one space, with the worst first. Each wording ends with the town.
+data Town { full: Words, short: Words? }
+type Towns = List<Town> where 1 <= it.size <= 5
+
+// Each wording ends with the town. One that's too long is measured again with the short form.
+fn letters_over(words: Words, town: Town, shape: Shape) -> Int {
+  in_full = letters_outside(words + town.full, shape)
+  if in_full > 0 and town.short is some(short) {
+    letters_outside(words + short, shape)
+  } else {
+    in_full
+  }
+}
+
+// A wording's overflows in one space, with the worst first.
 fn model_overflows(
   wordings: [Words],
   rank: Int,
-  towns: [Words],
+  towns: [Town],
   space: Int,
   shape: Shape,
 ) -> List<ModelOverflow> {
   var found = List<ModelOverflow>()
   for row, town in towns {
-    outside = wordings.map(words => letters_outside(words + town, shape))
+    outside = wordings.map(words => letters_over(words, town, shape))
     if outside[rank] == 0 { continue }
     found.push(ModelOverflow {
       space,
@@ -150,7 +163,7 @@ fn model_overflows(
 
 fn spelled(words: [WordLength]) -> Text { words.map(length => "x".repeat(length)).join(" ") }
 
-fn campaign_of(shapes: [Shape?], towns: [Words]) -> Campaign {
+fn campaign_of(shapes: [Shape?], towns: [Town]) -> Campaign {
   spaces = shapes.map(headline => campaign.Space {
     ..sofa_campaign().spaces[0],
     headline: headline.map(
@@ -162,12 +175,16 @@ fn campaign_of(shapes: [Shape?], towns: [Words]) -> Campaign {
     ),
   })
 
-  Campaign { spaces, columns: ["town"], rows: towns.map(town => Row { cells: [spelled(town)] }) }
+  rows = towns.map(town => Row {
+    cells: [spelled(town.full), town.short.map(words => spelled(words)) else ""],
+  })
+
+  Campaign { spaces, columns: ["town", "short town"], rows }
 }
 
 test "the worst overflows match a model that measures and sorts them all" (
   wordings: Several,
-  towns: Several,
+  towns: Towns,
   shapes: [Shape?; 8],
   slice: Across,
 ) {
@@ -198,6 +215,7 @@ test "spaces that tie are in the campaign's order, whichever overflowed first" {
     Shape { letters_across: 4, type_size: 1, lines: 3 },
     Shape { letters_across: 4, type_size: 1, lines: 2 },
   ]
-  found = surveyed(Deck { headlines: [`xx {town}`] }, campaign_of(shapes, [[2, 2], [6]]))
+  towns = [Town { full: [2, 2], short: none }, Town { full: [6], short: none }]
+  found = surveyed(Deck { headlines: [`xx {town}`] }, campaign_of(shapes, towns))
   expect found.of(:headline).wordings[0].worst_overflows().map(each => each.worst.space) == [0, 1]
 }
