@@ -34,7 +34,7 @@ test "the file has each version's lines, or why it isn't ready" {
 // The model below is written from SPEC.md and NOTES.md, and calls none of the program's code. It
 // knows the words that each token stands for in each of two rows, where a price or a tied phrase is
 // one word. One that has to start a line begins with a newline, and one that continues a cell
-// with +.
+// with +. A third row has the second's cells, with the first's as their short forms.
 table Token   | source: Str  | first_row: Str | second_row: Str {
   narrow      | "ii"         | "ii"           | "ii"
   wide        | "WW"         | "WW"           | "WW"
@@ -130,15 +130,20 @@ fn model_order(title: Str, lines: [Chunk]) -> (Int, Int, Int, Int) {
   (hyphens, lines.size, splits, Int(is_lone))
 }
 
+fn model_lines(title: Str, phrase: Phrase, row: Int, shape: Shape) -> Text? {
+  filled = phrase.map(token => if row == 0 { token.first_row } else { token.second_row }).join("|")
+  chunks = filled.split('|').list().flat_map(word => model_chunks(word, shape, title))
+  ways = model_ways(chunks, shape, shape.lines).sorted_by(way => model_order(title, way))
+  (try ways.first()).map(line => line.text).join("\n")
+}
+
 fn model_part(title: Str, phrases: [Phrase], row: Int, shape: Shape) -> Text? {
   for rank, phrase in phrases {
-    filled =
-      phrase.map(token => if row == 0 { token.first_row } else { token.second_row }).join("|")
-    chunks = filled.split('|').list().flat_map(word => model_chunks(word, shape, title))
-    ways = model_ways(chunks, shape, shape.lines).sorted_by(way => model_order(title, way))
-    lines = (ways.first() else continue).map(line => line.text)
     heading = if rank == 0 { "{title}" } else { "{title} fallback {rank}" }
-    return "--- {heading}\n{lines.join("\n")}"
+    if model_lines(title, phrase, row, shape) is some(lines) { return "--- {heading}\n{lines}" }
+    if row == 2 and title != "Small print" and model_lines(title, phrase, 0, shape) is some(lines) {
+      return "--- {heading}, short\n{lines}"
+    }
   }
 
   none
@@ -166,8 +171,12 @@ test "the file matches a model that tries every wording and every break" (
       body: real_box(parts[1]),
       small_print: real_box(parts[2]),
     }),
-    columns: ["town", "price"],
-    rows: [Row { cells: ["Ely", "£9"] }, Row { cells: ["St Ives", "2 for £5"] }],
+    columns: ["town", "price", "short town", "short price"],
+    rows: [
+      Row { cells: ["Ely", "£9", "", ""] },
+      Row { cells: ["St Ives", "2 for £5", "", ""] },
+      Row { cells: ["St Ives", "2 for £5", "Ely", "£9"] },
+    ],
   }
 
   written = Deck {
@@ -178,8 +187,8 @@ test "the file matches a model that tries every wording and every break" (
 
   text = file_text(supplied, written)
   entries = text.split_text("\n\n")
-  expect entries.size == 5
-  for row in 0..2 {
+  expect entries.size == 7
+  for row in 0..3 {
     for space, parts in shapes {
       expected = [
         model_part("Headline", headlines, row, parts[0]),

@@ -42,6 +42,9 @@ boxes = {
     for space in range(SPACES)
     for part in WORDINGS
 }
+for row in rows:
+    row["short town"] = rng.choice(["", row["town"].split()[0], name()])
+    row["short price"] = rng.choice(["", row["price"].removeprefix("2 for ")])
 
 
 def plain(text):
@@ -57,7 +60,7 @@ def word_width(word):
 def fitted(part, wording, row, box):
     """Lists the ways to break the wording that fit, and returns the lines of the best."""
     size, room, max_lines = box
-    cells = {column: cell.replace(" ", "_" if column == "price" else " +") for column, cell in row.items()}
+    cells = {column: cell.replace(" ", "_" if "price" in column else " +") for column, cell in row.items()}
     words = wording.format(**cells).split()
     edges = [0, *accumulate(word_width(word) + widths[" "] for word in words)]
     furthest = [bisect_right(edges, edge + widths[" "] + room * 1000 // size) - 1 for edge in edges]
@@ -80,14 +83,18 @@ def fitted(part, wording, row, box):
 
 
 def expected_part(space, part, row):
+    short_row = {column: row.get(f"short {column}") or cell for column, cell in row.items()}
     for rank, wording in enumerate(WORDINGS[part]):
+        heading = f"--- {part} fallback {rank}" if rank else f"--- {part}"
         if lines := fitted(part, wording, row, boxes[space, part]):
-            return [f"--- {part} fallback {rank}" if rank else f"--- {part}"] + lines
+            return [heading] + lines
+        if part != "Small print" and (lines := fitted(part, wording, short_row, boxes[space, part])):
+            return [f"{heading}, short"] + lines
     return None
 
 
 save_csv("widths.csv", "font,letter,width", (("Sans", *entry) for entry in widths.items()))
-save_csv("data.csv", "town,product,price", (row.values() for row in rows))
+save_csv("data.csv", "town,product,price,short town,short price", (row.values() for row in rows))
 save_csv("spaces.csv", "space,part,font,size,width,lines", ((*key, "Sans", *boxes[key]) for key in boxes))
 Path("copy.json").write_text(json.dumps({"headlines": WORDINGS["Headline"], "bodies": WORDINGS["Body"]}))
 
@@ -113,4 +120,5 @@ for number, entry in enumerate(entries):
         assert [line[:13] for line in lines] == ["!!! NOT READY"] * parts.count(None), entry
 
 assert 0 < ready < len(entries)
+assert any(", short\n" in entry for entry in entries)
 assert summary == f"=== {ready:,} versions ready, {len(entries) - ready:,} not ready\n", summary
