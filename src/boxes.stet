@@ -158,6 +158,21 @@ pub fn TextBox.attempt(self, part: Part, candidate: Candidate) -> Attempt {
   Attempt { trial }
 }
 
+// In a campaign with no column of short forms, a wording fares just as it does in full.
+pub proof fn only_short_columns_shorten(
+  box: TextBox,
+  part: Part,
+  source: Str,
+  columns: [Text],
+  row: Row,
+) {
+  require every name in columns { not (name.starts_with("short ") and columns.has(name[6..])) }
+  claim if Candidate.of(source, columns, row) returns candidate
+      and box.attempt(part, candidate) returns attempt {
+    not attempt.is_short and attempt.trial == box.try_draft(part, Draft.of(source, columns, row))
+  }
+}
+
 // Returns the most preferred wording that fits. Only a wording that's too long gives way to its
 // fallback. One with a mistake might have fitted, so nothing after it is chosen.
 pub fn chosen(attempts: [Attempt]) -> Size? {

@@ -125,6 +125,21 @@ pub spec fn is_short_text(
     and is_final_text(lines, source, columns, short_row, box, part)
 }
 
+spec fn is_text_of(
+  placed: Placed,
+  source: Str,
+  columns: [Text],
+  row: Row,
+  box: TextBox,
+  part: Part,
+) -> Bool {
+  if placed.is_short {
+    is_short_text(placed.lines, source, columns, row, box, part)
+  } else {
+    is_final_text(placed.lines, source, columns, row, box, part)
+  }
+}
+
 // Each of the space's boxes has a final text, and the ad has no other. The small print's is always
 // in full.
 pub spec fn is_complete(ad: Ad, written: Deck, columns: [Text], row: Row, space: Space) -> Bool {
@@ -135,14 +150,16 @@ pub spec fn is_complete(ad: Ad, written: Deck, columns: [Text], row: Row, space:
       match space.box(part) {
         some(box) => ad.placed(part) is some(placed)
           and written.wordings(part).get(placed.rank) is some(source)
-          and if placed.is_short {
-            is_short_text(placed.lines, source, columns, row, box, part)
-          } else {
-            is_final_text(placed.lines, source, columns, row, box, part)
-          }
+          and is_text_of(placed, source, columns, row, box, part)
         none => ad.placed(part) is none
       }
     }
+}
+
+proof fn ad_is_complete(written: Deck, columns: [Text], row: Row, space: Space) {
+  claim if Drafts.new(written, columns, row).ad(space) is some(ad) {
+    is_complete(ad, written, columns, row, space)
+  }
 }
 
 pub spec fn choice(written: Deck, columns: [Text], row: Row, space: Space, part: Part) -> Placed? {
@@ -175,6 +192,12 @@ pub fn of_row(supplied: Campaign, written: Deck, row: Row) -> List<Version> {
   }
 
   drafts = Drafts.new(written, supplied.columns, row)
+  prove every space in supplied.spaces {
+    if drafts.ad(space) is some(ad) { is_complete(ad, written, supplied.columns, row, space) }
+  } by {
+    ad_is_complete(written, supplied.columns, row, space)
+  }
+
   supplied.spaces.map(space => match drafts.ad(space) {
     some(ad) => Version.ready(ad)
     none => Version.reported(Part.all.filter_map(part => drafts.problem(space, part)))
