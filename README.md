@@ -22,6 +22,19 @@ Two of the sample's 32 versions aren't ready. Press Shift-Tab to see why, and re
 
 Above each wording are the numbers of versions in which it's **used**, is **over** its box, or is **faulty**, which means that it can't be measured.
 
+## Short forms
+To give a long name a short form, add a column to data.csv whose name is `short`, a space and the other column's name, in any case. An empty cell there means that the row has none, and isn't a fault.
+
+    town,product,price,short town,short product
+    Ashby-de-la-Zouch,extending dining table,£649,Ashby,dining table
+    Wolverhampton,corner sofa bed,"£1,299",,sofa bed
+
+When a headline or a body is too long for its box, it's tried once more, with all of its blanks that have a short form filled by those. If that fits, the box gets it, ahead of any fallback, and its heading in final.txt and the review ends in `, short`, as in `--- Headline fallback 1, short`. If not, the next fallback is tried, first in full and then short. Each box decides for itself.
+
+- **Small print is never shortened,** so it takes no short forms. If you want the short name there, write `{short town}`. That's a blank of its own in any wording, and needs a cell in every row.
+- A faulty wording isn't tried again. A short form is a cell like any other for widths, breaks, prices and awkward marks, but a letter in it with no width is a fault only where the short form is tried.
+- In the form, a wording that's chosen with short forms counts as used. It's over only if it's too long both ways, and the panel then measures it with the short forms.
+
 ## How lines are broken
 A box gets your most preferred wording that fits, however it breaks. Of all the allowed ways to break it that fit, designers get the best. Each test settles only what the earlier ones leave level.
 
@@ -52,7 +65,7 @@ You supply three CSV files in UTF-8. sample/ has one of each. A file that's a li
 
 - **widths.csv** has `font,letter,width`. A width is a whole number of thousandths of the type size. A letter is written as itself, as `space`, or as a code such as `U+00A0`.
 - **spaces.csv** has `space,part,font,size,width,lines`, with a row for each space's `headline`, `body` and `small print`. The type's size and the box's width are in the same unit, such as points. A space with no headline or no body gives it 0 lines.
-- **data.csv** has a column for each blank. A cell is never broken across lines if its column has "price" in its name.
+- **data.csv** has a column for each blank. A cell is never broken across lines if its column has "price" in its name. A column such as `short town` has the short forms of `town`.
 
 You can edit them while the form is open. If Ctrl-X finds that any has changed, it exports nothing: the form takes in all three and names those that changed, so that you can check and press Ctrl-X again. If one is missing or refused, the form says why, exports nothing and keeps all that it had.
 
@@ -77,12 +90,13 @@ final.txt is for people to read. **Its titles show every column of data.csv, eve
 ## What's proved
 For any copy, and any campaign once its files have been read:
 
-- **Your words.** Tidying a wording or a cell changes only its white space. A ready version has all of its small print, and one whole wording in each of its other boxes, with each blank replaced by its whole cell.
+- **Your words.** Tidying a wording or a cell changes only its white space. A ready version has all of its small print, and one whole wording in each of its other boxes, with each blank replaced by its whole cell or, outside small print, by its whole short form.
+- **Short forms.** A headline or a body is tried with short forms just when it's too long for that box in full and they change it. Then every blank that has one in its row gets it, and the others keep their cells. Small print never gets one, and nor does any wording in a campaign with no such column.
 - **Fitting.** Each of its lines fits its box by the supplied widths, and no box has too many lines.
 - **Breaks.** Lines break only at spaces, at your own line breaks and after hyphens. They never break at a tie, or at a hyphen in small print or a price cell. Each of your line breaks is kept, unless it's inside a blank's braces or what's taken for a price, or would make an empty line. A break above a digit, or above a price shaped like `€799`, `€ 799` or `CHF 799`, is kept unless it's between a currency symbol and a digit. Even there it's kept after a price shaped like `499€` or `499 €`.
 - **The best breaks.** Of the allowed ways to break the chosen wording that fit its box, none is better than the one that designers get, by the order above.
 - **Prices.** A line never breaks inside a price column's cell, or at the space in prices shaped like `£ 5`, `5 €`, `EUR 5`, `5 euros`, `5 million` and `1 299`, whatever punctuation is around them. Nor does it break where you force it to in those shapes, if the line below has no digit, or in the shape of `Only £` above `5`. The exception is that a price cell with a digit is never joined to another such cell, or to a digit beside it. Apart from those cells and no-break spaces, two words are held together only if they have an amount and also a currency or more of that amount, or if each has an amount, a currency or a country.
-- **Choice.** Each box gets the first wording that fits, unless a faulty one comes before it. A wording is skipped as empty only if it's all white space, and is too long only if no choice of allowed breaks would fit. It's faulty only if it has a stray brace, an unknown blank, an empty cell or a letter with no width.
+- **Choice.** Each box gets the first wording that fits, in full or short, unless a faulty one comes before it. A wording is skipped as empty only if it's all white space, and is too long only if no choice of allowed breaks would fit. It's faulty only if it has a stray brace, an unknown blank, an empty cell or a letter with no width.
 - **The designers' text.** It has every space for every row, once and in order, each with all of its lines or at least one reason that it isn't ready. A version is reported only if a box has no usable wording, and the two totals are right.
 - **The worst overflows.** Those that the panel is given are real, and have the right amounts, with the worst first. No row that's been tried is worse than the one that's given for its space.
 - **Fresh files.** Ctrl-X exports only a campaign that it has just loaded, and only if the three files' contents are those that the form last took in. The form takes in all of a new campaign or none of it, and doing so keeps your wordings and the field that you're in.
@@ -93,12 +107,12 @@ The proofs don't rule out a panic, which ends an export and leaves the earlier f
 ## What's only tested
 - Reading the CSV files and copy.json. Generated files are read back.
 - That Ctrl-X does export when nothing has changed, and otherwise names the right files or gives the right reason. Files are edited at random under an open form, and each Ctrl-X is compared with `--export`.
-- Matching a blank's name to a column in any case.
+- Matching a blank's name to a column, and a short column to its full one, in any case.
 - Which characters are digits and currency symbols, and which words are listed currencies. So are other shapes of price, such as `5,- €/month`, `kr. 49`, `5 million euros`, `US $5` and `19 €99`. Every listed currency is tried with a dozen kinds of amount.
 - Which characters count as letters beside a hyphen, which words are too wide or are held by a price or a tie, and how wide a tie is.
 - Which versions are marked as awkward and why, that `a` finds them, and that the review's lines are those that are exported.
 - Typing and showing ties. In other ways, a field is compared with the library's own input, on random keys.
 - Whether a forced break is kept beside other shapes, as it is below `5,- €` and above `US$ 5`, and isn't between `5` and `€ for 2`.
-- Getting the designers' text into final.txt, and the wording of its titles, reasons and last line. The export is compared with two independent models, and is all or nothing through crashes and disk faults.
+- Getting the designers' text into final.txt, and the wording of its titles, headings, reasons and last line. The export is compared with two independent models, and is all or nothing through crashes and disk faults.
 - Drawing the screens, their counts, and that the form goes on until it has tried every row. It opens on a cell of 1,500,000 letters in the largest type.
 - That your copy is saved as you type and at the end, and survives crashes and disk faults.
