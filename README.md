@@ -90,29 +90,34 @@ final.txt is for people to read. **Its titles show every column of data.csv, eve
 ## What's proved
 For any copy, and any campaign once its files have been read:
 
-- **Your words.** Tidying a wording or a cell changes only its white space. A ready version has all of its small print, and one whole wording in each of its other boxes, with each blank replaced by its whole cell or, outside small print, by its whole short form.
-- **Short forms.** A headline or a body is tried with short forms just when it's too long for that box in full and they change it. Then every blank that has one in its row gets it, and the others keep their cells. Small print never gets one, and nor does any wording in a campaign with no such column.
-- **Fitting.** Each of its lines fits its box by the supplied widths, and no box has too many lines.
-- **Breaks.** Lines break only at spaces, at your own line breaks and after hyphens. They never break at a tie, or at a hyphen in small print or a price cell. Each of your line breaks is kept, unless it's inside a blank's braces or what's taken for a price, or would make an empty line. A break above a digit, or above a price shaped like `€799`, `€ 799` or `CHF 799`, is kept unless it's between a currency symbol and a digit. Even there it's kept after a price shaped like `499€` or `499 €`.
+- **Your words.** Tidying a wording or a cell changes only its white space. A ready version has all of its small print, and one whole wording in each of its other boxes. Each blank is replaced by its whole cell or its whole short form.
+- **Short forms.** A headline or a body that's too long for its box in full is tried with short forms, and they're used nowhere else. Every blank that has one in its row gets it, and the others keep their cells. Small print never gets one, and nor does a campaign with no short column.
+- **Fitting.** In a ready version, every line fits its box by the supplied widths, and no box has too many lines.
+- **Breaks.** Lines break only at spaces, at your forced breaks and after hyphens. They never break at a tie, or at a hyphen in small print.
+- **Your forced breaks.** Each is kept, unless it would make an empty line, or is inside a blank's braces or what's taken for a price. One above a digit, or above a price shaped like `€799`, `€ 799` or `CHF 799`, is taken to be inside a price only if it's between a currency symbol and a digit. Even there it's kept after a price shaped like `499€` or `499 €`.
 - **The best breaks.** Of the allowed ways to break the chosen wording that fit its box, none is better than the one that designers get, by the order above.
-- **Prices.** A line never breaks inside a price column's cell, or at the space in prices shaped like `£ 5`, `5 €`, `EUR 5`, `5 euros`, `5 million` and `1 299`, whatever punctuation is around them. Nor does it break where you force it to in those shapes, if the line below has no digit, or in the shape of `Only £` above `5`. The exception is that a price cell with a digit is never joined to another such cell, or to a digit beside it. Apart from those cells and no-break spaces, two words are held together only if they have an amount and also a currency or more of that amount, or if each has an amount, a currency or a country.
+- **Prices.**
+  - A line never breaks inside a price column's cell.
+  - It never breaks at the space in prices shaped like `£ 5`, `5 €`, `EUR 5`, `5 euros`, `5 million` and `1 299`, whatever punctuation is around them. But a price cell that has a digit is never held to a number beside it, so `{price} 000` can break.
+  - If you force a break in one of those shapes, the price is still kept whole when the line below has no digit, and in the shape of `Only £` above `5`. Otherwise your break can split it, as with `EUR` above `5`.
+  - Ordinary words aren't taken for a price. Two words are held together as one only if they have an amount and also a currency or more of that amount, or if each has an amount, a currency or a country.
 - **Choice.** Each box gets the first wording that fits, in full or short, unless a faulty one comes before it. A wording is skipped as empty only if it's all white space, and is too long only if no choice of allowed breaks would fit. It's faulty only if it has a stray brace, an unknown blank, an empty cell or a letter with no width.
-- **The designers' text.** It has every space for every row, once and in order, each with all of its lines or at least one reason that it isn't ready. A version is reported only if a box has no usable wording, and the two totals are right.
-- **The worst overflows.** Those that the panel is given are real, and have the right amounts, with the worst first. No row that's been tried is worse than the one that's given for its space.
-- **Fresh files.** Ctrl-X exports only a campaign that it has just loaded, and only if the three files' contents are those that the form last took in. The form takes in all of a new campaign or none of it, and doing so keeps your wordings and the field that you're in.
+- **The designers' text.** It has every space for every row, once and in order, each with all of its lines or at least one reason that it isn't ready. A version is reported only if a box has no usable wording. The numbers of versions that are ready and not ready are right.
+- **The worst overflows.** For each space, the form finds a wording's worst overflow among the rows tried so far. Each is real and has the right amount, and the worst comes first. One that leaves its box with no wording counts as worse than any that doesn't, and otherwise the larger is worse.
+- **Fresh files.** Ctrl-X reads the campaign again, and exports it only if what it read is what the form last took in. The form takes in all of a new campaign or none of it, and doing so keeps your wordings and the field that you're in.
 - **Saving.** Files are only written by replacing them whole, and a save or an export fails if its write does. Telling you so is only tested. The form tries to save your copy before each export.
 
-The proofs don't rule out a panic, which ends an export and leaves the earlier final.txt.
+The proofs don't rule out a crash, which ends an export and leaves the earlier final.txt.
 
 ## What's only tested
-- Reading the CSV files and copy.json. Generated files are read back.
-- That Ctrl-X does export when nothing has changed, and otherwise names the right files or gives the right reason. Files are edited at random under an open form, and each Ctrl-X is compared with `--export`.
+- Reading the CSV files and copy.json, and so that Ctrl-X sees every change to a CSV file. Generated files are read back.
+- That Ctrl-X exports the wordings in the form when no file has changed, and otherwise names the right files or gives the right reason. Files are edited at random under an open form, and each Ctrl-X is compared with `--export`.
 - Matching a blank's name to a column, and a short column to its full one, in any case.
 - Which characters are digits and currency symbols, and which words are listed currencies. So are other shapes of price, such as `5,- €/month`, `kr. 49`, `5 million euros`, `US $5` and `19 €99`. Every listed currency is tried with a dozen kinds of amount.
 - Which characters count as letters beside a hyphen, which words are too wide or are held by a price or a tie, and how wide a tie is.
 - Which versions are marked as awkward and why, that `a` finds them, and that the review's lines are those that are exported.
 - Typing and showing ties. In other ways, a field is compared with the library's own input, on random keys.
 - Whether a forced break is kept beside other shapes, as it is below `5,- €` and above `US$ 5`, and isn't between `5` and `€ for 2`.
-- Getting the designers' text into final.txt, and the wording of its titles, headings, reasons and last line. The export is compared with two independent models, and is all or nothing through crashes and disk faults.
+- Getting the designers' text into final.txt, and what its titles, headings, reasons and last line say, including `, short`. The export is compared with two independent models, and is all or nothing through crashes and disk faults.
 - Drawing the screens, their counts, and that the form goes on until it has tried every row. It opens on a cell of 1,500,000 letters in the largest type.
 - That your copy is saved as you type and at the end, and survives crashes and disk faults.
