@@ -505,3 +505,25 @@ test "the review's help has room for every key" with scenarios {
     }
   })
 }
+
+const shift_tab = "\x1b[Z"
+const click_on_headline = "\x1b[<0;6;4M\x1b[<0;6;4m"
+
+test "a quick move back to the headline leaves the small print alone" with scenarios {
+  with_sample(() => {
+    before = saved_deck()
+    process = open_sample()
+    (away, back) = each((shift_tab, "\t"), ("\t", shift_tab), ("\t", click_on_headline))
+    process.type_text(away)
+    if each(none, 20ms, 150ms) is some(gap) { _ = tasks.sleep(gap) }
+    process.type_text(back)
+    _ = tasks.sleep(10ms)
+    shown = screen(process)
+    expect shown.count("▸") == 1 and shown.lines()[2].contains("▸ Preferred")
+
+    press(process, "\x15New headline\x18", "Wrote final.txt: 30 versions ready, 2 not ready")
+    var expected = copy before
+    expected.headlines[0] = "New headline"
+    expect saved_deck() == expected
+  })
+}
