@@ -9,17 +9,31 @@ import ./styles
 import ./survey { Tally }
 
 pub fn show(edit app: App) {
+  follow_focus(edit app)
+
   // These come first, or the arrows would only scroll.
   if ui.is_pressed(:up) { move_focus(app, -1) }
   if ui.is_pressed(:down) { move_focus(app, 1) }
   if ui.is_pressed(:up, mods: :alt, help: "prefer") { reorder(edit app, -1) }
   if ui.is_pressed(:down, mods: :alt) { reorder(edit app, 1) }
 
-  ui.autofocus(control_name(app.active))
   ui.scroll("fields", takes_focus: false, () => for part in Part.all { show_part(edit app, part) })
 }
 
 fn control_name(field: Field) -> Text { "{field.part.name} {field.rank}" }
+
+// The focus decides which field is active. It's set from the active field only when the form comes
+// on screen, since at any other time that could undo a move that was just made.
+fn follow_focus(edit app: App) {
+  fields = app.deck().fields()
+  focused = fields.first_where(field => ui.has_focus(control_name(field)))
+    else return ui.autofocus(control_name(app.active))
+  if focused == app.active { return }
+
+  // Scrolling to the input alone would leave the form's first two rows out of sight.
+  if focused == fields[0] { ui.scroll_to("fields", 0) }
+  app.active = focused
+}
 
 fn move_focus(app: App, step: Int) {
   if app.neighbor(step) is some(field) { ui.focus(control_name(field)) }
@@ -46,13 +60,6 @@ fn show_part(edit app: App, part: Part) {
 }
 
 fn show_field(edit app: App, field: Field) {
-  name = control_name(field)
-  if ui.has_focus(name) and app.active != field {
-    // Scrolling to the input alone would leave the form's first two rows out of sight.
-    if app.deck().fields()[0] == field { ui.scroll_to("fields", 0) }
-    app.active = field
-  }
-
   ui.row(gap: 1, () => {
     if app.active == field {
       ui.label("▸ {caption(field)}", style: styles.heading)
@@ -67,7 +74,10 @@ fn show_field(edit app: App, field: Field) {
   ui.row(padding: (2, 0), () => {
     var text = app.deck().text(field)
     edit editor = app.editors.get_or_insert(field, tui.Editor.new([]))
-    if copy_input.show(name, edit text, edit editor, hint(field)) { move_focus(app, 1) }
+    if copy_input.show(control_name(field), edit text, edit editor, hint(field)) {
+      move_focus(app, 1)
+    }
+
     if text != app.deck().text(field) { app.write(field, text) }
   })
 }
