@@ -14,6 +14,7 @@ const data_csv: Str = embed "../sample/data.csv"
 const copy_json: Str = embed "../sample/copy.json"
 
 const bus_shelter = 0
+const leaderboard = 1
 const skyscraper = 2
 
 pub data Sample { supplied: Campaign, written: Deck }
@@ -173,4 +174,43 @@ test "a goes round the awkward versions, and n skips them" {
     _ = screen.press(key)
     expect screen.app.selected_version == expected
   }
+}
+
+test "a forced break below a price is kept, though a multiple starts the next line" {
+  sample = Sample().preferring(:headline, "Only \{price}\nMillions sold")
+  expect sample.lines(each(bus_shelter, skyscraper), 1, :headline) == "Only £499 / Millions sold"
+  expect sample.lines(leaderboard, 1, :headline, rank: 1) == "New in Ely: the sofa"
+}
+
+test "a town's name doesn't undo a forced break below a price" {
+  sample = Sample(data: data_csv.replace("Ely", "Thousand Oaks"))
+  source = "Only \{price}\n\{town}"
+  expect sample.headline(bus_shelter, source) == "Only £499 / Thousand Oaks"
+  expect sample.headline(skyscraper, source) == "Only £499 / Thousand / Oaks"
+}
+
+test "a forced break below a whole price or a percentage is kept" {
+  source = each(
+    "Sofas from \{price}\nP&P included",
+    "\{price}\nTRY IT TODAY",
+    "Save 20%\nPound Lane store",
+    "Only 499 €\nPS5 included",
+    "Now 499 €\n-20% today",
+    "Now 499 €\n(24 months)",
+    "£5\nMILLION",
+  )
+  expect Sample().headline(bus_shelter, source)
+    == source.replace(`{price}`, "£499").replace("\n", " / ")
+}
+
+test "a forced break is still dropped inside a price, or what's taken for one" {
+  source = each(
+    "£5\nmillion prize",
+    "5 million\neuros",
+    "Only 5\nEUR",
+    "Only 5\n€",
+    "Only £\n5",
+    "Top 10\nEuro-style sofas",
+  )
+  expect Sample().headline(bus_shelter, source) == source.replace("\n", " ")
 }
