@@ -93,6 +93,27 @@ spec fn is_after_whole_price(text: [Letter], gap: Int) -> Bool {
       or (is_at(text, gap - 2, Letter.is_gap) and is_plain_number(text, gap - 2)))
 }
 
+// "£499" or "£1,299.99" comes before the gap.
+spec fn is_after_symbol_and_amount(text: [Letter], gap: Int) -> Bool {
+  is_at(text, gap - 1, is_digit) and any start in 0..gap - 1 {
+    is_symbol(text[start])
+      and is_digit(text[start + 1])
+      and every at in start + 1..gap { is_digit(text[at]) or text[at].char() is '.' | ',' }
+  }
+}
+
+// "20%" comes before the gap.
+spec fn is_after_percentage(text: [Letter], gap: Int) -> Bool {
+  is_at(text, gap - 2, is_digit) and text.get(gap - 1) is some(last) and last.char() == '%'
+}
+
+// "million" comes after the gap, and not "Million" or "MILLION".
+spec fn is_before_lower_case_multiple(text: [Letter], gap: Int) -> Bool {
+  any end in gap + 2..=text.size {
+    is_name(text, gap + 1, end) and multiples.has(text_of(text[gap + 1..end]))
+  }
+}
+
 // "£" or "Only £" comes before the gap: the word before the symbol is no amount and no country.
 spec fn is_after_lone_symbol(text: [Letter], gap: Int) -> Bool {
   if not is_at(text, gap - 1, is_symbol) { return false }

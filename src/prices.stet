@@ -172,6 +172,14 @@ fn is_inside_price(text: [Letter], gap: Size) -> Bool {
     is_after_symbol(text, gap) and not is_after_whole_price(text, gap)
   }
 
+  // A break below a percentage is kept. So is one below a whole price, unless "million" follows.
+  claim if text[gap] is :line_break and result {
+    not is_after_percentage(text, gap)
+      and if is_after_symbol_and_amount(text, gap) or is_after_whole_price(text, gap) {
+        is_before_lower_case_multiple(text, gap)
+      }
+  }
+
   // Anywhere else, these are prices.
   claim if is_after_symbol(text, gap) { result or is_edge }
   claim if is_before_symbol(text, gap) { result or is_edge }

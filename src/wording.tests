@@ -84,6 +84,18 @@ test "a line break above a number is judged once the blanks are filled" {
   expect filled("\{sale price} \{old price}\n\{amount}€", cells) == "499_€/429€"
 }
 
+test "a line break below a price's cell is kept if the price has its currency" {
+  for below in ["Millions sold", "P&P included", "PS5 included", "€ prices too"] {
+    for cell in price_cells[1..] + ["£499 for 2"] {
+      expect filled("\{sale price}\n\{town}", [below, cell, ""]).contains("/")
+    }
+
+    for above in [`£{sale price}`, `{sale price} €`, `{old price} {amount}`, `{amount}%`] {
+      expect filled("{above}\n\{town}", [below, "499", "20", "EUR"]).contains("/")
+    }
+  }
+}
+
 test "a stray no-break space neither hides a price nor counts as text" {
   expect filled("5\u{a0} €") == "5_€"
   expect filled("\u{a0}") == ""
