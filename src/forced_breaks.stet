@@ -70,11 +70,6 @@ fn is_after_bare_symbol(text: [Letter], gap: Size) -> Bool {
   (earlier, word) = cut_last_word(text[..gap - sign.size])
   prove if is_after_whole_price(text, gap) or is_after_lone_symbol(text, gap) { sign.size == 1 }
 
-  // A symbol that's alone on its line is joined to any amount above it.
-  if word.is_empty() {
-    return earlier.is_empty() or not takes_symbol(word_before(earlier, earlier.size - 1))
-  }
-
   if takes_symbol(word) { return false }
   not ((is_country(word) or is_dotted_us(word)) and takes_symbol(cut_last_word(earlier).1))
 }
@@ -85,12 +80,17 @@ fn is_believed_break(text: [Letter], gap: Size) -> Bool {
   claim if is_above_number(text, gap) and is_after_whole_price(text, gap) { result }
   claim if is_after_symbol(text, gap) and is_after_lone_symbol(text, gap) { not result }
 
-  // No space is, and nor is a break above a line that has no number.
+  // So is one below a percentage, or below a whole price unless "million" follows.
+  claim if is_break_to_keep(text, gap) { result }
+
+  // No space is, and nor is a break between plain figures and a line that has no number.
   claim if result {
-    text[gap] is :line_break and has_number_on_first_line(text[gap + 1..])
+    text[gap] is :line_break
+      and (has_number_on_first_line(text[gap + 1..]) or not is_after_figures(text, gap))
   }
 
   if text[gap] is not :line_break { return false }
+  if is_break_after_price(text, gap) { return true }
 
   below = text[gap + 1..]
   if starts_with_digit(below) {

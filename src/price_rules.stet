@@ -90,7 +90,7 @@ spec fn is_plain_number(text: [Letter], end: Int) -> Bool {
 spec fn is_after_whole_price(text: [Letter], gap: Int) -> Bool {
   is_at(text, gap - 1, is_symbol)
     and (is_plain_number(text, gap - 1)
-      or (is_at(text, gap - 2, Letter.is_gap) and is_plain_number(text, gap - 2)))
+      or (is_at(text, gap - 2, is_inline_space) and is_plain_number(text, gap - 2)))
 }
 
 // "£499" or "£1,299.99" comes before the gap.
@@ -99,6 +99,14 @@ spec fn is_after_symbol_and_amount(text: [Letter], gap: Int) -> Bool {
     is_symbol(text[start])
       and is_digit(text[start + 1])
       and every at in start + 1..gap { is_digit(text[at]) or text[at].char() is '.' | ',' }
+  }
+}
+
+// "5" or "1 299" comes before the gap: all that's held together there has no letter, symbol or %.
+spec fn is_after_figures(text: [Letter], gap: Int) -> Bool {
+  any start in 0..gap {
+    (start == 0 or text[start - 1].is_gap())
+      and every at in start..gap { not (is_in_word(text[at]) or is_percent_sign(text[at])) }
   }
 }
 
@@ -114,10 +122,18 @@ spec fn is_before_lower_case_multiple(text: [Letter], gap: Int) -> Bool {
   }
 }
 
+// A forced break below a percentage, or below a whole price with no "million" after it.
+spec fn is_break_to_keep(text: [Letter], gap: Int) -> Bool {
+  is_after_price = is_after_symbol_and_amount(text, gap) or is_after_whole_price(text, gap)
+  text.get(gap) is some(:line_break)
+    and (is_after_percentage(text, gap)
+      or (is_after_price and not is_before_lower_case_multiple(text, gap)))
+}
+
 // "£" or "Only £" comes before the gap: the word before the symbol is no amount and no country.
 spec fn is_after_lone_symbol(text: [Letter], gap: Int) -> Bool {
   if not is_at(text, gap - 1, is_symbol) { return false }
-  if not is_at(text, gap - 2, Letter.is_gap) { return gap == 1 }
+  if not is_at(text, gap - 2, Letter.is_white) { return gap == 1 }
 
   word = word_before(text, gap - 2)
   not (word.is_empty() or ends_amount(word) or is_country(word) or is_dotted_us(word))

@@ -1,5 +1,5 @@
 // Finds prices that are written with spaces, such as "1 299 kr", and keeps each on one line.
-part forced_breaks, longer_prices, price_rules
+part forced_breaks, longer_prices, price_rules, whole_prices
 
 import unicode
 import ./letters { Letter, text_of }
@@ -90,8 +90,10 @@ fn is_code(name: [Letter]) -> Bool {
 fn is_unit(name: [Letter]) -> Bool { units.has(text_of(name).lower_ascii()) }
 
 // These signs run on into the next word, as in "500 円から".
+fn is_unit_sign(letter: Letter) -> Bool { letter.char() is '円' | '元' | '원' }
+
 fn starts_with_unit_sign(word: [Letter]) -> Bool {
-  word.first()?.char() is some('円' | '元' | '원')
+  word.first() is some(first) and is_unit_sign(first)
 }
 
 fn is_multiple(name: [Letter]) -> Bool { multiples.has(text_of(name).lower_ascii()) }
@@ -173,12 +175,7 @@ fn is_inside_price(text: [Letter], gap: Size) -> Bool {
   }
 
   // A break below a percentage is kept. So is one below a whole price, unless "million" follows.
-  claim if text[gap] is :line_break and result {
-    not is_after_percentage(text, gap)
-      and if is_after_symbol_and_amount(text, gap) or is_after_whole_price(text, gap) {
-        is_before_lower_case_multiple(text, gap)
-      }
-  }
+  claim if is_break_to_keep(text, gap) { not result }
 
   // Anywhere else, these are prices.
   claim if is_after_symbol(text, gap) { result or is_edge }
@@ -218,16 +215,27 @@ fn is_inside_price(text: [Letter], gap: Size) -> Bool {
 
 // The text reads the same. Each gap inside a price is closed, and no other is.
 pub spec fn is_kept_together(before: [Letter], after: [Letter]) -> Bool {
-  after.size == before.size and every at, letter in before {
-    after[at]
-      == if letter.is_gap() and is_inside_price(before, at) { Letter.fixed(' ') } else { letter }
-  }
+  after.size == before.size and every at in 0..before.size { is_settled(before, after, at) }
+}
+
+// A gap is judged once those before it are settled, so that the line above a break is a final one.
+spec fn is_settled(before: [Letter], after: [Letter], at: Int) -> Bool {
+  require 0 <= at < before.size, after.size == before.size
+
+  is_closed = before[at].is_gap() and is_inside_price(after[..at] + before[at..], at)
+  after[at] == if is_closed { Letter.fixed(' ') } else { before[at] }
 }
 
 pub fn keep_together(text: [Letter]) -> List<Letter> {
   claim is_kept_together(text, result)
 
-  List.filled_by(text.size, at => {
-    if text[at].is_gap() and is_inside_price(text, at) { Letter.fixed(' ') } else { text[at] }
-  })
+  var kept = copy text[..]
+  for at, letter in text {
+    invariant kept.size == text.size and kept == kept[..at] + text[at..]
+    invariant every done in 0..at { is_settled(text, kept, done) }
+
+    if letter.is_gap() and is_inside_price(kept, at) { kept[at] = :fixed(' ') }
+  }
+
+  kept
 }
