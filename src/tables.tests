@@ -159,3 +159,44 @@ test "a tie's own width counts, whether it's listed before the space's or after"
   rows = each("Sans,space,278\nSans,U+00A0,100", "Sans,\u{a0},100\nSans,space,278")
   expect read_fonts("font,letter,width\n{rows}")["Sans"].width('\u{a0}') == 100
 }
+
+table Stray | text: Str | is_white: Bool {
+  empty     | ""        | true
+  spaces    | " \t"     | true
+  tie       | "\u{a0}"  | true
+  digits    | "299"     | false
+  word      | " each"   | false
+}
+
+// A column with no name, which goes in at `place`, and its cell in each row.
+data Unnamed { place: u8, cells: [Stray; 3] }
+
+test "a file is refused at its first cell that has strayed past a named column" (
+  added: [Unnamed; 2],
+  uses_semicolons: Bool,
+) {
+  files = [widths_file, spaces_file, data_file]
+  var texts: List<Text> = [widths + "Sans,b,1\nSans,c,2", spaces, towns + "Rye\nBath"]
+  changed = each(0..3)
+  var rows = texts[changed].lines().map(line => line.split(',').map(text => "{text}"))
+  var stray_lines = List<Int>()
+  for Unnamed { place, cells } in added {
+    at = Int(place) % (rows[0].size + 1)
+    follows_name = rows[0][..at].any(name => name != "")
+    rows[0].insert(at, "")
+    for row, stray in cells {
+      rows[row + 1].insert(at, stray.text)
+      if follows_name and not stray.is_white { stray_lines.push(row + 2) }
+    }
+  }
+
+  texts[changed] = csv_text(rows, if uses_semicolons { ";" } else { "," })
+  found = refusal(texts[0], texts[1], texts[2])
+  match stray_lines.min() {
+    none => expect found == "accepted"
+    some(line) => {
+      expect found.starts_with("{files[changed]}, line {line}: a column with no name")
+      expect found.contains("semicolon") == uses_semicolons
+    }
+  }
+}
