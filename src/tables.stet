@@ -44,6 +44,20 @@ fn has_semicolon_columns(text: Str) -> Bool {
   is_table(text, ';') and (not is_table(text, ',') or csv.guess_separator(text) == ';')
 }
 
+// A cell that's missing its quotes spills into the next column, and one with no name would hide
+// that. Nothing can spill into those before the first name, which may hold the rows' numbers.
+fn check_unnamed_columns(reader: csv.Reader, separator: csv.Separator) {
+  first_named = reader.names.find_where(name => not name.is_blank()) else return
+  for at in first_named..reader.names.size {
+    if reader.names[at].is_blank() and not reader.row[at].is_blank() {
+      marks = if separator == ';' { "a comma or a semicolon" } else { "a comma" }
+      fail BadRow {
+        reason: "a column with no name must be empty. Quote a cell that has {marks}, or name the column",
+      }
+    }
+  }
+}
+
 // Passes on each row that has anything in it, and returns the names of the columns.
 fn each_row(file: Str, text: Str, handle: fn(csv.Reader) fails BadRow) -> List<Text> {
   separator: csv.Separator = if has_semicolon_columns(text) { ';' } else { ',' }
@@ -53,7 +67,10 @@ fn each_row(file: Str, text: Str, handle: fn(csv.Reader) fails BadRow) -> List<T
     while reader.next() {
       if reader.row.all(cell => cell.is_blank()) { continue }
       has_rows = true
-      handle(reader) catch e {
+      {
+        check_unnamed_columns(reader, separator)
+        handle(reader)
+      } catch e {
         fail Invalid { message: "{file}, line {reader.line}: {e.reason}" }
       }
     }
