@@ -2,11 +2,9 @@
 import extra/tui { Editor }
 import ./campaign { Campaign }
 import ./deck { Deck, Field }
+import ./slices
 import ./survey { Overflow, SpaceOverflows, Survey }
 import ./versions { Ad, Version }
-
-// This is few enough to try between two keys.
-const versions_per_slice = 1000
 
 pub data Notice { text: Text, is_bad: Bool }
 
@@ -60,7 +58,14 @@ pub fn App.take_in(edit self, take supplied: Campaign) {
 
 pub fn App.is_surveying(self) -> Bool { not @survey.is_done(@campaign) }
 
-pub fn App.continue_survey(edit self) { @survey.advance(@campaign, versions_per_slice) }
+fn App.slice_from(self, version: Size) -> Size {
+  max_bytes = if @is_reviewing { slices.bytes_in_review } else { slices.bytes_in_form }
+  slices.size(@campaign, @deck(), version, max_bytes)
+}
+
+pub fn App.continue_survey(edit self) {
+  @survey.advance(@campaign, @slice_from(@survey.rows_done * @campaign.spaces.size))
+}
 
 // The active wording's worst overflow in each space, among the rows that have been tried.
 pub fn App.worst_overflows(self) -> List<SpaceOverflows> {
@@ -136,7 +141,7 @@ pub fn App.select_next_awkward(edit self) {
 pub fn App.continue_search(edit self) {
   :running(tried) = @search else return
   (count, per_row) = (@campaign.version_count(), @campaign.spaces.size)
-  end = min(tried + versions_per_slice, count)
+  end = min(tried + @slice_from(@selected_version + 1 + tried), count)
   var in_row = List<Version>()
   for step in tried..end {
     version = (@selected_version + 1 + step) % count

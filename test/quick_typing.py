@@ -45,8 +45,8 @@ class Rows:
 
 form = Form(folder)
 form.press("", "Copy fitting")
-rows, typed_at, start = Rows(form), [], time.monotonic()
-while len(typed_at) < LETTERS or time.monotonic() < typed_at[-1] + LIMIT_SECONDS:
+rows, typed_at, due, start = Rows(form), [], 0, time.monotonic()
+while due < LETTERS:
     now = time.monotonic()
     if len(typed_at) < LETTERS and now >= start + len(typed_at) * GAP_SECONDS:
         os.write(form.keyboard, b"Z")
