@@ -579,3 +579,37 @@ test "a box's width that spills into a column with no name is refused" with scen
       and ending.stderr.starts_with("copyfit: spaces.csv, {unnamed_column_reason}")
   })
 }
+
+test "titles leave out empty cells, and show a control character as ?" with scenarios {
+  with_sample(() => {
+    write_file(
+      "sale/data.csv",
+      """
+        town,product,price,note,short town
+        Ely,sofa,£499,a\x1bb,
+        Bath,armchair,£249,,
+        Ashby-de-la-Zouch,bed,£649,,Ashby
+        """,
+    )
+    titles: List<Text> = [
+      "Row 1: Ely · sofa · £499 · a?b",
+      "Row 2: Bath · armchair · £249",
+      "Row 3: Ashby-de-la-Zouch · bed · £649 · Ashby",
+    ]
+    expect run_command("sale --export").stdout.starts_with("Wrote final.txt")
+    expect sample_text("final.txt")
+        .lines()
+        .filter_map(line => line.strip_prefix("=== Bus shelter · "))
+      == titles.map(title => title[..])
+
+    process = open_sample()
+    press(process, "\x12", "Versions")
+    for title in titles[..2] {
+      expect screen(process).contains("│ {title}  ")
+      process.type_text("\x1b[B".repeat(4))
+      _ = tasks.sleep(10ms)
+    }
+
+    expect screen(process).contains("│ Row 3: Ashby-de-la-Zouch · bed · £649 ·")
+  })
+}
