@@ -1,3 +1,4 @@
+import extra/tui
 import ./boxes
 import ./campaign { Space }
 import ./fonts
@@ -241,5 +242,49 @@ test "the file has the small print word for word, or has none of the version" (
     expect entry[1..].flat_map(line => line.words().list()) == meant.words().list()
   } else {
     expect entry is [reason] and reason.starts_with("!!! NOT READY. Small print: ")
+  }
+}
+
+// This leaves out those that are white space, since reading a cell makes them spaces.
+fn control_chars() -> List<Char> {
+  List
+    .filled_by(0xa0, code => Char(u8(code)))
+    .filter(char => char is not ' '..='~' and not char.is_space())
+}
+
+fn as_on_screen(text: Str) -> Text {
+  var frame = tui.Frame.new((100, 1))
+  frame.put(0, 0, text, tui.Style {})
+  frame.text().trim()
+}
+
+test "a title has just the cells that aren't empty, as a screen shows them" (is_filled: [Bool; 4]) {
+  if not is_filled.has(true) { return }  // An empty row of data.csv isn't read as a row.
+
+  for char in control_chars() + ['é', '?'] {
+    var supplied = sofa_campaign(), expected = "=== Bus{char} · Row 1", mark = ":"
+    supplied.spaces = [Space { ..supplied.spaces[0], name: "Bus{char}" }]
+    supplied.columns = ["a", "b", "c", "d"]
+    supplied.rows = [Row { cells: ["", "", "", ""] }]
+    for at, has_cell in is_filled {
+      if not has_cell { continue }
+      supplied.rows[0].cells[at] = "{at}{char} x"
+      expected.add("{mark} {at}{char} x")
+      mark = " ·"
+    }
+
+    expect file_text(supplied, Deck {}).lines()[0] == as_on_screen(expected)
+  }
+}
+
+test "no control character reaches the file in a reason, by a blank's name or a cell" {
+  for char in control_chars() {
+    var supplied = sofa_campaign()
+    supplied.columns = ["town", "a{char}"]
+    supplied.rows = [Row { cells: ["E{char}ly", ""] }]
+    written = Deck { headlines: [`{town}`], bodies: ["\{a{char}}"], small_print: "\{b{char}}" }
+    text = file_text(supplied, written)
+    expect not text.chars.any(found => found == char)
+    expect text.contains(`nothing for {a?}`) and text.contains(`no column for {b?}`)
   }
 }
