@@ -29,5 +29,5 @@ pub fn Campaign.space_of(self, version: Size) -> read Space { @spaces[version % 
 
 // Rows are numbered from 1 for people.
 pub fn Campaign.row_title(self, row: Size) -> Text {
-  "Row {row + 1}: {@rows[row].cells.join(" · ")}"
+  "Row {row + 1}: {@rows[row].cells.filter(cell => not cell.is_empty()).join(" · ")}"
 }

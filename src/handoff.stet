@@ -10,6 +10,14 @@ pub fn Totals.summary(self) -> Text {
   "{@ready.with_noun("version", "versions")} ready, {@reported.with_commas()} not ready"
 }
 
+fn is_control(char: Char) -> Bool { char is '\x00'..='\x1f' | '\x7f'..='\u{9f}' }
+
+// A title or a reason shows each control character as ?, as the screen does.
+fn printable(text: Str) -> Text {
+  if not text.chars.any(is_control) { return text }
+  Text.from_chars(text.chars.map(char => if is_control(char) { '?' } else { char }))
+}
+
 spec fn section(part: Part, placed: Placed?) -> [u8] {
   Placed { rank, is_short, lines, .. } = placed else return []
   "--- {versions.heading(part, rank, is_short)}\n".bytes + lines.flat_map(line => "{line}\n".bytes)
@@ -21,16 +29,21 @@ spec fn contents(version: Version) -> [u8] {
     :ready(ad) => section(:headline, ad.headline)
       + section(:body, ad.body)
       + section(:small_print, ad.small_print)
-    :reported(reasons) => reasons.flat_map(reason => "!!! NOT READY. {reason}\n".bytes)
+    :reported(reasons) => reasons.flat_map(reason => "!!! NOT READY. {printable(reason)}\n".bytes)
   }
+}
+
+spec fn entry(space: Space, title: Str, version: Version) -> [u8] {
+  opaque
+
+  "=== {printable(space.name)} · {title}\n".bytes + contents(version) + "\n"
 }
 
 // Each of a row's versions, below the name of its own space.
 spec fn entries(spaces: [Space], title: Str, row: [Version]) -> [u8] {
   require row.size == spaces.size
 
-  range_list(0, spaces.size)
-    .flat_map(at => "=== {spaces[at].name} · {title}\n".bytes + contents(row[at]) + "\n")
+  range_list(0, spaces.size).flat_map(at => entry(spaces[at], title, row[at]))
 }
 
 // Lines aren't indented or quoted, so that they can be copied as they are.
@@ -48,8 +61,16 @@ fn add_version(edit text: Text, version: Version) {
     :ready(ad) => for part in Part.all {
       if ad.placed(part) is some(placed) { add_section(edit text, part, placed) }
     }
-    :reported(reasons) => for reason in reasons { text.add("!!! NOT READY. {reason}\n") }
+    :reported(reasons) => for reason in reasons { text.add("!!! NOT READY. {printable(reason)}\n") }
   }
+}
+
+fn add_entry(edit text: Text, space: Space, title: Str, version: Version) {
+  claim text == old text + entry(space, title, version)
+
+  text.add("=== {printable(space.name)} · {title}\n")
+  add_version(edit text, version)
+  text.add("\n")
 }
 
 fn row_text(spaces: [Space], title: Str, row: [Version]) -> Text {
@@ -57,12 +78,7 @@ fn row_text(spaces: [Space], title: Str, row: [Version]) -> Text {
   claim result == entries(spaces, title, row)
 
   var text = ""
-  for at in 0..spaces.size {
-    text.add("=== {spaces[at].name} · {title}\n")
-    add_version(edit text, row[at])
-    text.add("\n")
-  }
-
+  for at in 0..spaces.size { add_entry(edit text, spaces[at], title, row[at]) }
   text
 }
 
@@ -81,7 +97,7 @@ pub fn write<E>(supplied: Campaign, written: Deck, add: fn(Str) fails E) -> Tota
     supplied.rows.get(number) is some(row)
       and text == entries(
         supplied.spaces,
-        supplied.row_title(number),
+        printable(supplied.row_title(number)),
         versions.of_row(supplied, written, row),
       )
   }
@@ -99,7 +115,7 @@ pub fn write<E>(supplied: Campaign, written: Deck, add: fn(Str) fails E) -> Tota
   var totals = Totals {}
   for number, row in supplied.rows {
     made = versions.of_row(supplied, written, row)
-    send_row(row_text(supplied.spaces, supplied.row_title(number), made), add)
+    send_row(row_text(supplied.spaces, printable(supplied.row_title(number)), made), add)
     reported = made.count(version => version is :reported(_))
     totals.reported += reported
     totals.ready += made.size - reported
