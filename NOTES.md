@@ -1,14 +1,11 @@
 # Notes
 
-## Open questions
-- Should small print ever take short forms? "Short names for tight spaces" asks for them in any wording that's too long and doesn't mention small print, but SPEC.md says that it's never shortened, and so does rule 1. So it takes none, and its version is reported if it's too long in full. To have a short name there, write `{short town}`.
-
 ## What must always hold
 A *version* is one ad space filled from one row of the campaign's data.
 
 1. My small print is in every exported version, word for word. No short form stands in for any of it.
 2. Every exported line fits its box by the supplied widths, and no box has too many lines.
-3. A price is never split across lines. No price runs across a break that rule 7 keeps above a number.
+3. A price is never split across lines. No price runs across a break that rule 7 keeps above a number, or that rule 15 keeps.
 4. Each version gets the wording that I most prefer, of those that fit in full or with their short forms.
 5. Every version is either exported whole or reported. Nothing is cut off or left out silently.
 6. What I typed is there when I come back, and designers never get half a file.
@@ -19,6 +16,8 @@ A *version* is one ad space filled from one row of the campaign's data.
 11. Nicer breaks never cost a version its wording: one is too long only if no allowed breaks make it fit.
 12. A short form stands in only where the same wording in full is too long for that box.
 13. A campaign with no column of short forms gets every wording in full.
+14. What I type goes into the field that I moved to, however quickly I moved.
+15. A line break that I force below a whole price is kept, unless a lower-case word such as `million` follows. One below a percentage is always kept.
 
 ## Other rules
 - The headline and the body each have a box, and fall back independently. Small print has one wording and no fallback.
@@ -37,14 +36,18 @@ A *version* is one ad space filled from one row of the campaign's data.
 - Runs of spaces become one, and empty lines are dropped. A line break in a cell is a space, and so is a word processor's soft return (U+000B or U+2028) in a wording.
 - Outside a price column, an amount stays with a currency symbol, a currency code or a common name (src/prices.stet lists them), a word such as "million", and its own groups of digits. A symbol that touches a later number belongs to that one, as in "2 £5 vouchers", and takes no second currency before it but a code, as in "CAD $5". Punctuation around the price doesn't matter, and an abbreviation that's listed with a full stop may do without it.
 - A price also stays with its country or its cents, as in "US $5", "5 Swiss francs", "19 €99" and "5 pounds 50", unless a line break is forced there.
-- A symbol at the end of a line has an amount of its own if it follows one, as in "499€", "5,- €", "5 million €" and "5 US $", or is alone below one. It's bare if that amount touches another symbol or is followed by %, / or a dash, as in "£9 £", "20% £" and "5–£".
+- A symbol at the end of a line has an amount of its own if it follows one, as in "499€", "5,- €", "5 million €" and "5 US $", or is joined to one above it. It's bare if that amount touches another symbol or is followed by %, / or a dash, as in "£9 £", "20% £" and "5–£".
+- The price above a forced break is all that's held together at the end of that line, once earlier breaks are settled. So it takes in punctuation, tied words and a whole price cell, as in "£499*" or "£499 for 2". It's whole if it has a digit and a symbol or a listed currency, and doesn't end in a bare symbol.
+- In "499 € 429" or "5€–10" above "€", the second amount has no currency yet, so it's joined to the same one below it.
 - A word that only follows an amount doesn't begin a price, so "5" above "pounds 50" is joined.
 - A price column's cell that has a digit is taken to have all of its amount. It stays with a currency or a word such as "million" beside it, but not with another number, so "{price} 000" can break.
 - Blanks match columns in any case. A column with no name has no blank. Rows are numbered from 1, without the header or empty rows.
+- A column with no name may hold anything if no named column comes before it.
 - A CSV file may use semicolons. Sizes and widths of boxes have a decimal point and two decimals at most.
 - The panel shows each space's worst row. Overflows that leave a version unready come first, and then the largest, by the width outside the box as a share of its line, before it's rounded up to a tenth. Of rows that tie, it shows the first, and spaces that tie are in the order of spaces.csv.
 - Empty wordings are skipped and aren't saved, so the ones after them have moved up at the next start.
 - copy.json is read once, when the form opens, and only one form can have a folder open. final.txt changes only at an export.
 - A CSV file has changed if its bytes have, even if that's only its line endings. When new files are taken in, the review stays as far down its list, or goes to the last version if there are now too few.
+- Marks that set the direction of text aren't control characters, and stay in final.txt's titles.
 - Copy isn't quoted in final.txt, so a line such as "=== SALE ===" looks like a title.
 - If the copy can't be saved, the form says so and keeps trying. At the end it's printed instead, and the exit code is 1.

@@ -20,7 +20,9 @@ Two of the sample's 32 versions aren't ready. Press Shift-Tab to see why, and re
 | Ctrl-X | Save your copy, read the CSV files again, and export final.txt if they haven't changed. |
 | Ctrl-Q | Quit. Your copy is saved in copy.json as you type. |
 
-Above each wording are the numbers of versions in which it's **used**, is **over** its box, or is **faulty**, which means that it can't be measured.
+Above each wording are the numbers of versions in which it's **used**, is **over** its box, or is **faulty**, which means that it can't be measured. In a large campaign, these and the overflows follow a little after your typing.
+
+**Close the form before you change copy.json by any other means.** An open form doesn't notice the change, and saves over it.
 
 ## Short forms
 To give a long name a short form, add a column to data.csv whose name is `short`, a space and the other column's name, in any case. An empty cell there means that the row has none, and isn't a fault.
@@ -32,6 +34,7 @@ To give a long name a short form, add a column to data.csv whose name is `short`
 When a headline or a body is too long for its box, it's tried once more, with all of its blanks that have a short form filled by those. If that fits, the box gets it, ahead of any fallback, and its heading in final.txt and the review ends in `, short`, as in `--- Headline fallback 1, short`. If not, the next fallback is tried, first in full and then short. Each box decides for itself.
 
 - **Small print is never shortened,** so it takes no short forms. If you want the short name there, write `{short town}`. That's a blank of its own in any wording, and needs a cell in every row.
+- **A short price isn't checked against its full one.** If you change a price, change its `short price` too, or the old one can be exported as ready.
 - A faulty wording isn't tried again. A short form is a cell like any other for widths, breaks, prices and awkward marks, but a letter in it with no width is a fault only where the short form is tried.
 - In the form, a wording that's chosen with short forms counts as used. It's over only if it's too long both ways, and the panel then measures it with the short forms.
 
@@ -54,11 +57,14 @@ After that it's the longest first line, then the longest second, and so on. A *l
 **Awkward versions.** The review marks a version ✓ if it's ready, ✗ if it isn't, and △ if it's ready but awkward: it breaks a word at a hyphen, its headline splits a cell, or its body or small print has a lone last word. Each reason is below its part's lines. `a` finds the next one or says that there's none. In a large campaign that takes a while, and moving in the list stops it. An awkward version counts as ready, and final.txt and the exit code say nothing of it.
 
 ## Prices and line breaks
-A price is the whole cell of a column with "price" in its name, or an amount in digits beside a currency symbol or a listed currency. So outside a price column, `five pounds`, `£5 m`, `Ksh 500` and `2 for £5` can break. To keep such a phrase whole, write it with ties, or put it in a price column and use its blank.
+A price is the whole cell of a column with "price" in its name, or an amount in digits beside a currency symbol or a listed currency. So outside a price column, `five pounds`, `£5 m`, `Ksh 500` and `2 for £5` can break, and `10-million-pound` can break at a hyphen. To keep such a phrase whole, write it with ties, or put it in a price column and use its blank.
 
-A price is kept on one line, even if you force a break inside it, as with `5` above `€`. But once the blanks are filled, your break is kept if the line below it begins with a digit, or with a currency and then its number, as in `€ 799` or `CHF 799`. There's one exception: a currency symbol with no amount of its own is joined to a digit below it. So `Only £` above `5` is joined, and `499 €` above `429 €` isn't.
+A price is kept on one line, even if you force a break inside it, as with `5` above `€`. But once the blanks are filled, your break is kept in two places:
 
-That has a limit: if you force a break between `EUR` and `5`, or between `1` and `299 €`, you're believed, and the price is split.
+- **Below a percentage or a whole price,** which is one that has both its amount and its currency, whether typed or from a cell. So `Only £499` stays above `Millions sold`. There's one exception: a price is joined to a word such as `million` below it, if that word is all in lower case.
+- **Above a number,** which is a line that begins with a digit, or with a currency and then its number, as in `€ 799` or `CHF 799`. There's one exception: a currency symbol with no amount of its own is joined to a digit below it. So `Only £` above `5` is joined, and `499 €` above `429 €` isn't.
+
+The text can't always settle it, so these rules have limits. If you force a break between `£5` and `MILLION`, between `EUR` and `5`, or between `1` and `299 €`, you're believed, and the price is split. And `Top 10` above `Euro-style` is still joined.
 
 ## A campaign's folder
 You supply three CSV files in UTF-8. sample/ has one of each. A file that's a link out of the folder is refused.
@@ -66,6 +72,8 @@ You supply three CSV files in UTF-8. sample/ has one of each. A file that's a li
 - **widths.csv** has `font,letter,width`. A width is a whole number of thousandths of the type size. A letter is written as itself, as `space`, or as a code such as `U+00A0`.
 - **spaces.csv** has `space,part,font,size,width,lines`, with a row for each space's `headline`, `body` and `small print`. The type's size and the box's width are in the same unit, such as points. A space with no headline or no body gives it 0 lines.
 - **data.csv** has a column for each blank. A cell is never broken across lines if its column has "price" in its name. A column such as `short town` has the short forms of `town`.
+
+Put quotes around a cell that has a comma, as in `"£1,299"`. In all three files, a column with no name that comes after a named one must be empty, apart from white space. Otherwise the file is refused, with the first such line. That can't catch a cell that spills into a column that has a name.
 
 You can edit them while the form is open. If Ctrl-X finds that any has changed, it exports nothing: the form takes in all three and names those that changed, so that you can check and press Ctrl-X again. If one is missing or refused, the form says why, exports nothing and keeps all that it had.
 
@@ -83,7 +91,7 @@ final.txt has every space for every row, either as its final lines or with the r
     === Phone banner · Row 5: Newcastle upon Tyne · bookcase · £89.99
     !!! NOT READY. Small print: needs 2 lines and has 1, so there's no room for “last.”
 
-final.txt is for people to read. **Its titles show every column of data.csv, even those that no blank uses,** so leave out of that file anything that designers shouldn't see.
+final.txt is for people to read. **Its titles show every column of data.csv, even those that no blank uses,** so leave out of that file anything that designers shouldn't see. Empty cells are left out of titles, and a control character in a title or a reason is shown as `?`.
 
 `--export` exits with 0 if all versions are ready, 3 if some aren't, and 1 if it couldn't write the file.
 
@@ -94,12 +102,12 @@ For any copy, and any campaign once its files have been read:
 - **Short forms.** A headline or a body that's too long for its box in full is tried with short forms, and they're used nowhere else. Every blank that has one in its row gets it, and the others keep their cells. Small print never gets one, and nor does a campaign with no short column.
 - **Fitting.** In a ready version, every line fits its box by the supplied widths, and no box has too many lines.
 - **Breaks.** Lines break only at spaces, at your forced breaks and after hyphens. They never break at a tie, or at a hyphen in small print.
-- **Your forced breaks.** Each is kept, unless it would make an empty line, or is inside a blank's braces or what's taken for a price. One above a digit, or above a price shaped like `€799`, `€ 799` or `CHF 799`, is taken to be inside a price only if it's between a currency symbol and a digit. Even there it's kept after a price shaped like `499€` or `499 €`.
+- **Your forced breaks.** Each is kept, unless it would make an empty line, or is inside a blank's braces or what's taken for a price. One above a digit, or above a price shaped like `€799`, `€ 799` or `CHF 799`, is taken to be inside a price only if it's between a currency symbol and a digit. Even there it's kept after a price shaped like `499€` or `499 €`. One below `20%` is always kept. So is one below a price shaped like `£499`, `£1,299.99`, `499€` or `499 €`, unless a word such as `million` follows in lower case.
 - **The best breaks.** Of the allowed ways to break the chosen wording that fit its box, none is better than the one that designers get, by the order above.
 - **Prices.**
   - A line never breaks inside a price column's cell.
   - It never breaks at the space in prices shaped like `£ 5`, `5 €`, `EUR 5`, `5 euros`, `5 million` and `1 299`, whatever punctuation is around them. But a price cell that has a digit is never held to a number beside it, so `{price} 000` can break.
-  - If you force a break in one of those shapes, the price is still kept whole when the line below has no digit, and in the shape of `Only £` above `5`. Otherwise your break can split it, as with `EUR` above `5`.
+  - If you force a break in one of those shapes, the price is still kept whole in the shape of `Only £` above `5`. It also is when the line below has no digit, and what's held together above the break has no letter, symbol or `%`, as with `5` above `€`. Otherwise your break can split it, as with `EUR` above `5`.
   - Ordinary words aren't taken for a price. Two words are held together as one only if they have an amount and also a currency or more of that amount, or if each has an amount, a currency or a country.
 - **Choice.** Each box gets the first wording that fits, in full or short, unless a faulty one comes before it. A wording is skipped as empty only if it's all white space, and is too long only if no choice of allowed breaks would fit. It's faulty only if it has a stray brace, an unknown blank, an empty cell or a letter with no width.
 - **The designers' text.** It has every space for every row, once and in order, each with all of its lines or at least one reason that it isn't ready. A version is reported only if a box has no usable wording. The numbers of versions that are ready and not ready are right.
@@ -110,14 +118,15 @@ For any copy, and any campaign once its files have been read:
 The proofs don't rule out a crash, which ends an export and leaves the earlier final.txt.
 
 ## What's only tested
-- Reading the CSV files and copy.json, and so that Ctrl-X sees every change to a CSV file. Generated files are read back.
+- Reading the CSV files and copy.json, and so that Ctrl-X sees every change to a CSV file. Generated files are read back, and some have cells under columns with no name.
 - That Ctrl-X exports the wordings in the form when no file has changed, and otherwise names the right files or gives the right reason. Files are edited at random under an open form, and each Ctrl-X is compared with `--export`.
 - Matching a blank's name to a column, and a short column to its full one, in any case.
-- Which characters are digits and currency symbols, and which words are listed currencies. So are other shapes of price, such as `5,- €/month`, `kr. 49`, `5 million euros`, `US $5` and `19 €99`. Every listed currency is tried with a dozen kinds of amount.
+- Which characters are digits and currency symbols, and which words are listed as currencies or are like `million`. So are other shapes of price, such as `5,- €/month`, `kr. 49`, `5 million euros`, `US $5` and `19 €99`. Every listed currency is tried with a dozen kinds of amount.
 - Which characters count as letters beside a hyphen, which words are too wide or are held by a price or a tie, and how wide a tie is.
 - Which versions are marked as awkward and why, that `a` finds them, and that the review's lines are those that are exported.
+- That what you type goes into the field that you moved to. Random runs of keys and clicks, with and without gaps, are compared with a model.
 - Typing and showing ties. In other ways, a field is compared with the library's own input, on random keys.
-- Whether a forced break is kept beside other shapes, as it is below `5,- €` and above `US$ 5`, and isn't between `5` and `€ for 2`.
+- Whether a forced break is kept beside other shapes, as it is below `5,- €`, `EUR 499`, `£5 million` and `(20%)` and above `US$ 5`, and isn't between `5` and `€ for 2`, or between `£5` and `million`.
 - Getting the designers' text into final.txt, and what its titles, headings, reasons and last line say, including `, short`. The export is compared with two independent models, and is all or nothing through crashes and disk faults.
 - Drawing the screens, their counts, and that the form goes on until it has tried every row. It opens on a cell of 1,500,000 letters in the largest type.
-- That your copy is saved as you type and at the end, and survives crashes and disk faults.
+- That your copy is saved as you type and at the end, and survives crashes and disk faults. With 3,000 letters of small print and 1,000 rows, each letter is shown and saved within a second.
