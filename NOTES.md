@@ -5,19 +5,16 @@ A *version* is one ad space filled from one row of the campaign's data.
 
 1. My small print is in every exported version, word for word. No short form stands in for any of it.
 2. Every exported line fits its box by the supplied widths, and no box has too many lines.
-3. A price is never split across lines. No price runs across a break that rule 7 keeps above a number, or that rule 15 keeps.
-4. Each version gets the wording that I most prefer, of those that fit in full or with their short forms.
-5. Every version is either exported whole or reported. Nothing is cut off or left out silently.
-6. What I typed is there when I come back, and designers never get half a file.
-7. My forced line breaks are kept, except inside a price. One above a number is kept, unless it parts a bare currency symbol from its amount.
-8. The panel never hides an overflow behind a milder one.
+3. A price is never split across lines.
+4. My forced line breaks are kept, except inside a price. No price runs across a break below a percentage, below a whole price unless a lower-case word such as `million` follows, or above a number unless it parts a bare currency symbol from its amount.
+5. Each box gets the wording that I most prefer, of those that any allowed breaks make fit, in full or with their short forms. Nicer breaks never cost it that wording.
+6. A short form stands in only where the same wording in full is too long for that box.
+7. Of the allowed ways to break a wording that fit its box, the designers get the best by my order.
+8. Every version is either exported whole or reported. Nothing is cut off or left out silently.
 9. An export is made only from the CSV files as they are when I ask for it, and only once the form has taken them in.
-10. Of the allowed ways to break a wording that fit its box, the designers get the best by my order.
-11. Nicer breaks never cost a version its wording: one is too long only if no allowed breaks make it fit.
-12. A short form stands in only where the same wording in full is too long for that box.
-13. A campaign with no column of short forms gets every wording in full.
-14. What I type goes into the field that I moved to, however quickly I moved.
-15. A line break that I force below a whole price is kept, unless a lower-case word such as `million` follows. One below a percentage is always kept.
+10. What I typed is there when I come back, and designers never get half a file.
+11. What I type goes into the field that I moved to, however quickly I moved.
+12. The panel never hides an overflow behind a milder one.
 
 ## Other rules
 - The headline and the body each have a box, and fall back independently. Small print has one wording and no fallback.
