@@ -49,6 +49,36 @@ test "final.txt is exactly the text that was made for it" with scenarios {
   })
 }
 
+test "an export with no copy.json reports every version, and doesn't make one" with scenarios {
+  with_sample(() => {
+    remove_file("sale/copy.json")
+    expect run_command("sale --export")
+      == CommandResult { exit_code: 3, stdout: "Wrote final.txt: 0 versions ready, 32 not ready\n" }
+    expect read_file("sale/copy.json") is none
+    expect sample_text("final.txt").split_text("\n\n").has("""
+      === Phone banner · Row 1: Ely · sofa · £499
+      !!! NOT READY. Headline: nothing is written yet
+      !!! NOT READY. Small print: nothing is written yet
+      """)
+  })
+}
+
+test "a word processor's soft return is exported as a space" with scenarios {
+  with_sample(() => {
+    export_headline(each("Winter\x0bsale", "Winter\u{2028}sale"))
+    for space in ["Bus shelter", "Leaderboard"] {
+      expect exported_headline(space) == "Headline\nWinter sale"
+    }
+  })
+}
+
+test "a line that looks like a title is exported as it is" with scenarios {
+  with_sample(() => {
+    export_headline("=== SALE ===")
+    expect exported_headline("Bus shelter") == "Headline\n=== SALE ==="
+  })
+}
+
 test "a bad folder is refused, and nothing is exported" with scenarios {
   with_sample(() => {
     expect run_command("nowhere --export") == CommandResult {
@@ -152,6 +182,20 @@ test "Ctrl-X exports what's on the screen" with scenarios {
 
     press(process, "!", "Terms apply.!")
     expect not screen(process).contains("Wrote")
+  })
+}
+
+test "an emptied fallback keeps its number until the form closes" with scenarios {
+  with_sample(() => {
+    process = open_sample()
+    press(process, "\t\x15\x18", "Wrote final.txt")
+    expect exported_headline("Skyscraper", 4) == "Headline fallback 2\nWinter sale\nnow on"
+
+    process.type_text("\x11")
+    expect process.wait_for_exit(1s) == 0
+    expect saved_deck().headlines == [`{town}, your new {product} is here`, "Winter sale now on"]
+    expect run_command("sale --export").exit_code == 3
+    expect exported_headline("Skyscraper", 4) == "Headline fallback 1\nWinter sale\nnow on"
   })
 }
 
@@ -279,10 +323,10 @@ fn export_headline(headline: Str) {
   expect run_command("sale --export").stdout.starts_with("Wrote final.txt")
 }
 
-// The title and lines of a space's headline in the first row.
-fn exported_headline(space: Str) -> Text? {
+// The title and lines of a space's headline.
+fn exported_headline(space: Str, row_number: Size = 1) -> Text? {
   exported = try read_file("sale/final.txt")
-  entry = try exported.cut_text("=== {space} · Row 1: ").1
+  entry = try exported.cut_text("=== {space} · Row {row_number}: ").1
   "{try entry.split_text("\n--- ").get(1)}"
 }
 
@@ -382,6 +426,18 @@ test "a file that's only saved again hasn't changed" with scenarios {
     process = open_sample()
     write_file("sale/data.csv", sample_text("data.csv"))
     press(process, "\x18", "Wrote final.txt")
+  })
+}
+
+test "a file has changed even if only its line endings have" with scenarios {
+  with_sample(() => {
+    process = open_sample()
+    correct_sample("data.csv", "\n", "\r\n")
+    press(process, "\x18", "data.csv changed. Check, and press Ctrl-X again to export.")
+    expect read_file("sale/final.txt") is none
+
+    press(process, "\x18", "Wrote final.txt: 30 versions ready, 2 not ready")
+    expect sample_text("final.txt").ends_with("=== 30 versions ready, 2 not ready\n")
   })
 }
 
@@ -611,5 +667,15 @@ test "titles leave out empty cells, and show a control character as ?" with scen
     }
 
     expect screen(process).contains("│ Row 3: Ashby-de-la-Zouch · bed · £649 ·")
+  })
+}
+
+test "a mark that sets the direction of text stays in a title" with scenarios {
+  with_sample(() => {
+    write_file("sale/data.csv", "town,product,price,note\nEly,sofa,£499,a\u{200f}b\n")
+    expect run_command("sale --export")
+      == CommandResult { stdout: "Wrote final.txt: 4 versions ready, 0 not ready\n" }
+    expect count_in_export(" · Row 1: Ely · sofa · £499 · a\u{200f}b\n") == 4
+    expect count_in_export("?") == 0
   })
 }
