@@ -1,5 +1,5 @@
-// Prices that name a country or have separate cents. These shapes are doubtful, so they close only
-// a space. A line break is believed, as in "Made in the US" above "$49".
+// Prices that name a country or have separate cents. These shapes are doubtful, so they join only
+// a space. A forced break is kept, as in "Made in the US" above "$49".
 part of prices
 
 // These say whose currency it is. The short ones count only in capitals.

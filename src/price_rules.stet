@@ -1,4 +1,5 @@
-// What the claims in prices.stet mean by a price. Each rule is about the gap at index `gap`.
+// What the claims about prices and forced breaks mean. Each rule is about the gap at index `gap`.
+// Any gap can be "before" or "after" something, but only a forced break is "above" or "below" it.
 part of prices
 
 spec fn is_at(text: [Letter], at: Int, kind: fn(Letter) -> Bool) -> Bool {
@@ -39,12 +40,6 @@ spec fn is_after_name(text: [Letter], start: Int, gap: Int) -> Bool {
   is_name(text, start, gap) and is_currency(text[start..gap]) and is_at(text, gap + 1, is_digit)
 }
 
-proof fn name_ends_its_word(text: [Letter], gap: Size) {
-  claim every start in 0..gap {
-    if is_name(text, start, gap) { final_name(word_before(text, gap)) == text[start..gap] }
-  }
-}
-
 // "5 EUR", "5 euros" or "5 million"
 spec fn is_before_name(text: [Letter], gap: Int, end: Int) -> Bool {
   if not (is_at(text, gap - 1, is_digit) and is_name(text, gap + 1, end) and ends_word(text, end)) {
@@ -63,31 +58,13 @@ spec fn is_between_amounts(text: [Letter], gap: Size) -> Bool {
     and (after or is_at(text, gap + 1, is_digit))
 }
 
-// A digit is at `at`, or after one space there.
-spec fn is_number_next(text: [Letter], at: Int) -> Bool {
-  is_at(text, at, is_digit)
-    or (text.get(at) is some(:space | :cell_space | :priced(' ')) and is_at(text, at + 1, is_digit))
-}
-
-// A forced break above "100 stores", "€ 799" or "CHF 799".
-spec fn is_above_number(text: [Letter], gap: Int) -> Bool {
-  text.get(gap) is some(:line_break)
-    and (is_at(text, gap + 1, is_digit)
-      or (is_at(text, gap + 1, is_symbol) and is_number_next(text, gap + 2))
-      or any end in gap + 2..=text.size {
-        is_name(text, gap + 1, end)
-          and is_currency(text[gap + 1..end])
-          and is_number_next(text, end)
-      })
-}
-
 // The word up to `end` has no symbol, and its last letter is a digit.
 spec fn is_plain_number(text: [Letter], end: Int) -> Bool {
   is_at(text, end - 1, is_digit) and not word_before(text, end).any(is_symbol)
 }
 
 // "499€" or "499 €" comes before the gap.
-spec fn is_after_whole_price(text: [Letter], gap: Int) -> Bool {
+spec fn is_after_amount_and_symbol(text: [Letter], gap: Int) -> Bool {
   is_at(text, gap - 1, is_symbol)
     and (is_plain_number(text, gap - 1)
       or (is_at(text, gap - 2, is_inline_space) and is_plain_number(text, gap - 2)))
@@ -100,6 +77,15 @@ spec fn is_after_symbol_and_amount(text: [Letter], gap: Int) -> Bool {
       and is_digit(text[start + 1])
       and every at in start + 1..gap { is_digit(text[at]) or text[at].char() is '.' | ',' }
   }
+}
+
+// "£" or "Only £" comes before the gap: the word before the symbol is no amount and no country.
+spec fn is_after_bare_symbol(text: [Letter], gap: Int) -> Bool {
+  if not is_at(text, gap - 1, is_symbol) { return false }
+  if not is_at(text, gap - 2, Letter.is_white) { return gap == 1 }
+
+  word = word_before(text, gap - 2)
+  not (word.is_empty() or ends_amount(word) or is_country(word) or is_dotted_us(word))
 }
 
 // "5" or "1 299" comes before the gap: all that's held together there has no letter, symbol or %.
@@ -122,21 +108,33 @@ spec fn is_before_lower_case_multiple(text: [Letter], gap: Int) -> Bool {
   }
 }
 
-// A forced break below a percentage, or below a whole price with no "million" after it.
-spec fn is_break_to_keep(text: [Letter], gap: Int) -> Bool {
-  is_after_price = is_after_symbol_and_amount(text, gap) or is_after_whole_price(text, gap)
-  text.get(gap) is some(:line_break)
-    and (is_after_percentage(text, gap)
-      or (is_after_price and not is_before_lower_case_multiple(text, gap)))
+// A forced break below "20%".
+spec fn is_below_percentage(text: [Letter], gap: Int) -> Bool {
+  text.get(gap) is some(:line_break) and is_after_percentage(text, gap)
 }
 
-// "£" or "Only £" comes before the gap: the word before the symbol is no amount and no country.
-spec fn is_after_lone_symbol(text: [Letter], gap: Int) -> Bool {
-  if not is_at(text, gap - 1, is_symbol) { return false }
-  if not is_at(text, gap - 2, Letter.is_white) { return gap == 1 }
+// A forced break below "£499", "£1,299.99", "499€" or "499 €".
+spec fn is_below_symbol_price(text: [Letter], gap: Int) -> Bool {
+  text.get(gap) is some(:line_break)
+    and (is_after_symbol_and_amount(text, gap) or is_after_amount_and_symbol(text, gap))
+}
 
-  word = word_before(text, gap - 2)
-  not (word.is_empty() or ends_amount(word) or is_country(word) or is_dotted_us(word))
+// A digit is at `at`, or after one space there.
+spec fn is_number_next(text: [Letter], at: Int) -> Bool {
+  is_at(text, at, is_digit)
+    or (text.get(at) is some(:space | :cell_space | :priced(' ')) and is_at(text, at + 1, is_digit))
+}
+
+// A forced break above "100 stores", "€ 799" or "CHF 799".
+spec fn is_above_number(text: [Letter], gap: Int) -> Bool {
+  text.get(gap) is some(:line_break)
+    and (is_at(text, gap + 1, is_digit)
+      or (is_at(text, gap + 1, is_symbol) and is_number_next(text, gap + 2))
+      or any end in gap + 2..=text.size {
+        is_name(text, gap + 1, end)
+          and is_currency(text[gap + 1..end])
+          and is_number_next(text, end)
+      })
 }
 
 spec fn has_number_on_first_line(text: [Letter]) -> Bool {

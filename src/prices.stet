@@ -1,5 +1,7 @@
-// Finds prices that are written with spaces, such as "1 299 kr", and keeps each on one line.
-part forced_breaks, longer_prices, price_rules, whole_prices
+// Finds prices that are written with spaces, such as "1 299 kr", and puts each on one line. A gap
+// inside a price is *joined*: it becomes a space at which no line breaks. A forced break that isn't
+// joined is *kept*.
+part forced_breaks, longer_prices, price_rules, proofs/prices
 
 import unicode
 import ./letters { Letter, text_of }
@@ -164,18 +166,21 @@ fn starts_with_cell_amount(text: [Letter]) -> Bool {
 }
 
 fn is_inside_price(text: [Letter], gap: Size) -> Bool {
-  // A price is never run into another number at a cell's edge or a believed break, since it would
-  // read as a different price.
-  spec is_edge = is_between_amounts(text, gap) or is_believed_break(text, gap)
+  // A price is never run into another number at a cell's edge or a break that must be kept, since
+  // it would read as a different price.
+  spec is_edge = is_between_amounts(text, gap) or must_keep_break(text, gap)
   claim if is_edge { not result }
 
   // A break above a number is kept, unless it parts a bare symbol from its amount.
   claim if is_above_number(text, gap) and result {
-    is_after_symbol(text, gap) and not is_after_whole_price(text, gap)
+    is_after_symbol(text, gap) and not is_after_amount_and_symbol(text, gap)
   }
 
   // A break below a percentage is kept. So is one below a whole price, unless "million" follows.
-  claim if is_break_to_keep(text, gap) { not result }
+  claim if is_below_percentage(text, gap) { not result }
+  claim if is_below_symbol_price(text, gap) and not is_before_lower_case_multiple(text, gap) {
+    not result
+  }
 
   // Anywhere else, these are prices.
   claim if is_after_symbol(text, gap) { result or is_edge }
@@ -196,7 +201,7 @@ fn is_inside_price(text: [Letter], gap: Size) -> Bool {
         and may_be_in_longer_price(word_before(text, gap), word_after(text, gap)))
   }
 
-  if is_believed_break(text, gap) { return false }
+  if must_keep_break(text, gap) { return false }
 
   proof name_ends_its_word(text, gap)
   sides = Sides.of(text, gap)
@@ -213,8 +218,8 @@ fn is_inside_price(text: [Letter], gap: Size) -> Bool {
   }
 }
 
-// The text reads the same. Each gap inside a price is closed, and no other is.
-pub spec fn is_kept_together(before: [Letter], after: [Letter]) -> Bool {
+// The text reads the same. Each gap inside a price is joined, and no other is.
+pub spec fn are_joined(before: [Letter], after: [Letter]) -> Bool {
   after.size == before.size and every at in 0..before.size { is_settled(before, after, at) }
 }
 
@@ -222,20 +227,20 @@ pub spec fn is_kept_together(before: [Letter], after: [Letter]) -> Bool {
 spec fn is_settled(before: [Letter], after: [Letter], at: Int) -> Bool {
   require 0 <= at < before.size, after.size == before.size
 
-  is_closed = before[at].is_gap() and is_inside_price(after[..at] + before[at..], at)
-  after[at] == if is_closed { Letter.fixed(' ') } else { before[at] }
+  is_joined = before[at].is_gap() and is_inside_price(after[..at] + before[at..], at)
+  after[at] == if is_joined { Letter.fixed(' ') } else { before[at] }
 }
 
-pub fn keep_together(text: [Letter]) -> List<Letter> {
-  claim is_kept_together(text, result)
+pub fn join_gaps(text: [Letter]) -> List<Letter> {
+  claim are_joined(text, result)
 
-  var kept = copy text[..]
+  var settled = copy text[..]
   for at, letter in text {
-    invariant kept.size == text.size and kept == kept[..at] + text[at..]
-    invariant every done in 0..at { is_settled(text, kept, done) }
+    invariant settled.size == text.size and settled == settled[..at] + text[at..]
+    invariant every done in 0..at { is_settled(text, settled, done) }
 
-    if letter.is_gap() and is_inside_price(kept, at) { kept[at] = :fixed(' ') }
+    if letter.is_gap() and is_inside_price(settled, at) { settled[at] = :fixed(' ') }
   }
 
-  kept
+  settled
 }

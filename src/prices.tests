@@ -1,9 +1,9 @@
 import sim
 
-// Each _ in `marked` is a space that has to be kept together, and no other may be.
-fn expect_kept(marked: Str) {
-  kept = keep_together(letters.letters_of(marked.replace("_", " ")))
-  expect Text.from_chars(kept.map(letter => if letter == :fixed(' ') {
+// Each _ in `marked` is a space that has to be joined, and no other may be.
+fn expect_joined(marked: Str) {
+  joined = join_gaps(letters.letters_of(marked.replace("_", " ")))
+  expect Text.from_chars(joined.map(letter => if letter == :fixed(' ') {
     '_'
   } else {
     letter.char()
@@ -11,7 +11,7 @@ fn expect_kept(marked: Str) {
 }
 
 test "a currency stays with its amount, on either side" {
-  expect_kept(
+  expect_joined(
     each(
       "only £_5 today",
       "only 19,99_€ today",
@@ -27,11 +27,13 @@ test "a currency stays with its amount, on either side" {
 }
 
 test "a large amount stays in one piece" {
-  expect_kept(each("nu 1_299_000,00_kr. hos oss", "win £5_million now", "win 5_million_euros now"))
+  expect_joined(
+    each("nu 1_299_000,00_kr. hos oss", "win £5_million now", "win 5_million_euros now")
+  )
 }
 
 test "the words around a price are free to break" {
-  expect_kept(
+  expect_joined(
     each(
       "try 3 sofas for £5 each",
       "get 2 £5 vouchers",
@@ -45,31 +47,31 @@ test "the words around a price are free to break" {
 }
 
 test "a price isn't split even by the copywriter's own line break" {
-  expect keep_together(letters.letters_of("5\n€")) == [:fixed('5'), :fixed(' '), :fixed('€')]
+  expect join_gaps(letters.letters_of("5\n€")) == [:fixed('5'), :fixed(' '), :fixed('€')]
 }
 
 test "a number that might belong to a price stays with it" {
-  expect_kept(each("nur 5_€_3 Tage", "only £5_100 stores"))
+  expect_joined(each("nur 5_€_3 Tage", "only £5_100 stores"))
 }
 
 test "a price that starts with its symbol doesn't take another currency" {
-  expect_kept(each("tree, 6_ft £49", "499_€ £429"))
+  expect_joined(each("tree, 6_ft £49", "499_€ £429"))
 }
 
 test "a price keeps its country, its cents and its less common words" {
-  expect_kept(each("only US_$5", "5_US_dollars", "19_€99", "5_pounds_50", "KWD_5", "Rs_5_lakhs"))
+  expect_joined(each("only US_$5", "5_US_dollars", "19_€99", "5_pounds_50", "KWD_5", "Rs_5_lakhs"))
 }
 
 test "a full stop before a currency doesn't hide it" {
-  expect_kept(each("just...£_5", "now.£_5", "U.S.$_5", "just...EUR_5", "nu.kr._49"))
+  expect_joined(each("just...£_5", "now.£_5", "U.S.$_5", "just...EUR_5", "nu.kr._49"))
 }
 
 test "an abbreviation is known with or without its full stop" {
-  expect_kept(each("nur Fr_5", "hanya Rp._5000", "nur 5_Mio_€", "nur 5_Mio._€", "nur 1,5Mio._€"))
+  expect_joined(each("nur Fr_5", "hanya Rp._5000", "nur 5_Mio_€", "nur 5_Mio._€", "nur 1,5Mio._€"))
 }
 
 test "a currency is known beside a script that puts no space there" {
-  expect_kept(each("5,000_원부터", "500_円から", "5_USD부터", "仅售CNY_5"))
+  expect_joined(each("5,000_원부터", "500_円から", "5_USD부터", "仅售CNY_5"))
 }
 
 // These are written out again, so that a currency can't leave the program's lists unnoticed.
@@ -103,10 +105,10 @@ fn all_prices() -> List<Text> {
 
 const known_prices: List<Text> = all_prices()
 
-test "every kind of price is kept whole, and the words beside it aren't" {
+test "every kind of price is joined, and the words beside it aren't" {
   for price in known_prices {
     for (before, after) in [("only ", " today"), ("", ""), ("it's just...", "...and more")] {
-      expect_kept("{before}{price}{after}")
+      expect_joined("{before}{price}{after}")
     }
   }
 }
@@ -115,38 +117,38 @@ test "every kind of price is kept whole, and the words beside it aren't" {
 test "any price without a code is free of a second one that starts with a symbol" {
   for price in known_prices {
     if price.split('_').any(word => currency_codes.has(word.upper_ascii())) { continue }
-    for next in ["£49", "$1_299", "€4.99"] { expect_kept("{price} {next}") }
+    for next in ["£49", "$1_299", "€4.99"] { expect_joined("{price} {next}") }
   }
 }
 
 test "a code stays with a price that has a symbol too" {
-  expect_kept(each("CAD_$5", "usd_$5", "R_$5", "$5_CAD"))
+  expect_joined(each("CAD_$5", "usd_$5", "R_$5", "$5_CAD"))
 }
 
 test "a price stays with the country of its currency, wherever that's written" {
   for country in "US U.S. CA CAN AU NZ HK SG MX NT".words() {
     for shape in ["#_$5", "#_$_5", "5_#_$", "5_$_#", "$5_#", "5_#_dollars", "5_million_#_dollars"] {
       price = shape.replace("#", country)
-      expect_kept("only {price} today, or...{price}, or ({price})")
+      expect_joined("only {price} today, or...{price}, or ({price})")
     }
   }
 
   names =
     "American Australian British Canadian Danish Indian Japanese MEXICAN Norwegian Swedish Swiss"
-  for country in names.words() { expect_kept("only 1_299_{country}_francs today") }
-  for price in ["5_$_CAD", "5_dollars_US"] { expect_kept("only {price} today") }
+  for country in names.words() { expect_joined("only 1_299_{country}_francs today") }
+  for price in ["5_$_CAD", "5_dollars_US"] { expect_joined("only {price} today") }
 }
 
 test "a price stays with its cents" {
   for cents in 0..100 {
     for start in ["19_€", "1_299_€", "19_€_", "19€_", "19_euros_", "5_pounds_"] {
-      expect_kept("only {start}{cents.zero_pad(2)}* today")
+      expect_joined("only {start}{cents.zero_pad(2)}* today")
     }
   }
 }
 
 test "a country or a number that's no part of the price is free to break" {
-  expect_kept(
+  expect_joined(
     each(
       "in 50 US states",
       "CALL US 24 hours",
@@ -163,12 +165,12 @@ test "a line break shows that a country or two digits aren't part of the price" 
   text = letters.letters_of(
     each("Made in the US\n$49", "$49\nUS only", "May 31\n€20 off", "5\u{a0}euros\n30 days")
   )
-  expect keep_together(text) == text
+  expect join_gaps(text) == text
 }
 
 fn keeps_break(above: Str, below: Str) -> Bool {
   text = letters.letters_of("{above}\n{below}".replace("_", " "))
-  keep_together(text)[above.char_count()] is :line_break
+  join_gaps(text)[above.char_count()] is :line_break
 }
 
 test "a line break between any price and a number is kept" {
@@ -232,7 +234,7 @@ fn punctuation(choices: Marks) -> Text {
 test "no punctuation around a price hides it" (before: Marks, after: Marks) {
   for _ in 0..20 {
     price = known_prices[Sim.below(known_prices.size)]
-    expect_kept("buy now{punctuation(before)}{price}{punctuation(after)}this week")
+    expect_joined("buy now{punctuation(before)}{price}{punctuation(after)}this week")
   }
 }
 

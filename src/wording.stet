@@ -80,9 +80,9 @@ spec fn cell_letters(row: Row, column: Int, is_price: Bool) -> List<Letter> {
     .map(char => if char != ' ' { Letter.fixed(char) } else { Letter.cell_space })
 }
 
-// The text is all of the wording with its blanks filled, and its prices are kept together.
+// The text is all of the wording with its blanks filled, and its prices are joined.
 pub spec fn is_filling(text: [Letter], source: Str, columns: [Text], row: Row) -> Bool {
-  filled(tidy(source), columns, row) is some(whole) and prices.is_kept_together(whole, text)
+  filled(tidy(source), columns, row) is some(whole) and prices.are_joined(whole, text)
 }
 
 spec fn meaning(piece: Piece, row: Row) -> [Letter] {
@@ -197,10 +197,10 @@ fn Piece.fill(self, row: Row) -> List<Letter> {
 pub fn Wording.fill(self, row: Row) -> List<Letter> {
   claim fails == (filled_pieces(@pieces, row) is none)
   claim if succeeds {
-    filled_pieces(@pieces, row) is some(whole) and prices.is_kept_together(whole, result)
+    filled_pieces(@pieces, row) is some(whole) and prices.are_joined(whole, result)
   }
 
   var text = List<Letter>()
   for piece in @pieces { text.append(piece.fill(row)) }
-  prices.keep_together(text)
+  prices.join_gaps(text)
 }
