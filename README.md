@@ -107,7 +107,7 @@ For any copy, and any campaign once its files have been read:
 - **Prices.**
   - A line never breaks inside a price column's cell.
   - It never breaks at the space in prices shaped like `£ 5`, `5 €`, `EUR 5`, `5 euros`, `5 million` and `1 299`, whatever punctuation is around them. But a price cell that has a digit is never held to a number beside it, so `{price} 000` can break.
-  - If you force a break in one of those shapes, the price is still kept whole in the shape of `Only £` above `5`. It also is when the line below has no digit, and what's held together above the break has no letter, symbol or `%`, as with `5` above `€`. Otherwise your break can split it, as with `EUR` above `5`.
+  - If you force a break in one of those shapes, the price is still kept whole in the shape of `Only £` above `5`. It also is when the line below has no digit, and what's held together above the break has no letter, symbol or `%`, as with `5` above `€`, or is shaped like `£5` above a lower-case `million`. Otherwise your break can split it, as with `EUR` above `5`.
   - Ordinary words aren't taken for a price. Two words are held together as one only if they have an amount and also a currency or more of that amount, or if each has an amount, a currency or a country.
 - **Choice.** Each box gets the first wording that fits, in full or short, unless a faulty one comes before it. A wording is skipped as empty only if it's all white space, and is too long only if no choice of allowed breaks would fit. It's faulty only if it has a stray brace, an unknown blank, an empty cell or a letter with no width.
 - **The designers' text.** It has every space for every row, once and in order, each with all of its lines or at least one reason that it isn't ready. A version is reported only if a box has no usable wording. The numbers of versions that are ready and not ready are right.
@@ -126,7 +126,7 @@ The proofs don't rule out a crash, which ends an export and leaves the earlier f
 - Which versions are marked as awkward and why, that `a` finds them, and that the review's lines are those that are exported.
 - That what you type goes into the field that you moved to. Random runs of keys and clicks, with and without gaps, are compared with a model.
 - Typing and showing ties. In other ways, a field is compared with the library's own input, on random keys.
-- Whether a forced break is kept beside other shapes, as it is below `5,- €`, `EUR 499`, `£5 million` and `(20%)` and above `US$ 5`, and isn't between `5` and `€ for 2`, or between `£5` and `million`.
+- Whether a forced break is kept beside other shapes, as it is below `5,- €`, `EUR 499`, `£5 million` and `(20%)` and above `US$ 5`, and isn't between `5` and `€ for 2`.
 - Getting the designers' text into final.txt, and what its titles, headings, reasons and last line say, including `, short`. The export is compared with two independent models, and is all or nothing through crashes and disk faults.
 - Drawing the screens, their counts, and that the form goes on until it has tried every row. It opens on a cell of 1,500,000 letters in the largest type.
 - That your copy is saved as you type and at the end, and survives crashes and disk faults. With 3,000 letters of small print and 1,000 rows, each letter is shown and saved within a second.

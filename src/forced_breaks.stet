@@ -10,6 +10,8 @@ fn must_keep_break(text: [Letter], gap: Size) -> Bool {
     result
   }
 
+  claim if is_between_price_and_multiple(text, gap) { not result }
+
   // So must one above a number, unless it parts a bare symbol from its amount.
   claim if is_above_number(text, gap) and not is_after_symbol(text, gap) { result }
   claim if is_above_number(text, gap) and is_after_amount_and_symbol(text, gap) { result }
@@ -37,6 +39,7 @@ fn must_keep_break(text: [Letter], gap: Size) -> Bool {
 // As in "20%" or "(10–20%)".
 fn ends_with_percentage(text: [Letter]) -> Bool {
   claim if is_after_percentage(text, text.size) { result }
+  claim if is_after_symbol_and_amount(text, text.size) { not result }
 
   figure = trailing(text, letter => is_visible(letter) and not is_in_word(letter))
   figure.any(is_digit) and figure.any(is_percent_sign)

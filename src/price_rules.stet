@@ -108,6 +108,13 @@ spec fn is_before_lower_case_multiple(text: [Letter], gap: Int) -> Bool {
   }
 }
 
+// "£5 million", with no digit on the rest of the line.
+spec fn is_between_price_and_multiple(text: [Letter], gap: Size) -> Bool {
+  is_after_symbol_and_amount(text, gap)
+    and is_before_lower_case_multiple(text, gap)
+    and not has_number_on_first_line(text[gap + 1..])
+}
+
 // A forced break below "20%".
 spec fn is_below_percentage(text: [Letter], gap: Int) -> Bool {
   text.get(gap) is some(:line_break) and is_after_percentage(text, gap)

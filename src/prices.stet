@@ -194,6 +194,9 @@ fn is_inside_price(text: [Letter], gap: Size) -> Bool {
     if is_before_name(text, gap, end) { result or is_edge }
   }
 
+  // "£5" is joined to "million", even across a forced break.
+  claim if is_between_price_and_multiple(text, gap) { result }
+
   // Ordinary words are free to break.
   claim if result {
     may_be_price(word_before(text, gap), word_after(text, gap))
@@ -204,6 +207,7 @@ fn is_inside_price(text: [Letter], gap: Size) -> Bool {
   if must_keep_break(text, gap) { return false }
 
   proof name_ends_its_word(text, gap)
+  proof multiple_starts_its_word(text, gap)
   sides = Sides.of(text, gap)
   Sides { first, second, .. } = sides
   is_space = text[gap] is :space | :cell_space
