@@ -85,13 +85,13 @@ pub fn Candidate.draft(self, is_short: Bool) -> read Draft {
 
 // How one draft fares in one box. Filling lines from the top settles that, so the best breaks are
 // only looked for once a draft is chosen.
-pub type Trial = empty | fits(Measured) | overflows(List<Line>) | mistaken(Mistake)
+pub type Trial = empty | fits(Measured) | overflows(Measured, List<Line>) | mistaken(Mistake)
 
 spec fn TextBox.is_verdict(self, trial: Trial, measured: Measured, lines: [Line]) -> Bool {
   if @holds(lines) {
     trial == :fits(measured)
   } else {
-    trial is :overflows(shown) and shown == lines
+    trial is :overflows(text, shown) and text == measured and shown == lines
   }
 }
 
@@ -102,9 +102,9 @@ spec fn TextBox.holds(self, lines: [Line]) -> Bool {
 
 pub fn TextBox.try_draft(self, part: Part, draft: Draft) -> Trial {
   claim (result is :empty) == (draft is :empty)
-  claim (result is :fits(_) | :overflows(_))
+  claim (result is :fits(_) | :overflows(..))
     == (draft is :ready(text) and every letter in text { @font.width(letter.char()) is not none })
-  claim if result is :fits(_) | :overflows(_) {
+  claim if result is :fits(_) | :overflows(..) {
     draft is :ready(text)
       and @measure(part, text) returns measured
       and @is_verdict(result, measured, wrap.wrap(measured.text, measured.widths, @room()))
@@ -114,7 +114,7 @@ pub fn TextBox.try_draft(self, part: Part, draft: Draft) -> Trial {
   claim if result is :fits(measured) { @job(part, measured).best_lines() is not none }
 
   // A wording is too long only if no allowed breaks make it fit.
-  claim if result is :overflows(_) and draft is :ready(text) {
+  claim if result is :overflows(..) and draft is :ready(text) {
     @measure(part, text) returns measured
       and every other: List<Line> { not @job(part, measured).allows(other) }
   }
@@ -133,7 +133,7 @@ pub fn TextBox.try_draft(self, part: Part, draft: Draft) -> Trial {
         wrap.no_wrapping_is_better(measured.text, measured.widths, room, other)
       }
 
-      if fits { :fits(measured) } else { :overflows(lines) }
+      if fits { :fits(measured) } else { :overflows(measured, lines) }
     }
   }
 }
@@ -148,10 +148,10 @@ pub fn TextBox.attempt(self, part: Part, candidate: Candidate) -> Attempt {
   claim result.is_short
     == (part is not :small_print
       and candidate.short is not none
-      and @try_draft(part, candidate.full) is :overflows(_))
+      and @try_draft(part, candidate.full) is :overflows(..))
 
   trial = @try_draft(part, candidate.full)
-  if trial is :overflows(_) and part is not :small_print and candidate.short is some(short) {
+  if trial is :overflows(..) and part is not :small_print and candidate.short is some(short) {
     return Attempt { trial: @try_draft(part, short), is_short: true }
   }
 
@@ -173,18 +173,32 @@ pub proof fn only_short_columns_shorten(
   }
 }
 
-// Returns the most preferred wording that fits. Only a wording that's too long gives way to its
-// fallback. One with a mistake might have fitted, so nothing after it is chosen.
+// The wording that settles a box: the first that fits or has a mistake, or else the last resort.
+// One with a mistake might have fitted, so it doesn't give way to its fallback.
+fn deciding_rank(attempts: [Attempt]) -> Size? {
+  attempts.find_where(attempt => attempt.trial is :fits(_) | :mistaken(_))
+    else attempts.find_last_where(attempt => attempt.trial is :overflows(..))
+}
+
+// Returns the rank of the wording that the box gets, if it gets one.
 pub fn chosen(attempts: [Attempt]) -> Size? {
   claim if result is some(at) { at < attempts.size }
   claim every at, attempt in attempts {
     (result == at)
       == (attempt.trial is :fits(_)
-        and every earlier in attempts[..at] { earlier.trial is :empty | :overflows(_) })
+        and every earlier in attempts[..at] { earlier.trial is :empty | :overflows(..) })
   }
 
-  at = try attempts.find_where(attempt => attempt.trial is :fits(_) | :mistaken(_))
-  if attempts[at].trial is :fits(_) { at } else { none }
+  rank = try deciding_rank(attempts)
+  if attempts[rank].trial is :fits(_) { rank } else { none }
+}
+
+// Returns the rank of the wording that settles the box, and how that fared. If nothing is written,
+// it's the preferred one, which is empty.
+pub fn TextBox.settle(self, part: Part, candidates: [Candidate]) -> (Size, Attempt) {
+  var attempts = @attempts(part, candidates)
+  rank = deciding_rank(attempts) else return (0, Attempt { trial: :empty })
+  (rank, attempts.swap_remove(rank))
 }
 
 // The final text for a box. `rank` is its wording's place in the order of preference, from 0.
@@ -271,9 +285,7 @@ pub fn TextBox.place(self, part: Part, candidates: [Candidate]) -> Placed? {
       and placed.flaws == flaws.of(part, measured.text, @best_lines(part, measured))
   }
 
-  attempts = @attempts(part, candidates)
-  rank = try chosen(attempts)
-  Attempt { trial: :fits(measured), is_short } = attempts[rank] else panic("the chosen draft fits")
+  (rank, Attempt { trial: :fits(measured), is_short }) = @settle(part, candidates) else return none
   lines = @best_lines(part, measured)
   texts = line_texts(measured.text, lines)
   prove every at, line in lines { fits_across(texts[at].chars.remaining(), self) } by {

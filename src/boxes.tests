@@ -4,6 +4,12 @@ fn placed(box: TextBox, sources: [Str]) -> Placed? {
   box.place(:headline, sources.map(candidate_of))
 }
 
+// The box has one line of 9 letters.
+fn settled(sources: [Str]) -> (Size, Trial) {
+  (rank, Attempt { trial, .. }) = box_of(9, 1).settle(:body, sources.map(candidate_of))
+  (rank, trial)
+}
+
 test "the first wording that fits is chosen, even if a later one is longer" {
   sources = ["our big winter sale", "sale", "big sale"]
   expect placed(box_of(11, 2), sources) == Placed { rank: 0, lines: ["our big", "winter sale"] }
@@ -43,6 +49,14 @@ test "a fallback doesn't hide a mistake" {
   mistaken = each(`{twon}`, `{`, "café")
   expect placed(box_of(9, 1), [mistaken, "sale"]) is none
   expect placed(box_of(9, 1), ["sale", mistaken])?.rank == 0
+}
+
+test "a box is settled by its choice, its mistake or its last resort" {
+  expect settled(["Big winter sale", "Sale", `{`]) is (1, :fits(_))
+  expect settled([`{`, "Sale"]) is (0, :mistaken(:stray_brace))
+  expect settled(["Big winter sale", "Winter sale", ""]) is (1, :overflows(..))
+  expect settled([""]) is (0, :empty)
+  expect deciding_rank([Attempt { trial: :empty }]) is none
 }
 
 test "a hyphen is avoided with another line, but only if the box has one" {

@@ -1,6 +1,5 @@
 // Measures and describes what falls outside a box.
-import ./boxes { Attempt, Draft, TextBox }
-import ./campaign { Part }
+import ./boxes { TextBox, Trial }
 import ./letters { Letter, text_of }
 import ./wrap { Line }
 
@@ -68,22 +67,12 @@ fn describe(box: TextBox, text: [Letter], lines: [Line]) -> Text {
   "needs {lines.size} lines and has {box.max_lines}, so there's no room for “{rest}”"
 }
 
-// The wording that settles a box: the one that's chosen, or the one with a mistake, or else the
-// last resort.
-pub fn deciding_rank(attempts: [Attempt]) -> Size? {
-  attempts.find_where(attempt => attempt.trial is :fits(_) | :mistaken(_))
-    else attempts.find_last_where(attempt => attempt.trial is :overflows(_))
-}
-
-// Says why a draft can't be used in a box, or returns none if it can.
-pub fn objection(box: TextBox, part: Part, draft: Draft) -> Text? {
-  match box.try_draft(part, draft) {
+// Says why a draft can't be used in the box that it was tried in, or returns none if it can.
+pub fn objection(box: TextBox, trial: Trial) -> Text? {
+  match trial {
     :fits(_) => none
     :empty => "nothing is written yet"
     :mistaken(mistake) => mistake.message()
-    :overflows(lines) => {
-      :ready(text) = draft else panic("only a text can overflow")
-      describe(box, text, lines)
-    }
+    :overflows(measured, lines) => describe(box, measured.text, lines)
   }
 }

@@ -1,9 +1,13 @@
-import ./boxes
+import ./campaign { Part }
 import ./samples { box_of, draft_of }
 
 fn amount(box: TextBox, source: Str) -> Text {
-  :overflows(lines) = box.try_draft(:body, draft_of(source)) else return "none"
+  :overflows(_, lines) = box.try_draft(:body, draft_of(source)) else return "none"
   amount_text(tenths_of_line(box, excess(box, lines)))
+}
+
+fn objection_to(box: TextBox, part: Part, source: Str) -> Text? {
+  objection(box, box.try_draft(part, draft_of(source)))
 }
 
 test "an overflow counts what's too wide and what's left over, and is rounded up" {
@@ -21,31 +25,18 @@ test "the largest overflows are still exact" {
 
 test "an objection names the words that don't fit" {
   box = box_of(8, 2)
-  expect objection(box, :body, draft_of("Sale in Ely")) is none
-  expect objection(box, :body, draft_of("In Wolverhampton"))
-    == "“Wolverhampton” is wider than the box"
-  expect objection(box, :body, draft_of("Big sale in Ely all this week"))
+  expect objection_to(box, :body, "Sale in Ely") is none
+  expect objection_to(box, :body, "In Wolverhampton") == "“Wolverhampton” is wider than the box"
+  expect objection_to(box, :body, "Big sale in Ely all this week")
     == "needs 4 lines and has 2, so there's no room for “all this week”"
-}
-
-fn rank_among(trials: [boxes.Trial]) -> Size? {
-  deciding_rank(trials.map(trial => Attempt { trial }))
-}
-
-test "a box is settled by its choice, its mistake or its last resort" {
-  fitting = box_of(9, 1).try_draft(:body, draft_of("Sale"))
-  expect rank_among([:overflows([]), fitting, :mistaken(:stray_brace)]) == 1
-  expect rank_among([:mistaken(:stray_brace), fitting]) == 0
-  expect rank_among([:overflows([]), :overflows([]), :empty]) == 1
-  expect rank_among([:empty]) is none
 }
 
 test "an overflow's lines are filled from the top, with the breaks at hyphens" {
   town = "In Ashby-de-la-Zouch"
   expect amount(box_of(10, 2), town) == "0.5 lines over"
-  expect objection(box_of(10, 2), :headline, draft_of(town))
+  expect objection_to(box_of(10, 2), :headline, town)
     == "needs 3 lines and has 2, so there's no room for “Zouch”"
-  expect objection(box_of(5, 9), :body, draft_of(town)) == "“Ashby-” is wider than the box"
-  expect objection(box_of(10, 9), :small_print, draft_of(town))
+  expect objection_to(box_of(5, 9), :body, town) == "“Ashby-” is wider than the box"
+  expect objection_to(box_of(10, 9), :small_print, town)
     == "“Ashby-de-la-Zouch” is wider than the box"
 }

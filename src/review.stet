@@ -71,10 +71,7 @@ fn preview(app: App, version: Size) {
 fn show_box(app: App, row: Size, part: Part, box: TextBox, is_ready: Bool) {
   candidates =
     versions.candidates_of(app.deck().wordings(part), app.campaign.columns, app.campaign.rows[row])
-  attempts = box.attempts(part, candidates)
-  rank = overflow.deciding_rank(attempts) else 0  // If nothing is written, the first field says so.
-  Attempt { trial, is_short } = attempts[rank]
-  draft = candidates[rank].draft(is_short)
+  (rank, Attempt { trial, is_short }) = box.settle(part, candidates)
 
   heading = versions.heading(part, rank, is_short and trial is :fits(_))
   title = "{heading} · room for {box.max_lines.with_noun("line", "lines")}"
@@ -87,13 +84,11 @@ fn show_box(app: App, row: Size, part: Part, box: TextBox, is_ready: Bool) {
         ui.text("△ {flaw.message}", style: styles.warning)
       }
     }
-  } else if draft is :ready(text) and trial is :overflows(lines) {
-    show_lines(box, text, lines)
+  } else if trial is :overflows(measured, lines) {
+    show_lines(box, measured.text, lines)
   }
 
-  if overflow.objection(box, part, draft) is some(reason) {
-    ui.text("✗ {reason}", style: styles.bad)
-  }
+  if overflow.objection(box, trial) is some(reason) { ui.text("✗ {reason}", style: styles.bad) }
 }
 
 // A terminal's letters are all one width, so a number says how full each line really is.

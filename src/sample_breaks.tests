@@ -90,7 +90,7 @@ test "Ashby-de-la-Zouch gets a better headline by breaking at a hyphen" {
     sample.supplied.columns,
     sample.supplied.rows[5],
   )
-  expect overflow.objection(box, :headline, candidates[0].full)
+  expect overflow.objection(box, box.try_draft(:headline, candidates[0].full))
     == "needs 5 lines and has 4, so there's no room for “here”"
 }
 

@@ -89,6 +89,6 @@ fn objection(app: App, found: Overflow) -> Text {
   box = app.campaign.spaces[found.space].box(app.active.part) else panic("only a box can overflow")
   candidate =
     Candidate.of(app.deck().text(app.active), app.campaign.columns, app.campaign.rows[found.row])
-  draft = candidate.draft(box.attempt(app.active.part, candidate).is_short)
-  overflow.objection(box, app.active.part, draft) else panic("the survey is of the current deck")
+  attempt = box.attempt(app.active.part, candidate)
+  overflow.objection(box, attempt.trial) else panic("the survey is of the current deck")
 }

@@ -101,7 +101,7 @@ fn PartTally.add(edit self, box: TextBox, attempts: [Attempt], space: Size, row:
     match attempt.trial {
       :empty => {}
       :fits(_) => if used == rank { tally.used += 1 }
-      :overflows(lines) => {
+      :overflows(_, lines) => {
         excess = overflow.excess(box, lines)
         share = overflow.share_of_line(box, excess)
         tenths = overflow.tenths_of_line(box, excess)

@@ -28,7 +28,7 @@ spec fn describes(found: Overflow, box: TextBox, attempts: [Attempt], rank: Int)
 
   Share { part, whole } = found.share
   attempts.get(rank) is some(attempt)
-    and attempt.trial is :overflows(lines)
+    and attempt.trial is :overflows(_, lines)
     and part == overflow.width_outside(box, lines) * box.type_size.units
     and whole == box.width.units * 1000
     and (found.tenths - 1) * whole < part * 10 <= found.tenths * whole

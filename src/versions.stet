@@ -24,17 +24,21 @@ pub fn Ad.is_awkward(self) -> Bool {
 pub type Version = ready(Ad) | reported(List<Text>)
 
 // The whole deck, filled from one row. All the spaces share it.
-data Drafts { headlines: List<Candidate>, bodies: List<Candidate>, small_print: List<Candidate> }
+data FilledDeck {
+  headlines: List<Candidate>,
+  bodies: List<Candidate>,
+  small_print: List<Candidate>,
+}
 
-fn Drafts.new(written: Deck, columns: [Text], row: Row) -> Drafts {
-  Drafts {
+fn FilledDeck.new(written: Deck, columns: [Text], row: Row) -> FilledDeck {
+  FilledDeck {
     headlines: candidates_of(written.headlines, columns, row),
     bodies: candidates_of(written.bodies, columns, row),
     small_print: candidates_of([written.small_print], columns, row),
   }
 }
 
-fn Drafts.of(self, part: Part) -> [Candidate] {
+fn FilledDeck.candidates(self, part: Part) -> [Candidate] {
   match part {
     :headline => @headlines
     :body => @bodies
@@ -68,11 +72,12 @@ spec fn is_from(placed: Placed, candidates: [Candidate], box: TextBox, part: Par
     and is_set_in(placed.lines, text, box, part)
 }
 
-fn Drafts.ad(self, space: Space) -> Ad? {
+fn FilledDeck.ad(self, space: Space) -> Ad? {
   claim if result is some(ad) {
     every part: Part {
       match space.box(part) {
-        some(box) => ad.placed(part) is some(placed) and is_from(placed, @of(part), box, part)
+        some(box) =>
+          ad.placed(part) is some(placed) and is_from(placed, @candidates(part), box, part)
         none => ad.placed(part) is none
       }
     }
@@ -85,16 +90,14 @@ fn Drafts.ad(self, space: Space) -> Ad? {
   }
 }
 
-fn Drafts.problem(self, space: Space, part: Part) -> Text? {
+fn FilledDeck.problem(self, space: Space, part: Part) -> Text? {
   claim (result is not none)
-    == (space.box(part) is some(box) and boxes.chosen(box.attempts(part, @of(part))) is none)
+    == (space.box(part) is some(box)
+      and boxes.chosen(box.attempts(part, @candidates(part))) is none)
 
   box = try space.box(part)
-  candidates = @of(part)
-  attempts = box.attempts(part, candidates)
-  rank = overflow.deciding_rank(attempts) else return "{part.title}: nothing is written yet"
-  draft = candidates[rank].draft(attempts[rank].is_short)
-  "{wording_title(part, rank)}: {try overflow.objection(box, part, draft)}"
+  (rank, attempt) = box.settle(part, @candidates(part))
+  "{wording_title(part, rank)}: {try overflow.objection(box, attempt.trial)}"
 }
 
 // The lines fit the box, and are the whole of this wording, with its blanks filled from the row.
@@ -120,7 +123,7 @@ pub spec fn is_short_text(
   box: TextBox,
   part: Part,
 ) -> Bool {
-  box.try_draft(part, Draft.of(source, columns, row)) is :overflows(_)
+  box.try_draft(part, Draft.of(source, columns, row)) is :overflows(..)
     and short_forms.shortened(columns, row) is some(short_row)
     and is_final_text(lines, source, columns, short_row, box, part)
 }
@@ -157,7 +160,7 @@ pub spec fn is_complete(ad: Ad, written: Deck, columns: [Text], row: Row, space:
 }
 
 proof fn ad_is_complete(written: Deck, columns: [Text], row: Row, space: Space) {
-  claim if Drafts.new(written, columns, row).ad(space) is some(ad) {
+  claim if FilledDeck.new(written, columns, row).ad(space) is some(ad) {
     is_complete(ad, written, columns, row, space)
   }
 }
@@ -191,16 +194,16 @@ pub fn of_row(supplied: Campaign, written: Deck, row: Row) -> List<Version> {
     if version is :reported(reasons) { reasons.size > 0 }
   }
 
-  drafts = Drafts.new(written, supplied.columns, row)
+  filled = FilledDeck.new(written, supplied.columns, row)
   prove every space in supplied.spaces {
-    if drafts.ad(space) is some(ad) { is_complete(ad, written, supplied.columns, row, space) }
+    if filled.ad(space) is some(ad) { is_complete(ad, written, supplied.columns, row, space) }
   } by {
     ad_is_complete(written, supplied.columns, row, space)
   }
 
-  supplied.spaces.map(space => match drafts.ad(space) {
+  supplied.spaces.map(space => match filled.ad(space) {
     some(ad) => Version.ready(ad)
-    none => Version.reported(Part.all.filter_map(part => drafts.problem(space, part)))
+    none => Version.reported(Part.all.filter_map(part => filled.problem(space, part)))
   })
 }
 
@@ -216,5 +219,5 @@ pub fn ad_of(written: Deck, columns: [Text], row: Row, space: Space) -> Ad? {
     }
   }
 
-  Drafts.new(written, columns, row).ad(space)
+  FilledDeck.new(written, columns, row).ad(space)
 }
