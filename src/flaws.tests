@@ -1,11 +1,12 @@
-import ./boxes { Candidate }
+import ./choices
+import ./drafts { Candidate }
 import ./samples { box_of }
 import ./wording { Row }
 
 // The box is 8 letters wide.
 fn flaws_in(part: Part, source: Str) -> List<Flaw>? {
   candidate = Candidate.of(source, ["town", "price"], Row { cells: ["Great Ayton", "2 for £5"] })
-  box_of(8, 9).place(part, [candidate])?.flaws
+  choices.place(box_of(8, 9), part, [candidate])?.flaws
 }
 
 test "a split cell is awkward only in a headline, and a lone last word only elsewhere" {

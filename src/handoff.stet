@@ -1,6 +1,6 @@
 // The text of the file that designers receive.
-import ./boxes { Placed }
 import ./campaign { Campaign, Part, Space }
+import ./choices { Placed }
 import ./deck { Deck }
 import ./versions { Version }
 

@@ -2,6 +2,7 @@ import extra/tui
 import ./boxes
 import ./campaign { Space }
 import ./fonts
+import ./lengths
 import ./samples { sofa_campaign, sofa_deck }
 import ./wording { Row }
 
@@ -153,7 +154,7 @@ fn model_part(title: Str, phrases: [Phrase], row: Int, shape: Shape) -> Text? {
 fn real_box(shape: Shape) -> boxes.TextBox {
   var font = fonts.Font.new("Sans")
   for char in "iW ElyStIves£€259for()-".chars { font.set_width(char, u16(model_width(char))) }
-  width = boxes.Hundredths.units(shape.width * 100)
+  width = lengths.Hundredths.units(shape.width * 100)
   boxes.TextBox { font: Frozen.of(font), type_size: 3, width, max_lines: shape.lines }
 }
 
@@ -227,7 +228,7 @@ test "the file has the small print word for word, or has none of the version" (
   fragments: Fragments,
   width: Across,
 ) {
-  box = samples.box_of(boxes.Hundredths.units(width * 100), 20)
+  box = samples.box_of(lengths.Hundredths.units(width * 100), 20)
   supplied = Campaign {
     spaces: [Space { name: "Space", headline: none, body: none, small_print: box }],
     columns: ["town", "sale price"],

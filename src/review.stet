@@ -1,8 +1,10 @@
 // The screen that lists every version, and shows one with its line breaks.
 import extra/term_ui as ui
 import ./app { App }
-import ./boxes { Attempt, TextBox }
+import ./boxes { TextBox }
 import ./campaign { Part }
+import ./choices { Attempt }
+import ./drafts
 import ./flaws
 import ./letters { Letter, text_of }
 import ./overflow
@@ -70,8 +72,8 @@ fn preview(app: App, version: Size) {
 
 fn show_box(app: App, row: Size, part: Part, box: TextBox, is_ready: Bool) {
   candidates =
-    versions.candidates_of(app.deck().wordings(part), app.campaign.columns, app.campaign.rows[row])
-  (rank, Attempt { trial, is_short }) = box.settle(part, candidates)
+    drafts.candidates_of(app.deck().wordings(part), app.campaign.columns, app.campaign.rows[row])
+  (rank, Attempt { trial, is_short }) = choices.settle(box, part, candidates)
 
   heading = versions.heading(part, rank, is_short and trial is :fits(_))
   title = "{heading} · room for {box.max_lines.with_noun("line", "lines")}"

@@ -3,6 +3,7 @@ import json
 import ./app { App }
 import ./campaign { Campaign, Part }
 import ./deck { Deck, Field }
+import ./drafts
 import ./overflow
 import ./screens { Screen, down }
 import ./tables
@@ -85,11 +86,8 @@ test "Ashby-de-la-Zouch gets a better headline by breaking at a hyphen" {
   expect shown.survey.of(:headline).wordings.map(tally => tally.used) == [20, 4, 8, 0]
 
   box = sample.supplied.spaces[skyscraper].headline else panic("the sample has it")
-  candidates = versions.candidates_of(
-    sample.written.headlines,
-    sample.supplied.columns,
-    sample.supplied.rows[5],
-  )
+  candidates =
+    drafts.candidates_of(sample.written.headlines, sample.supplied.columns, sample.supplied.rows[5])
   expect overflow.objection(box, box.try_draft(:headline, candidates[0].full))
     == "needs 5 lines and has 4, so there's no room for “here”"
 }

@@ -1,8 +1,10 @@
 // Small campaigns for tests.
-import ./boxes { Candidate, Draft, Length, TextBox }
+import ./boxes { TextBox }
 import ./campaign { Campaign, Space }
 import ./deck { Deck }
+import ./drafts { Candidate, Draft }
 import ./fonts { Font }
+import ./lengths { Length }
 import ./wording { Row }
 
 // At a type size of 1, every letter of ASCII is 1 wide, and so are £ and €.

@@ -1,7 +1,8 @@
 // The panel beside the form, which shows the active wording's mistakes and worst overflows.
 import extra/term_ui as ui
 import ./app { App }
-import ./boxes { Candidate }
+import ./choices
+import ./drafts { Candidate }
 import ./overflow
 import ./spacing
 import ./styles
@@ -89,6 +90,6 @@ fn objection(app: App, found: Overflow) -> Text {
   box = app.campaign.spaces[found.space].box(app.active.part) else panic("only a box can overflow")
   candidate =
     Candidate.of(app.deck().text(app.active), app.campaign.columns, app.campaign.rows[found.row])
-  attempt = box.attempt(app.active.part, candidate)
+  attempt = choices.try_candidate(box, app.active.part, candidate)
   overflow.objection(box, attempt.trial) else panic("the survey is of the current deck")
 }

@@ -2,11 +2,12 @@
 // large campaign doesn't hold up typing.
 part survey_rules
 
-import ./boxes { Attempt, TextBox }
+import ./boxes { TextBox }
 import ./campaign { Campaign, Part }
+import ./choices { Attempt }
 import ./deck { Deck }
+import ./drafts
 import ./overflow { Share }
-import ./versions
 import ./wording { Mistake }
 
 // `used` is the rank of the wording that the version gets instead, if any.
@@ -84,7 +85,7 @@ fn PartTally.add(edit self, box: TextBox, attempts: [Attempt], space: Size, row:
     )
   }
 
-  used = boxes.chosen(attempts)
+  used = choices.chosen(attempts)
   for rank, attempt in attempts {
     invariant every done in 0..rank {
       @wordings[done].adds_to(
@@ -133,14 +134,16 @@ fn PartTally.add_row(
     @is_of(supplied, written, part, row + 1, 0)
   }
 
-  candidates = versions.candidates_of(written.wordings(part), supplied.columns, supplied.rows[row])
+  candidates = drafts.candidates_of(written.wordings(part), supplied.columns, supplied.rows[row])
   for at, space in supplied.spaces {
     invariant if (old self).is_of(supplied, written, part, row, 0) {
       @is_of(supplied, written, part, row, at)
     }
 
     box = space.box(part) else continue
-    if not @add(box, box.attempts(part, candidates), at, row) { is_reported[at] = true }
+    if not @add(box, choices.try_candidates(box, part, candidates), at, row) {
+      is_reported[at] = true
+    }
   }
 }
 

@@ -1,4 +1,6 @@
+import ./lengths
 import ./samples { sofa_campaign, sofa_deck }
+import ./versions
 import ./wording { Row }
 
 fn surveyed(written: Deck, supplied: Campaign, slice: Size = 1) -> Survey {
@@ -168,9 +170,9 @@ fn campaign_of(shapes: [Shape?], towns: [Town]) -> Campaign {
     ..sofa_campaign().spaces[0],
     headline: headline.map(
       shape => samples.box_of(
-        boxes.Hundredths.units(shape.letters_across * shape.type_size * 100),
+        lengths.Hundredths.units(shape.letters_across * shape.type_size * 100),
         shape.lines,
-        boxes.Hundredths.units(shape.type_size * 100),
+        lengths.Hundredths.units(shape.type_size * 100),
       )
     ),
   })

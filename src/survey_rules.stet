@@ -32,7 +32,7 @@ spec fn describes(found: Overflow, box: TextBox, attempts: [Attempt], rank: Int)
     and part == overflow.width_outside(box, lines) * box.type_size.units
     and whole == box.width.units * 1000
     and (found.tenths - 1) * whole < part * 10 <= found.tenths * whole
-    and found.used == boxes.chosen(attempts)
+    and found.used == choices.chosen(attempts)
 }
 
 // The wording really does overflow like this, in the version that `found` names.
@@ -46,8 +46,11 @@ pub spec fn occurs(
   row = supplied.rows.get(found.row) else return false
   space = supplied.spaces.get(found.space) else return false
   box = space.box(part) else return false
-  attempts =
-    box.attempts(part, versions.candidates_of(written.wordings(part), supplied.columns, row))
+  attempts = choices.try_candidates(
+    box,
+    part,
+    drafts.candidates_of(written.wordings(part), supplied.columns, row),
+  )
   describes(found, box, attempts, rank)
 }
 

@@ -1,8 +1,9 @@
 // Reads a campaign from its three CSV files.
 import csv
-import ./boxes { Length, TextBox }
+import ./boxes { TextBox }
 import ./campaign { Campaign, Part, Space }
 import ./fonts { Font, Width }
+import ./lengths { Length }
 import ./spacing { single_spaced }
 import ./wording { Row, column_name }
 
@@ -130,7 +131,7 @@ fn read_fonts(text: Str) -> Map<Text, Frozen<Font>> {
 }
 
 fn length(reader: csv.Reader, column: Str) -> Length {
-  boxes.parse_length(cell(reader, column)) else fail BadRow {
+  lengths.parse_length(cell(reader, column)) else fail BadRow {
     reason: "the {column} must be a number from 0.01 to 1000000, with two decimals at most",
   }
 }

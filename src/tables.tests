@@ -1,3 +1,5 @@
+import ./lengths
+
 const widths = "font,letter,width\nSans,a,500\n"
 const spaces = """
   space,part,font,size,width,lines
@@ -135,7 +137,7 @@ test "each box gets its own sizes and font, whatever the order of the rows" (
   }
 
   for at, box in listed {
-    (size, width) = (boxes.Hundredths.units(box.size), boxes.Hundredths.units(box.width))
+    (size, width) = (lengths.Hundredths.units(box.size), lengths.Hundredths.units(box.width))
     space_rows.push(
       (box.order, "{at / 3},{Part.all[at % 3].title},{box.font},{size},{width},{box.lines}\n")
     )

@@ -1,10 +1,14 @@
 // A version is one ad space, filled from one row of data.
-import ./boxes { Candidate, Draft, Placed, TextBox, fits_in, is_set_in }
+part proofs/versions
+
+import ./boxes { TextBox, fits_in, is_set_in }
 import ./campaign { Campaign, Part, Space }
+import ./choices { Placed }
 import ./deck { Deck }
+import ./drafts { Candidate, Draft, candidates_of }
 import ./overflow
 import ./short_forms
-import ./wording { Row, Wording }
+import ./wording { Row }
 
 pub data Ad { headline: Placed?, body: Placed?, small_print: Placed }
 
@@ -46,13 +50,6 @@ fn FilledDeck.candidates(self, part: Part) -> [Candidate] {
   }
 }
 
-pub fn candidates_of(sources: [Text], columns: [Text], row: Row) -> List<Candidate> {
-  claim result.size == sources.size
-  claim every at, source in sources { result[at] == Candidate.of(source, columns, row) }
-
-  sources.map(source => Candidate.of(source, columns, row))
-}
-
 pub fn wording_title(part: Part, rank: Size) -> Text {
   if rank == 0 { part.title } else { "{part.title} fallback {rank}" }
 }
@@ -67,7 +64,7 @@ pub fn heading(part: Part, rank: Size, is_short: Bool) -> Text {
 spec fn is_from(placed: Placed, candidates: [Candidate], box: TextBox, part: Part) -> Bool {
   fits_in(placed.lines, box)
     and candidates.get(placed.rank) is some(candidate)
-    and placed.is_short == box.attempt(part, candidate).is_short
+    and placed.is_short == choices.try_candidate(box, part, candidate).is_short
     and candidate.draft(placed.is_short) is :ready(text)
     and is_set_in(placed.lines, text, box, part)
 }
@@ -84,19 +81,23 @@ fn FilledDeck.ad(self, space: Space) -> Ad? {
   }
 
   Ad {
-    headline: if space.headline is some(box) { try box.place(:headline, @headlines) } else { none },
-    body: if space.body is some(box) { try box.place(:body, @bodies) } else { none },
-    small_print: try space.small_print.place(:small_print, @small_print),
+    headline: if space.headline is some(box) {
+      try choices.place(box, :headline, @headlines)
+    } else {
+      none
+    },
+    body: if space.body is some(box) { try choices.place(box, :body, @bodies) } else { none },
+    small_print: try choices.place(space.small_print, :small_print, @small_print),
   }
 }
 
 fn FilledDeck.problem(self, space: Space, part: Part) -> Text? {
   claim (result is not none)
     == (space.box(part) is some(box)
-      and boxes.chosen(box.attempts(part, @candidates(part))) is none)
+      and choices.chosen(choices.try_candidates(box, part, @candidates(part))) is none)
 
   box = try space.box(part)
-  (rank, attempt) = box.settle(part, @candidates(part))
+  (rank, attempt) = choices.settle(box, part, @candidates(part))
   "{wording_title(part, rank)}: {try overflow.objection(box, attempt.trial)}"
 }
 
@@ -159,15 +160,9 @@ pub spec fn is_complete(ad: Ad, written: Deck, columns: [Text], row: Row, space:
     }
 }
 
-proof fn ad_is_complete(written: Deck, columns: [Text], row: Row, space: Space) {
-  claim if FilledDeck.new(written, columns, row).ad(space) is some(ad) {
-    is_complete(ad, written, columns, row, space)
-  }
-}
-
 pub spec fn choice(written: Deck, columns: [Text], row: Row, space: Space, part: Part) -> Placed? {
   box = try space.box(part)
-  box.place(part, candidates_of(written.wordings(part), columns, row))
+  choices.place(box, part, candidates_of(written.wordings(part), columns, row))
 }
 
 // Returns the row's version for each space.

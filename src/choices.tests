@@ -1,12 +1,13 @@
+import ./lengths { Hundredths }
 import ./samples { box_of, candidate_of }
 
 fn placed(box: TextBox, sources: [Str]) -> Placed? {
-  box.place(:headline, sources.map(candidate_of))
+  place(box, :headline, sources.map(candidate_of))
 }
 
 // The box has one line of 9 letters.
 fn settled(sources: [Str]) -> (Size, Trial) {
-  (rank, Attempt { trial, .. }) = box_of(9, 1).settle(:body, sources.map(candidate_of))
+  (rank, Attempt { trial, .. }) = settle(box_of(9, 1), :body, sources.map(candidate_of))
   (rank, trial)
 }
 
@@ -62,8 +63,8 @@ test "a box is settled by its choice, its mistake or its last resort" {
 test "a hyphen is avoided with another line, but only if the box has one" {
   (part, candidates) =
     (each(Part.headline, Part.body), [candidate_of("aaaaa bb-cccc-dddd-ee fffff")])
-  expect box_of(10, 4).place(part, candidates)?.lines == ["aaaaa", "bb-cccc-", "dddd-ee", "fffff"]
-  expect box_of(10, 3).place(part, candidates)?.lines == ["aaaaa bb-", "cccc-dddd-", "ee fffff"]
+  expect place(box_of(10, 4), part, candidates)?.lines == ["aaaaa", "bb-cccc-", "dddd-ee", "fffff"]
+  expect place(box_of(10, 3), part, candidates)?.lines == ["aaaaa bb-", "cccc-dddd-", "ee fffff"]
 }
 
 fn town_candidates(sources: [Str], town: Str, short_town: Str) -> List<Candidate> {
@@ -81,28 +82,28 @@ test "a wording is tried in full, then short, and only then gives way" {
     (12, 1, true, "In Ashby"),
     (7, 2, false, "Go"),
   ] {
-    expect box_of(Hundredths.units(width * 100), 1).place(part, candidates)
+    expect place(box_of(Hundredths.units(width * 100), 1), part, candidates)
       == Placed { rank, is_short, lines: [line] }
   }
 }
 
 test "a wording that fits in full is used, however badly it breaks" {
-  expect box_of(6, 2).place(:headline, town_candidates([`{town}`], "Ashby-Magna", "Ashby"))
+  expect place(box_of(6, 2), :headline, town_candidates([`{town}`], "Ashby-Magna", "Ashby"))
     == Placed { rank: 0, lines: ["Ashby-", "Magna"], flaws: [:hyphen] }
 }
 
 test "small print is never shortened" {
   candidates = town_candidates([`In {town}`], "Ashby Magna", "Ashby")
-  expect box_of(13, 1).place(:small_print, candidates) is none
+  expect place(box_of(13, 1), :small_print, candidates) is none
 }
 
 test "a faulty wording isn't tried again" {
   candidates = town_candidates([`{town}`, "Go"], each("", "Åshby Magna"), "Ashby")
-  expect box_of(5, 1).place(:headline, candidates) is none
+  expect place(box_of(5, 1), :headline, candidates) is none
 }
 
 test "a short form with no width is a fault only where it's tried" {
   candidates = town_candidates([`{town}`, "Go"], "Ashby Magna", "Åshby")
-  expect box_of(11, 1).place(:headline, candidates)?.lines == ["Ashby Magna"]
-  expect box_of(10, 1).place(:headline, candidates) is none
+  expect place(box_of(11, 1), :headline, candidates)?.lines == ["Ashby Magna"]
+  expect place(box_of(10, 1), :headline, candidates) is none
 }
