@@ -2,15 +2,11 @@
 import extra/tui { Editor }
 import ./campaign { Campaign }
 import ./deck { Deck, Field }
+import ./selection { Selection }
 import ./slices
 import ./survey { Overflow, SpaceOverflows, Survey }
-import ./versions { Ad, Version }
 
 pub data Notice { text: Text, is_bad: Bool }
-
-// The search for the next awkward version. It counts the versions that it has tried, after the
-// selected one.
-pub type Search = idle | running(Size) | found_none
 
 // The state is copied for every key, so the campaign is shared.
 pub type App {
@@ -19,8 +15,7 @@ pub type App {
   pub active: Field = Field { part: :headline },
   pub editors: Map<Field, Editor> = Map(),  // Each has its field's cursor, and what can be undone.
   pub is_reviewing: Bool = false,
-  pub selected_version: Size = 0,
-  pub search: Search = :idle,
+  pub selection: Selection = Selection {},
   pub export_notice: Notice? = none,  // It lasts until the deck changes.
   pub save_error: Text? = none,
 }
@@ -47,10 +42,10 @@ pub fn App.take_in(edit self, take supplied: Campaign) {
   require supplied.version_count() > 0
   claim identical(@campaign.value, old supplied)
   claim @deck() == (old self).deck() and @active == old @active
-  claim @selected_version < @campaign.version_count()
+  claim @selection.version < @campaign.version_count()
 
-  @selected_version = min(@selected_version, supplied.version_count() - 1)
-  @search = :idle
+  @selection.version = min(@selection.version, supplied.version_count() - 1)
+  @selection.search = :idle
   @survey = Survey.new(@deck())
   @campaign = Frozen.of(supplied)
   @continue_survey()
@@ -58,13 +53,10 @@ pub fn App.take_in(edit self, take supplied: Campaign) {
 
 pub fn App.is_surveying(self) -> Bool { not @survey.is_done(@campaign) }
 
-fn App.slice_from(self, version: Size) -> Size {
-  max_bytes = if @is_reviewing { slices.bytes_in_review } else { slices.bytes_in_form }
-  slices.size(@campaign, @deck(), version, max_bytes)
-}
-
 pub fn App.continue_survey(edit self) {
-  @survey.advance(@campaign, @slice_from(@survey.rows_done * @campaign.spaces.size))
+  first = @campaign.first_version_of(@survey.rows_done)
+  max_bytes = if @is_reviewing { slices.bytes_in_review } else { slices.bytes_in_form }
+  @survey.advance(@campaign, slices.size(@campaign, @deck(), first, max_bytes))
 }
 
 // The active wording's worst overflow in each space, among the rows that have been tried.
@@ -107,53 +99,4 @@ pub fn App.reorder(edit self, step: Int) {
   written.write(@active, @deck().text(other))
   @set_deck(written)
   @active = other
-}
-
-// Returns none if the version isn't ready.
-pub fn App.ad(self, version: Size) -> Ad? {
-  row = @campaign.rows[@campaign.row_of(version)]
-  versions.ad_of(@deck(), @campaign.columns, row, @campaign.space_of(version))
-}
-
-// Looks only in the rows that the survey has reached.
-fn App.first_reported(self, from: Size) -> Size? {
-  per_row = @campaign.spaces.size
-  for row in @survey.rows_with_reports {
-    for version in max(row * per_row, from)..(row + 1) * per_row {
-      if @ad(version) is none { return version }
-    }
-  }
-
-  none
-}
-
-pub fn App.select_next_reported(edit self) {
-  next = @first_reported(@selected_version + 1) else @first_reported(0)
-  if next is some(version) { @selected_version = version }
-}
-
-// The survey doesn't look for the best breaks, which would slow typing, so this has to search.
-pub fn App.select_next_awkward(edit self) {
-  if @search is :idle { @search = :running(0) }
-  @continue_search()
-}
-
-pub fn App.continue_search(edit self) {
-  :running(tried) = @search else return
-  (count, per_row) = (@campaign.version_count(), @campaign.spaces.size)
-  end = min(tried + @slice_from(@selected_version + 1 + tried), count)
-  var in_row = List<Version>()
-  for step in tried..end {
-    version = (@selected_version + 1 + step) % count
-    if step == tried or version % per_row == 0 {
-      in_row = versions.of_row(@campaign, @deck(), @campaign.rows[@campaign.row_of(version)])
-    }
-
-    if in_row[version % per_row] is :ready(ad) and ad.is_awkward() {
-      (@selected_version, @search) = (version, :idle)
-      return
-    }
-  }
-
-  @search = if end == count { :found_none } else { :running(end) }
 }

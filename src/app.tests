@@ -46,7 +46,7 @@ test "the work between two keys is brief, wherever a campaign's bulk is" {
   expect_brief(app.survey.rows_done - first, letters * space_count, letters_in_form)
 
   app.is_reviewing = true
-  app.select_next_awkward()
-  :running(tried) = app.search else panic("the search went through every row at once")
+  app.selection.find_awkward(app.campaign, app.deck())
+  :running(tried) = app.selection.search else panic("the search went through every row at once")
   expect_brief(tried.ceil_div(space_count), letters * space_count, letters_in_review)
 }

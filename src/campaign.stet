@@ -24,8 +24,15 @@ pub data Campaign { spaces: List<Space>, columns: List<Text>, rows: List<Row> }
 pub fn Campaign.version_count(self) -> Size { @rows.size * @spaces.size }
 
 // Versions are numbered row by row, as they're exported.
+pub fn Campaign.first_version_of(self, row: Size) -> Size { row * @spaces.size }
 pub fn Campaign.row_of(self, version: Size) -> Size { version / @spaces.size }
-pub fn Campaign.space_of(self, version: Size) -> read Space { @spaces[version % @spaces.size] }
+pub fn Campaign.space_index_of(self, version: Size) -> Size { version % @spaces.size }
+pub fn Campaign.space_of(self, version: Size) -> read Space { @spaces[@space_index_of(version)] }
+
+// It goes round from the last version to the first.
+pub fn Campaign.version_after(self, version: Size, steps: Size) -> Size {
+  (version + steps) % @version_count()
+}
 
 // Rows are numbered from 1 for people.
 pub fn Campaign.row_title(self, row: Size) -> Text {

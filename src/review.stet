@@ -13,35 +13,41 @@ import ./versions
 import ./wrap { Line }
 
 pub fn show(edit app: App) {
-  selected = app.selected_version
+  selected = app.selection.version
   ui.row(() => {
     ui.panel("Versions", width: :percent(40), () => {
       count = app.campaign.version_count()
-      app.selected_version =
-        ui.list("versions", count, app.selected_version, version => list_item(app, version))
+      app.selection.version =
+        ui.list("versions", count, app.selection.version, version => list_item(app, version))
     })
 
-    preview(app, app.selected_version)
+    preview(app, app.selection.version)
   })
 
-  if ui.is_pressed(:char('n'), help: "next not ready") { app.select_next_reported() }
-  if ui.is_pressed(:char('a'), help: "next awkward") { app.select_next_awkward() }
+  if ui.is_pressed(:char('n'), help: "next not ready") {
+    app.selection.find_reported(app.campaign, app.survey)
+  }
+
+  if ui.is_pressed(:char('a'), help: "next awkward") {
+    app.selection.find_awkward(app.campaign, app.deck())
+  }
+
   if ui.is_pressed(:escape, help: "back") or ui.is_pressed(:char('r'), mods: :ctrl) {
     app.is_reviewing = false
   }
 
-  if app.selected_version != selected or not app.is_reviewing { app.search = :idle }
+  if app.selection.version != selected or not app.is_reviewing { app.selection.search = :idle }
   show_search(edit app)
 }
 
 fn show_search(edit app: App) {
-  match app.search {
+  match app.selection.search {
     :idle => {}
     :found_none => ui.label("No version is awkward.", style: styles.good)
     :running(tried) => {
       percent = tried * 100 / app.campaign.version_count()
       ui.label("Looking for an awkward version… {percent}%", style: styles.warning)
-      if ui.every("search", 1ms) { app.continue_search() }
+      if ui.every("search", 1ms) { app.selection.continue_search(app.campaign, app.deck()) }
     }
   }
 }
@@ -49,7 +55,7 @@ fn show_search(edit app: App) {
 fn list_item(app: App, version: Size) {
   name =
     "{app.campaign.space_of(version).name} · {app.campaign.row_title(app.campaign.row_of(version))}"
-  match app.ad(version) {
+  match versions.ad_at(app.campaign, app.deck(), version) {
     none => ui.label("✗ {name}", style: styles.bad)
     some(ad) if ad.is_awkward() => ui.label("△ {name}", style: styles.warning)
     some(_) => ui.label("✓ {name}")
@@ -59,7 +65,7 @@ fn list_item(app: App, version: Size) {
 fn preview(app: App, version: Size) {
   row = app.campaign.row_of(version)
   space = app.campaign.space_of(version)
-  is_ready = app.ad(version) is not none
+  is_ready = versions.ad_at(app.campaign, app.deck(), version) is not none
   ui.panel(space.name, width: :fill, padding: (1, 0), () => {
     ui.scroll("preview", () => ui.column(gap: 1, () => {
       ui.text(app.campaign.row_title(row), style: styles.muted)

@@ -18,14 +18,14 @@ test "n goes round the versions that aren't ready" {
   expect screen.press(ctrl_r).count("✗ Banner") == 2
   for expected in [3, 5, 3] {
     expect screen.press("n").contains("✗ needs 2 lines and has 1")
-    expect screen.app.selected_version == expected
+    expect screen.app.selection.version == expected
   }
 }
 
 test "n stays put when all are ready" {
   var screen = Screen.new(Deck { ..sofa_deck(), small_print: "Terms apply." })
   _ = screen.press("{ctrl_r}{down}n")
-  expect screen.app.selected_version == 1
+  expect screen.app.selection.version == 1
 }
 
 test "Escape returns to the field that was being typed in" {
@@ -50,7 +50,7 @@ fn with_one_awkward(plain_rows: Size) -> Screen {
 test "a stays on the only awkward version" {
   var screen = with_one_awkward(1)
   shown = screen.press("aa")
-  expect screen.app.selected_version == 2 and not shown.contains("No version is awkward")
+  expect screen.app.selection.version == 2 and not shown.contains("No version is awkward")
 }
 
 test "a says that there's none, until that may have changed" {
@@ -60,7 +60,7 @@ test "a says that there's none, until that may have changed" {
   screen.app.write(deck.Field { part: :small_print }, "")
   shown = screen.press("{down}{down}a")
   expect shown.contains("No version is awkward") and not shown.contains("△")
-  expect screen.app.selected_version == 2
+  expect screen.app.selection.version == 2
 
   if each(false, true) {
     screen.app.take_in(sofa_campaign())
@@ -77,5 +77,5 @@ test "a searches a large campaign between keys, and stops if I move" {
   (key, expected) = each(("", 1200), (down, 1), ("\x1b", 0))
   _ = screen.press(key)
   screen.session.advance(1ms)
-  expect not screen.press("").contains("Looking") and screen.app.selected_version == expected
+  expect not screen.press("").contains("Looking") and screen.app.selection.version == expected
 }

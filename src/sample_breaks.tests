@@ -170,7 +170,7 @@ test "a goes round the awkward versions, and n skips them" {
   var screen = Sample().review()
   for (key, expected) in [("a", 18), ("a", 22), ("a", 18), ("n", 19), ("n", 27), ("a", 18)] {
     _ = screen.press(key)
-    expect screen.app.selected_version == expected
+    expect screen.app.selection.version == expected
   }
 }
 

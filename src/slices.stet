@@ -20,7 +20,7 @@ pub fn size(supplied: Campaign, written: Deck, first: Size, max_bytes: Size) -> 
   blanks = sources.flat_map(source => blank_columns(source, supplied.columns))
   var count = 0, bytes = 0
   while count < max_versions and bytes < max_bytes {
-    row = supplied.rows[supplied.row_of((first + count) % supplied.version_count())]
+    row = supplied.rows[supplied.row_of(supplied.version_after(first, count))]
     bytes += typed + blanks.sum(column => row.cells[column].size)
     count += 1
   }

@@ -203,7 +203,7 @@ pub fn of_row(supplied: Campaign, written: Deck, row: Row) -> List<Version> {
 }
 
 // Returns none if the version isn't ready.
-pub fn ad_of(written: Deck, columns: [Text], row: Row, space: Space) -> Ad? {
+fn ad_of(written: Deck, columns: [Text], row: Row, space: Space) -> Ad? {
   claim (result is not none) == every part: Part {
     space.box(part) is none or choice(written, columns, row, space, part) is not none
   }
@@ -215,4 +215,9 @@ pub fn ad_of(written: Deck, columns: [Text], row: Row, space: Space) -> Ad? {
   }
 
   FilledDeck.new(written, columns, row).ad(space)
+}
+
+pub fn ad_at(supplied: Campaign, written: Deck, version: Size) -> Ad? {
+  row = supplied.rows[supplied.row_of(version)]
+  ad_of(written, supplied.columns, row, supplied.space_of(version))
 }
