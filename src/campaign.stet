@@ -38,3 +38,10 @@ pub fn Campaign.version_after(self, version: Size, steps: Size) -> Size {
 pub fn Campaign.row_title(self, row: Size) -> Text {
   "Row {row + 1}: {@rows[row].cells.filter(cell => not cell.is_empty()).join(" · ")}"
 }
+
+// It takes the row's title, so that an export can make that once for all of the spaces.
+pub fn version_title(space: Space, row_title: Str) -> Text {
+  claim result == "{space.name} · {row_title}"
+
+  "{space.name} · {row_title}"
+}

@@ -1,5 +1,5 @@
 // The text of the file that designers receive.
-import ./campaign { Campaign, Part, Space }
+import ./campaign { Campaign, Part, Space, version_title }
 import ./choices { Placed }
 import ./deck { Deck }
 import ./versions { Version }
@@ -33,17 +33,17 @@ spec fn contents(version: Version) -> [u8] {
   }
 }
 
-spec fn entry(space: Space, title: Str, version: Version) -> [u8] {
+spec fn entry(space: Space, row_title: Str, version: Version) -> [u8] {
   opaque
 
-  "=== {printable(space.name)} · {title}\n".bytes + contents(version) + "\n"
+  "=== {printable(version_title(space, row_title))}\n".bytes + contents(version) + "\n"
 }
 
 // Each of a row's versions, below the name of its own space.
-spec fn entries(spaces: [Space], title: Str, row: [Version]) -> [u8] {
+spec fn entries(spaces: [Space], row_title: Str, row: [Version]) -> [u8] {
   require row.size == spaces.size
 
-  range_list(0, spaces.size).flat_map(at => entry(spaces[at], title, row[at]))
+  range_list(0, spaces.size).flat_map(at => entry(spaces[at], row_title, row[at]))
 }
 
 // Lines aren't indented or quoted, so that they can be copied as they are.
@@ -65,20 +65,20 @@ fn add_version(edit text: Text, version: Version) {
   }
 }
 
-fn add_entry(edit text: Text, space: Space, title: Str, version: Version) {
-  claim text == old text + entry(space, title, version)
+fn add_entry(edit text: Text, space: Space, row_title: Str, version: Version) {
+  claim text == old text + entry(space, row_title, version)
 
-  text.add("=== {printable(space.name)} · {title}\n")
+  text.add("=== {printable(version_title(space, row_title))}\n")
   add_version(edit text, version)
   text.add("\n")
 }
 
-fn row_text(spaces: [Space], title: Str, row: [Version]) -> Text {
+fn row_text(spaces: [Space], row_title: Str, row: [Version]) -> Text {
   require row.size == spaces.size
-  claim result == entries(spaces, title, row)
+  claim result == entries(spaces, row_title, row)
 
   var text = ""
-  for at in 0..spaces.size { add_entry(edit text, spaces[at], title, row[at]) }
+  for at in 0..spaces.size { add_entry(edit text, spaces[at], row_title, row[at]) }
   text
 }
 
@@ -97,7 +97,7 @@ pub fn write<E>(supplied: Campaign, written: Deck, add: fn(Str) fails E) -> Tota
     supplied.rows.get(number) is some(row)
       and text == entries(
         supplied.spaces,
-        printable(supplied.row_title(number)),
+        supplied.row_title(number),
         versions.of_row(supplied, written, row),
       )
   }
@@ -115,7 +115,7 @@ pub fn write<E>(supplied: Campaign, written: Deck, add: fn(Str) fails E) -> Tota
   var totals = Totals {}
   for number, row in supplied.rows {
     made = versions.of_row(supplied, written, row)
-    send_row(row_text(supplied.spaces, printable(supplied.row_title(number)), made), add)
+    send_row(row_text(supplied.spaces, supplied.row_title(number), made), add)
     reported = made.count(version => version is :reported(_))
     totals.reported += reported
     totals.ready += made.size - reported

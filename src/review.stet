@@ -2,7 +2,7 @@
 import extra/term_ui as ui
 import ./app { App }
 import ./boxes { TextBox }
-import ./campaign { Part }
+import ./campaign { Part, version_title }
 import ./choices { Attempt }
 import ./drafts
 import ./flaws
@@ -53,12 +53,12 @@ fn show_search(edit app: App) {
 }
 
 fn list_item(app: App, version: Size) {
-  name =
-    "{app.campaign.space_of(version).name} · {app.campaign.row_title(app.campaign.row_of(version))}"
+  row_title = app.campaign.row_title(app.campaign.row_of(version))
+  title = version_title(app.campaign.space_of(version), row_title)
   match versions.ad_at(app.campaign, app.deck(), version) {
-    none => ui.label("✗ {name}", style: styles.bad)
-    some(ad) if ad.is_awkward() => ui.label("△ {name}", style: styles.warning)
-    some(_) => ui.label("✓ {name}")
+    none => ui.label("✗ {title}", style: styles.bad)
+    some(ad) if ad.is_awkward() => ui.label("△ {title}", style: styles.warning)
+    some(_) => ui.label("✓ {title}")
   }
 }
 
