@@ -35,6 +35,9 @@ fn handle(edit editor: Editor, event: tui.Event, columns: Size) -> Bool {
     if editor.move_by_row(event is :key(:down, _), columns) { return true }
   }
 
+  // The editor would take these keys even with no other line to go to, for a history that we don't
+  // keep. The form needs the arrows to move between fields, and Ctrl-P and Ctrl-N are left with
+  // them, as `ui.text_input` leaves them.
   is_vertical = event is :key(:up | :down, :plain) | :key(:char('p' | 'n'), :ctrl)
   if is_vertical and not editor.text().has('\n') { return false }
   editor.handle_event(event)

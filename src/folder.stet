@@ -65,6 +65,7 @@ pub fn save_deck(folder: Path, written: Deck) {
 
 // Two forms on one folder would save over each other's copy.
 pub fn lock(folder: Path) -> io.Lock {
+  // Without the final slash, locking a folder that isn't there would make a file of that name.
   io.lock("{folder}/", 0s) catch e {
     if e.reason is :busy {
       fail Failure { message: "this campaign is open in another form" }

@@ -31,6 +31,9 @@ fn show_writing(edit app: App) {
   ui.column(height: :at_most(2), () => ui.text("Blanks: {blanks.join(" ")}", style: styles.muted))
   if ui.is_pressed(:char('r'), mods: :ctrl, help: "review versions") {
     app.is_reviewing = true
+
+    // The library's inputs forget their state when they leave the screen, and ours do the same. So
+    // after a review each cursor is at the end of its field, with nothing to undo.
     app.editors.clear()
   }
 }
