@@ -29,7 +29,7 @@ pub fn show(edit app: App) {
   }
 
   if ui.is_pressed(:char('a'), help: "next awkward") {
-    app.selection.find_awkward(app.campaign, app.deck())
+    app.selection.find_awkward(app.campaign, app.survey.deck)
   }
 
   if ui.is_pressed(:escape, help: "back") or ui.is_pressed(:char('r'), mods: :ctrl) {
@@ -47,7 +47,7 @@ fn show_search(edit app: App) {
     :running(tried) => {
       percent = tried * 100 / app.campaign.version_count()
       ui.label("Looking for an awkward version… {percent}%", style: styles.warning)
-      if ui.every("search", 1ms) { app.selection.continue_search(app.campaign, app.deck()) }
+      if ui.every("search", 1ms) { app.selection.continue_search(app.campaign, app.survey.deck) }
     }
   }
 }
