@@ -1,5 +1,5 @@
 import ./campaign { Space }
-import ./samples { box_of }
+import ./testing/fixtures { box_of }
 import ./wording { Row }
 
 // The built program counts the first in a fiftieth of a second, and searches the second in one.

@@ -1,5 +1,5 @@
 import ./lengths { Hundredths }
-import ./samples { box_of, candidate_of }
+import ./testing/fixtures { box_of, candidate_of }
 
 fn placed(box: TextBox, sources: [Str]) -> Placed? {
   place(box, :headline, sources.map(candidate_of))

@@ -1,3 +1,8 @@
+import ./testing/keys {
+  alt, alt_down, alt_up, backspace, click, ctrl, ctrl_left, ctrl_t, ctrl_underscore, delete, down,
+  end, enter, escape, home, left, page_up, paste, right, tab, up, wheel_down,
+}
+
 // One field above a button, which is either ours or the library's.
 data Rig {
   is_ours: Bool,
@@ -30,14 +35,33 @@ fn Rig.press(edit self, keys: Str) -> tui.Frame {
   })
 }
 
-const some_keys: List<Text> = [
-  "a", " ", "é", "字", "two words ", "\n", "\r", "\t", "\x7f", "\x01", "\x02", "\x04", "\x05",
-  "\x06", "\x07", "\x08", "\x0b", "\x0e", "\x10", "\x11", "\x12", "\x13", "\x15", "\x17", "\x18",
-  "\x19", "\x1a", "\x1f", "\x1b", "\x1b\r", "\x1bb", "\x1bd", "\x1bf", "\x1b[A", "\x1b[B", "\x1b[C",
-  "\x1b[D", "\x1b[H", "\x1b[F", "\x1b[3~", "\x1b[5~", "\x1b[1;3A", "\x1b[1;3B", "\x1b[1;5D",
-  "\x1b[200~one\rtwo\t\r\x1b[201~", "\x1b[<0;3;1M\x1b[<0;3;1m", "\x1b[<0;2;2M\x1b[<0;2;2m",
-  "\x1b[<65;3;1M",
+const typed_texts: List<Text> = ["a", " ", "é", "字", "two words ", paste("one\rtwo\t\r")]
+
+const named_keys: List<Text> = [
+  enter,
+  tab,
+  backspace,
+  escape,
+  up,
+  down,
+  right,
+  left,
+  home,
+  end,
+  delete,
+  page_up,
+  alt_up,
+  alt_down,
+  ctrl_left,
+  alt(enter),
+  alt("b"),
+  alt("d"),
+  alt("f"),
 ]
+
+const control_keys: List<Text> = "abdefghjknpqrsuwxyz_".bytes.map(ctrl)
+const mouse_events: List<Text> = [click(3, 1), click(2, 2), wheel_down(3, 1)]
+const some_keys: List<Text> = typed_texts + named_keys + control_keys + mouse_events
 
 test "without ties, it looks and acts as the library's input does" (choices: [u8; 30]) {
   start = each("", "Our winter sale is now on", "a\nb\nc\nd\ne\nf\ng\nh")
@@ -54,22 +78,20 @@ test "without ties, it looks and acts as the library's input does" (choices: [u8
 
 test "Ctrl-T types a tie at the cursor, which is deleted and undone like any letter" {
   var rig = Rig.new(true, "StIves")
-  expect rig.press("\x01\x06\x06\x14.").text().starts_with("St‿.Ives")
+  expect rig.press("{ctrl('a')}{ctrl('f').repeat(2)}{ctrl_t}.").text().starts_with("St‿.Ives")
     and rig.text == "St\u{a0}.Ives"
-  expect rig.press("\x1f").text().starts_with("StIves") and rig.text == "StIves"
-  expect rig.press("\x14\x7f").text().starts_with("StIves") and rig.text == "StIves"
+  expect rig.press(ctrl_underscore).text().starts_with("StIves") and rig.text == "StIves"
+  expect rig.press("{ctrl_t}{backspace}").text().starts_with("StIves") and rig.text == "StIves"
 }
 
 test "a pasted tie is marked, and a pasted mark isn't a tie" {
   var rig = Rig.new(true, "")
-  expect rig.press("\x1b[200~a\u{a0}b‿c\x1b[201~").text().starts_with("a‿b‿c")
+  expect rig.press(paste("a\u{a0}b‿c")).text().starts_with("a‿b‿c")
   expect rig.text == "a\u{a0}b‿c"
 }
 
 test "the arrows move through tied words as they're drawn" {
   var ours = Rig.new(true, "Get it free\u{a0}now or later")
   var theirs = Rig.new(false, "Get it free‿now or later")
-  for key in ["", "\x1b[A", "\x1b[A", "\x1b[B"] {
-    expect ours.press(key).cursor == theirs.press(key).cursor
-  }
+  for key in ["", up, up, down] { expect ours.press(key).cursor == theirs.press(key).cursor }
 }

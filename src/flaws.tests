@@ -1,6 +1,6 @@
 import ./choices
 import ./drafts { Candidate }
-import ./samples { box_of }
+import ./testing/fixtures { box_of }
 import ./wording { Row }
 
 // The box is 8 letters wide.

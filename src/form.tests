@@ -1,5 +1,6 @@
 import ./deck { Deck }
-import ./screens { Screen, alt_down, alt_up, down, up }
+import ./testing/keys { alt_down, alt_up, click, ctrl_r, down, enter, shift_tab, tab, up }
+import ./testing/screens { Screen }
 
 type Move =
   | tab
@@ -58,15 +59,15 @@ fn Model.make(edit self, move: Move) -> Text {
 
   @add_spare()
   match move {
-    :tab => "\t"
-    :shift_tab => "\x1b[Z"
-    :enter => "\r"
+    :tab => tab
+    :shift_tab => shift_tab
+    :enter => enter
     :down => down
     :up => up
     :alt_down => alt_down
     :alt_up => alt_up
-    :click(_) => "\x1b[<0;6;{@screen_row(@at)}M\x1b[<0;6;{@screen_row(@at)}m"
-    :look_at_review => "\x12\x12"
+    :click(_) => click(6, @screen_row(@at))
+    :look_at_review => "{ctrl_r}{ctrl_r}"
     :type_letter => "x"
   }
 }

@@ -3,7 +3,7 @@ import ./boxes
 import ./campaign { Space }
 import ./fonts
 import ./lengths
-import ./samples { sofa_campaign, sofa_deck }
+import ./testing/fixtures { sofa_campaign, sofa_deck }
 import ./wording { Row }
 
 fn file_text(supplied: Campaign, written: Deck) -> Text {
@@ -228,7 +228,7 @@ test "the file has the small print word for word, or has none of the version" (
   fragments: Fragments,
   width: Across,
 ) {
-  box = samples.box_of(lengths.Hundredths.units(width * 100), 20)
+  box = fixtures.box_of(lengths.Hundredths.units(width * 100), 20)
   supplied = Campaign {
     spaces: [Space { name: "Space", headline: none, body: none, small_print: box }],
     columns: ["town", "sale price"],

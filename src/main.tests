@@ -8,6 +8,10 @@ import server/scenarios {
 }
 import ./handoff
 import ./tables
+import ./testing/keys {
+  backspace, click, ctrl_c, ctrl_j, ctrl_q, ctrl_r, ctrl_t, ctrl_u, ctrl_x, down, end, home, paste,
+  shift_tab, tab,
+}
 
 const sample_files = embed "../sample/"
 
@@ -124,7 +128,7 @@ fn open_sample() -> HostProcess {
 
 test "Ctrl-Q quits, and Ctrl-C isn't a success" with scenarios {
   with_sample(
-    () => for (key, code) in [("\x11", 0), ("\x03", 130)] {
+    () => for (key, code) in [(ctrl_q, 0), (ctrl_c, 130)] {
       process = open_sample()
       process.type_text(key)
       expect process.wait_for_exit(1s) == code
@@ -143,10 +147,10 @@ test "what was typed is there again after quitting, Ctrl-C, a hangup or a kill" 
   with_sample(
     () => for way in 0..4 {
       process = open_sample()
-      press(process, "\x15Draft {way}", "Draft {way}")
+      press(process, "{ctrl_u}Draft {way}", "Draft {way}")
       match way {
-        0 => process.type_text("\x11")
-        1 => process.type_text("\x03")
+        0 => process.type_text(ctrl_q)
+        1 => process.type_text(ctrl_c)
         2 => process.signal(:hup)
         else => {
           _ = tasks.sleep(save_interval * 2)
@@ -157,7 +161,7 @@ test "what was typed is there again after quitting, Ctrl-C, a hangup or a kill" 
       expect process.wait_for_exit(10s) is not none
       again = open_sample()
       expect screen(again).contains("Draft {way}") and screen(again).contains("Winter sale now on")
-      again.type_text("\x11")
+      again.type_text(ctrl_q)
       expect again.wait_for_exit(1s) == 0
     }
   )
@@ -177,7 +181,11 @@ test "a second form is refused, though an export may run beside the first" with 
 test "Ctrl-X exports what's on the screen" with scenarios {
   with_sample(() => {
     process = open_sample()
-    press(process, "\x1b[Z\x15Terms apply.\x18", "Wrote final.txt: 32 versions ready, 0 not ready")
+    press(
+      process,
+      "{shift_tab}{ctrl_u}Terms apply.{ctrl_x}",
+      "Wrote final.txt: 32 versions ready, 0 not ready",
+    )
     expect count_in_export("--- Small print\nTerms apply.\n") == 32
 
     press(process, "!", "Terms apply.!")
@@ -188,10 +196,10 @@ test "Ctrl-X exports what's on the screen" with scenarios {
 test "an emptied fallback keeps its number until the form closes" with scenarios {
   with_sample(() => {
     process = open_sample()
-    press(process, "\t\x15\x18", "Wrote final.txt")
+    press(process, "{tab}{ctrl_u}{ctrl_x}", "Wrote final.txt")
     expect exported_headline("Skyscraper", 4) == "Headline fallback 2\nWinter sale\nnow on"
 
-    process.type_text("\x11")
+    process.type_text(ctrl_q)
     expect process.wait_for_exit(1s) == 0
     expect saved_deck().headlines == [`{town}, your new {product} is here`, "Winter sale now on"]
     expect run_command("sale --export").exit_code == 3
@@ -202,7 +210,7 @@ test "an emptied fallback keeps its number until the form closes" with scenarios
 test "an export doesn't leave what was just typed to the timed save" with scenarios {
   with_sample(() => {
     process = open_sample()
-    process.type_text("\x15Precious\x18")
+    process.type_text("{ctrl_u}Precious{ctrl_x}")
     for _ in 0..100 {
       if read_file("sale/final.txt") is none { _ = tasks.sleep(1ms) }
     }
@@ -217,8 +225,8 @@ test "a full disk is reported, and the copy is saved once there's room" with sce
   with_sample(() => {
     process = open_sample()
     main_host().edit_disk(disk => disk.free_bytes = 0)
-    press(process, "\x15Precious", "your copy isn't saved")
-    press(process, "\x18", "can't export")
+    press(process, "{ctrl_u}Precious", "your copy isn't saved")
+    press(process, ctrl_x, "can't export")
 
     main_host().edit_disk(disk => disk.free_bytes = 1 << 20)
     expect becomes_true(2s, () => not screen(process).contains("isn't saved"))
@@ -230,7 +238,7 @@ test "copy that can't be saved at the end is printed" with scenarios {
   with_sample(() => {
     process = open_sample()
     main_host().edit_disk(disk => disk.free_bytes = 0)
-    process.type_text("\x15Precious\x11")
+    process.type_text("{ctrl_u}Precious{ctrl_q}")
     expect process.wait_for_exit(1s) == 1 and process.stdout().contains(`"Precious"`)
   })
 }
@@ -242,7 +250,7 @@ fn saved_deck() -> Deck {
 test "what was typed is saved even if the terminal goes away" with scenarios {
   with_sample(() => {
     process = open_sample()
-    process.type_text("\x15Precious")
+    process.type_text("{ctrl_u}Precious")
     _ = tasks.sleep(10ms)
     expect saved_deck().headlines[0] != "Precious"  // The timed save hasn't come round yet.
 
@@ -262,7 +270,7 @@ test "whatever fails during a save, the copy is the old one or the new one" with
 
     process = open_sample()
     simulate(() => {
-      process.type_text("!\x11")
+      process.type_text("!{ctrl_q}")
       _ = process.wait_for_exit(1m)
     })
 
@@ -293,7 +301,7 @@ test "editing one wording leaves any others exactly as they were" (texts: [Text;
     write_file("sale/copy.json", folder.deck_json(written))
     write_file("sale/data.csv", "town,product,price\nEly,sofa,£5\n")
     process = open_sample()
-    process.type_text("!\t\t\t\t\t\x11")
+    process.type_text("!{tab.repeat(5)}{ctrl_q}")
     expect process.wait_for_exit(1s) == 0
     expect saved_deck() == Deck { ..written, headlines: ["Sale!", written.headlines[1]] }
   })
@@ -302,8 +310,8 @@ test "editing one wording leaves any others exactly as they were" (texts: [Text;
 test "a line break that's typed or pasted reaches the designers" with scenarios {
   with_sample(() => {
     process = open_sample()
-    typed = each("Terms\napply.", "\x1b[200~Terms\rapply.\x1b[201~")
-    press(process, "\x1b[Z\x15{typed}\x18", "Wrote final.txt")
+    typed = each("Terms{ctrl_j}apply.", paste("Terms\rapply."))
+    press(process, "{shift_tab}{ctrl_u}{typed}{ctrl_x}", "Wrote final.txt")
     expect count_in_export("--- Small print\nTerms\napply.\n") == 16
     expect count_in_export("!!! NOT READY. Small print: needs 2 lines and has 1") == 16
   })
@@ -369,12 +377,12 @@ test "Ctrl-X takes in a corrected price, and only the next one exports" with sce
   with_sample(() => {
     process = open_sample()
     write_file("sale/data.csv", sample_text("data.csv").replace("£499", "£449") + "York,lamp,£25\n")
-    press(process, "\x18", "data.csv changed. Check, and press Ctrl-X again")
+    press(process, ctrl_x, "data.csv changed. Check, and press Ctrl-X again")
     expect read_file("sale/final.txt") is none
     press(process, "", "4 spaces × 9 rows")
     press(process, "", "2 of 36 versions not ready")
 
-    press(process, "\x18", "Wrote final.txt: 34 versions ready, 2 not ready")
+    press(process, ctrl_x, "Wrote final.txt: 34 versions ready, 2 not ready")
     exported = sample_text("final.txt")
     expect exported.contains("£449") and not exported.contains("£499")
     expect run_command("sale --export").exit_code == 3 and sample_text("final.txt") == exported
@@ -384,20 +392,20 @@ test "Ctrl-X takes in a corrected price, and only the next one exports" with sce
 test "Ctrl-X takes in none of the files while one is refused" with scenarios {
   with_sample(() => {
     process = open_sample()
-    press(process, "\x18", "Wrote final.txt")
+    press(process, ctrl_x, "Wrote final.txt")
     earlier = sample_text("final.txt")
 
     correct_sample("spaces.csv", "64,1000", "64,wide")
     correct_sample("data.csv", "£499", "£449")
-    press(process, "\x18", "spaces.csv, line 2: the width must be a number")
-    press(process, "\x12", "Row 1: Ely · sofa · £499")
-    press(process, "\x12!", "is here!")
+    press(process, ctrl_x, "spaces.csv, line 2: the width must be a number")
+    press(process, ctrl_r, "Row 1: Ely · sofa · £499")
+    press(process, "{ctrl_r}!", "is here!")
 
     correct_sample("spaces.csv", "64,wide", "64,700")
-    press(process, "\x7f\x18", "spaces.csv and data.csv changed")
+    press(process, "{backspace}{ctrl_x}", "spaces.csv and data.csv changed")
     expect sample_text("final.txt") == earlier
 
-    press(process, "\x18", "Wrote final.txt")
+    press(process, ctrl_x, "Wrote final.txt")
     expect count_in_export("Bus shelter · Row 1: Ely · sofa · £449") == 1
     expect exported_headline("Bus shelter") == "Headline\nEly, your new\nsofa is here"
   })
@@ -407,11 +415,11 @@ test "new files bring their blanks and overflows, and my place in my wordings st
     with scenarios {
   with_sample(() => {
     process = open_sample()
-    press(process, "\t\x15In \{city}\x1b[H", "Can't be measured")
+    press(process, "{tab}{ctrl_u}In \{city}{home}", "Can't be measured")
     correct_sample("widths.csv", "Sans Bold,I,278", "Sans Bold,I,60000")
     correct_sample("spaces.csv", "Skyscraper", "Tower")
     correct_sample("data.csv", "town,", "city,")
-    press(process, "\x18", "widths.csv, spaces.csv and data.csv changed")
+    press(process, ctrl_x, "widths.csv, spaces.csv and data.csv changed")
     expect saved_deck().headlines[1] == `In {city}`
     for text in [`Blanks: {city} {product}`, "32 over", "Tower", "“In” is wider"] {
       expect screen(process).contains(text)
@@ -425,7 +433,7 @@ test "a file that's only saved again hasn't changed" with scenarios {
   with_sample(() => {
     process = open_sample()
     write_file("sale/data.csv", sample_text("data.csv"))
-    press(process, "\x18", "Wrote final.txt")
+    press(process, ctrl_x, "Wrote final.txt")
   })
 }
 
@@ -433,10 +441,10 @@ test "a file has changed even if only its line endings have" with scenarios {
   with_sample(() => {
     process = open_sample()
     correct_sample("data.csv", "\n", "\r\n")
-    press(process, "\x18", "data.csv changed. Check, and press Ctrl-X again to export.")
+    press(process, ctrl_x, "data.csv changed. Check, and press Ctrl-X again to export.")
     expect read_file("sale/final.txt") is none
 
-    press(process, "\x18", "Wrote final.txt: 30 versions ready, 2 not ready")
+    press(process, ctrl_x, "Wrote final.txt: 30 versions ready, 2 not ready")
     expect sample_text("final.txt").ends_with("=== 30 versions ready, 2 not ready\n")
   })
 }
@@ -444,9 +452,9 @@ test "a file has changed even if only its line endings have" with scenarios {
 test "the review follows a campaign that has lost the selected version" with scenarios {
   with_sample(() => {
     process = open_sample()
-    press(process, "\x12\x1b[F", "Row 8: St Ives · café table · £119")
+    press(process, "{ctrl_r}{end}", "Row 8: St Ives · café table · £119")
     write_file("sale/data.csv", "town,product,price\nEly,sofa,£499\n")
-    press(process, "\x18", "4 spaces × 1 row")
+    press(process, ctrl_x, "4 spaces × 1 row")
     shown = screen(process)
     expect shown.contains("4 versions ready") and shown.contains("Row 1: Ely · sofa · £499")
     expect shown.count("✓") == 4 and shown.count("Row ") == shown.count("Row 1:")
@@ -468,7 +476,7 @@ data Step { target: CsvFile, change: Edit, switches_screen: Bool, exports: Press
 // Presses Ctrl-X, and returns what it exported.
 fn ask_for_export(process: HostProcess, notice: Str) -> Text? {
   remove_file("sale/final.txt")
-  process.type_text("\x18")
+  process.type_text(ctrl_x)
   _ = tasks.sleep(1s)  // The last notice may be the same one.
   expect screen(process).lines().any(line => line.starts_with(notice))
   read_file("sale/final.txt")
@@ -491,7 +499,7 @@ test "Ctrl-X exports the files as they are, once it has taken them in" (steps: [
         :spoil(:not_utf8) => write_file(path, [0xff])
       }
 
-      if step.switches_screen { process.type_text("\x12") }
+      if step.switches_screen { process.type_text(ctrl_r) }
       for _ in 0..step.exports {
         // A fresh start says what the folder should give.
         if run_command("sale --export").stderr.strip_prefix("copyfit: ") is some(reason) {
@@ -518,7 +526,7 @@ test "Ctrl-X exports the files as they are, once it has taken them in" (steps: [
 test "a phrase that's typed with no-break spaces is kept whole" with scenarios {
   with_sample(() => {
     write_file("sale/widths.csv", sample_text("widths.csv") + each("", "Sans Bold,U+00A0,278\n"))
-    press(open_sample(), "\x15Only five\u{a0}pounds\x18", "Wrote final.txt")
+    press(open_sample(), "{ctrl_u}Only five\u{a0}pounds{ctrl_x}", "Wrote final.txt")
     expect exported_headline("Skyscraper") == "Headline\nOnly\nfive\u{a0}pounds"
   })
 }
@@ -530,14 +538,14 @@ test "a tie that's typed with Ctrl-T is exported, saved and shown again" with sc
       expect screen(process).contains(help)
     }
 
-    press(process, "\x15Get free delivery now\x18", "Wrote final.txt")
+    press(process, "{ctrl_u}Get free delivery now{ctrl_x}", "Wrote final.txt")
     expect exported_headline("Skyscraper") == "Headline\nGet free\ndelivery now"
 
-    press(process, "\x15Get free\x14delivery now", "Get free‿delivery now")
-    press(process, "\x18", "Wrote final.txt")
+    press(process, "{ctrl_u}Get free{ctrl_t}delivery now", "Get free‿delivery now")
+    press(process, ctrl_x, "Wrote final.txt")
     expect exported_headline("Skyscraper") == "Headline\nGet\nfree\u{a0}delivery\nnow"
 
-    process.type_text("\x11")
+    process.type_text(ctrl_q)
     expect process.wait_for_exit(1s) == 0
     expect saved_deck().headlines[0] == "Get free\u{a0}delivery now"
     expect screen(open_sample()).contains("Get free‿delivery now")
@@ -547,7 +555,7 @@ test "a tie that's typed with Ctrl-T is exported, saved and shown again" with sc
 test "tied words that are too wide are over, and not faulty" with scenarios {
   with_sample(() => {
     process = open_sample()
-    press(process, "\x15Winter\x14sale\x14now on", "Winter‿sale‿now on")
+    press(process, "{ctrl_u}Winter{ctrl_t}sale{ctrl_t}now on", "Winter‿sale‿now on")
     expect screen(process).contains("24 used  8 over") and not screen(process).contains("faulty")
   })
 }
@@ -555,21 +563,19 @@ test "tied words that are too wide are over, and not faulty" with scenarios {
 test "the review's help has room for every key" with scenarios {
   with_sample(() => {
     process = open_sample()
-    press(process, "\x12", "a next awkward")
+    press(process, ctrl_r, "a next awkward")
     for help in ["n next not ready", "back", "ctrl+x export", "ctrl+q quit"] {
       expect screen(process).contains(help)
     }
   })
 }
 
-const shift_tab = "\x1b[Z"
-const click_on_headline = "\x1b[<0;6;4M\x1b[<0;6;4m"
-
 test "a quick move back to the headline leaves the small print alone" with scenarios {
   with_sample(() => {
     before = saved_deck()
     process = open_sample()
-    (away, back) = each((shift_tab, "\t"), ("\t", shift_tab), ("\t", click_on_headline))
+    click_on_headline = click(6, 4)
+    (away, back) = each((shift_tab, tab), (tab, shift_tab), (tab, click_on_headline[..]))
     process.type_text(away)
     if each(none, 20ms, 150ms) is some(gap) { _ = tasks.sleep(gap) }
     process.type_text(back)
@@ -577,7 +583,11 @@ test "a quick move back to the headline leaves the small print alone" with scena
     shown = screen(process)
     expect shown.count("▸") == 1 and shown.lines()[2].contains("▸ Preferred")
 
-    press(process, "\x15New headline\x18", "Wrote final.txt: 30 versions ready, 2 not ready")
+    press(
+      process,
+      "{ctrl_u}New headline{ctrl_x}",
+      "Wrote final.txt: 30 versions ready, 2 not ready",
+    )
     var expected = copy before
     expected.headlines[0] = "New headline"
     expect saved_deck() == expected
@@ -659,10 +669,10 @@ test "titles leave out empty cells, and show a control character as ?" with scen
       == titles.map(title => title[..])
 
     process = open_sample()
-    press(process, "\x12", "Versions")
+    press(process, ctrl_r, "Versions")
     for title in titles[..2] {
       expect screen(process).contains("│ {title}  ")
-      process.type_text("\x1b[B".repeat(4))
+      process.type_text(down.repeat(4))
       _ = tasks.sleep(10ms)
     }
 

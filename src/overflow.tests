@@ -1,5 +1,5 @@
 import ./campaign { Part }
-import ./samples { box_of, draft_of }
+import ./testing/fixtures { box_of, draft_of }
 
 fn amount(box: TextBox, source: Str) -> Text {
   :overflows(_, lines) = box.try_draft(:body, draft_of(source)) else return "none"

@@ -1,8 +1,7 @@
 import ./deck { Deck }
-import ./samples { sofa_campaign, sofa_deck }
-import ./screens { Screen, down }
-
-const ctrl_r = "\x12"
+import ./testing/fixtures { sofa_campaign, sofa_deck }
+import ./testing/keys { ctrl_r, down, escape }
+import ./testing/screens { Screen }
 
 test "a version is shown with its breaks, and how full each line is" {
   var screen = Screen.new(sofa_deck())
@@ -31,7 +30,7 @@ test "n stays put when all are ready" {
 test "Escape returns to the field that was being typed in" {
   var screen = Screen.new(Deck {})
   expect screen.press("{down}Come{ctrl_r}").contains("nothing is written yet")
-  _ = screen.press("\x1b")
+  _ = screen.press(escape)
   _ = screen.press(" in")
   expect screen.app.deck().bodies[0] == "Come in"
 }
@@ -74,7 +73,7 @@ test "a says that there's none, until that may have changed" {
 test "a searches a large campaign between keys, and stops if I move" {
   var screen = with_one_awkward(600)
   expect screen.press("a").contains("Looking for an awkward version… 83%")
-  (key, expected) = each(("", 1200), (down, 1), ("\x1b", 0))
+  (key, expected) = each(("", 1200), (down, 1), (escape, 0))
   _ = screen.press(key)
   screen.session.advance(1ms)
   expect not screen.press("").contains("Looking") and screen.app.selection.version == expected

@@ -5,8 +5,9 @@ import ./campaign { Campaign, Part }
 import ./deck { Deck, Field }
 import ./drafts
 import ./overflow
-import ./screens { Screen, down }
 import ./tables
+import ./testing/keys { ctrl_r, down }
+import ./testing/screens { Screen }
 import ./versions
 
 const widths_csv: Str = embed "../sample/widths.csv"
@@ -111,7 +112,7 @@ test "small print doesn't break at its hyphens" {
 pub fn Sample.review(self) -> Screen {
   var screen = Screen.of(@supplied, @written)
   screen.session.resize((240, 40))
-  _ = screen.press("\x12")
+  _ = screen.press(ctrl_r)
   screen
 }
 

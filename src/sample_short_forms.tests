@@ -1,7 +1,8 @@
 // The owner's examples of short forms, on the campaign in sample/ with other data.
 import ./handoff
 import ./sample_breaks { Sample, has_in_order }
-import ./screens { Screen, down }
+import ./testing/keys { down }
+import ./testing/screens { Screen }
 
 const space_names: List<Text> = ["Bus shelter", "Leaderboard", "Skyscraper", "Phone banner"]
 

@@ -1,6 +1,7 @@
 import ./deck { Deck }
-import ./samples { sofa_campaign, sofa_deck }
-import ./screens { Screen, down }
+import ./testing/fixtures { sofa_campaign, sofa_deck }
+import ./testing/keys { down, page_down, tab }
+import ./testing/screens { Screen }
 
 test "the panel follows the active field" {
   var screen = Screen.new(sofa_deck())
@@ -19,7 +20,7 @@ test "the panel follows the active field" {
   expect screen.press(down).contains("Fits everywhere.")
   expect screen.press(down).contains("What you type here")
 
-  small_print = screen.press("\t\t\t")
+  small_print = screen.press("{tab}{tab}{tab}")
   expect small_print.contains("Row 3: Ashby") and small_print.contains("This version isn't ready")
 }
 
@@ -35,7 +36,7 @@ test "Page Down reaches the overflows that don't fit on the screen" {
   supplied.spaces[5].name = "Last space"
   var screen = Screen.of(supplied, sofa_deck())
   expect not screen.press("").contains("Last space")
-  expect screen.press("\x1b[6~".repeat(3)).contains("Last space")
+  expect screen.press(page_down.repeat(3)).contains("Last space")
 }
 
 test "the panel lists the worst first, each with its own row and amount" {

@@ -1,5 +1,5 @@
 import ./lengths
-import ./samples { sofa_campaign, sofa_deck }
+import ./testing/fixtures { sofa_campaign, sofa_deck }
 import ./versions
 import ./wording { Row }
 
@@ -29,7 +29,7 @@ test "each space's worst row is found, and the worst space comes first" {
 }
 
 test "the longest name is the widest one, and not the one with the most letters" {
-  var supplied = sofa_campaign(), box = samples.box_of(2, 1)
+  var supplied = sofa_campaign(), box = fixtures.box_of(2, 1)
   box.font.edit_value(font => font.set_width('W', 3000))
   supplied.spaces[0].headline = box
   supplied.rows = ["iiiiiiii", "WWW", "iiii"].map(town => Row { cells: [town, "£1"] })
@@ -88,8 +88,8 @@ test "the form's counts are those of the export, however the work is sliced" (
 
 test "overflows that round to the same tenth of a line are still in order" {
   var supplied = sofa_campaign()
-  supplied.spaces[0].headline = samples.box_of(27, 1)  // 3 letters are left, or 0.11 of a line.
-  supplied.spaces[1].headline = samples.box_of(5, 9)   // 1 letter sticks out, or 0.2 of a line.
+  supplied.spaces[0].headline = fixtures.box_of(27, 1)  // 3 letters are left, or 0.11 of a line.
+  supplied.spaces[1].headline = fixtures.box_of(5, 9)   // 1 letter sticks out, or 0.2 of a line.
   found = surveyed(Deck { headlines: ["Winter sale on all our big fun"] }, supplied)
   worst = found.of(:headline).wordings[0]
     .worst_overflows()
@@ -169,7 +169,7 @@ fn campaign_of(shapes: [Shape?], towns: [Town]) -> Campaign {
   spaces = shapes.map(headline => campaign.Space {
     ..sofa_campaign().spaces[0],
     headline: headline.map(
-      shape => samples.box_of(
+      shape => fixtures.box_of(
         lengths.Hundredths.units(shape.letters_across * shape.type_size * 100),
         shape.lines,
         lengths.Hundredths.units(shape.type_size * 100),

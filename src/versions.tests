@@ -1,4 +1,4 @@
-import ./samples { sofa_campaign, sofa_deck }
+import ./testing/fixtures { sofa_campaign, sofa_deck }
 
 fn versions_of(row: Size, written: Deck) -> List<Version> {
   supplied = sofa_campaign()

@@ -1,12 +1,14 @@
 import ./deck { Deck }
-import ./samples { sofa_campaign, sofa_deck }
-import ./screens { Screen, alt_down, alt_up, down, up }
+import ./testing/fixtures { sofa_campaign, sofa_deck }
+import ./testing/keys { alt_down, alt_up, ctrl_t, down, enter, tab, up }
+import ./testing/screens { Screen }
 
 test "a new campaign is ready once all three parts are typed" {
   var screen = Screen.new(Deck {})
   start = screen.press("")
   expect start.contains("6 of 6 versions not ready") and start.contains(`Blanks: {town} {price}`)
-  expect screen.press("Sale\r\rCome in\t\t").contains("Small print · holds back 6 versions")
+  expect screen.press("Sale{enter}{enter}Come in{tab}{tab}")
+    .contains("Small print · holds back 6 versions")
   expect screen.press("Terms apply.").contains("6 versions ready")
 }
 
@@ -70,6 +72,6 @@ test "the last field stays in view as it grows, with its ties" {
   var screen = Screen.new(Deck { headlines: List.filled(12, "Sale") })
   _ = screen.press(down.repeat(14))
   for number in 0..30 {
-    expect screen.press(" clause\x14{number}").contains("clause‿{number}")
+    expect screen.press(" clause{ctrl_t}{number}").contains("clause‿{number}")
   }
 }

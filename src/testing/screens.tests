@@ -1,15 +1,10 @@
 // Drives the view with no terminal.
 import extra/term_ui as ui
-import ./app { App }
-import ./campaign { Campaign }
-import ./deck { Deck }
-import ./samples { sofa_campaign }
-import ./view
-
-pub const up = "\x1b[A"
-pub const down = "\x1b[B"
-pub const alt_up = "\x1b[1;3A"
-pub const alt_down = "\x1b[1;3B"
+import ../app { App }
+import ../campaign { Campaign }
+import ../deck { Deck }
+import ../view
+import ./fixtures { sofa_campaign }
 
 pub data Screen { app: App, session: ui.Session }
 

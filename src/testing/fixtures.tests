@@ -1,11 +1,11 @@
-// Small campaigns for tests.
-import ./boxes { TextBox }
-import ./campaign { Campaign, Space }
-import ./deck { Deck }
-import ./drafts { Candidate, Draft }
-import ./fonts { Font }
-import ./lengths { Length }
-import ./wording { Row }
+// Boxes, drafts and a small campaign, in a font whose letters are all one width.
+import ../boxes { TextBox }
+import ../campaign { Campaign, Space }
+import ../deck { Deck }
+import ../drafts { Candidate, Draft }
+import ../fonts { Font }
+import ../lengths { Length }
+import ../wording { Row }
 
 // At a type size of 1, every letter of ASCII is 1 wide, and so are £ and €.
 pub fn box_of(width: Length, max_lines: Size, type_size: Length = 1) -> TextBox {
