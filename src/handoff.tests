@@ -3,14 +3,9 @@ import ./boxes
 import ./campaign { Space }
 import ./fonts
 import ./lengths
+import ./testing/final_text { file_text }
 import ./testing/fixtures { sofa_campaign, sofa_deck }
 import ./wording { Row }
-
-fn file_text(supplied: Campaign, written: Deck) -> Text {
-  var text = ""
-  _ = write(supplied, written, piece => text.add(piece))
-  text
-}
 
 test "the file has each version's lines, or why it isn't ready" {
   supplied = Campaign { ..sofa_campaign(), rows: [sofa_campaign().rows[2]] }

@@ -6,12 +6,12 @@ import server/scenarios {
   CommandResult, HostProcess, becomes_true, check_all_or_nothing, check_concurrent, main_host,
   power_loss, read_file, remove_file, run_command, start_command, write_file,
 }
-import ./handoff
-import ./tables
+import ./testing/final_text { Exported, file_text, version_in }
 import ./testing/keys {
   backspace, click, ctrl_c, ctrl_j, ctrl_q, ctrl_r, ctrl_t, ctrl_u, ctrl_x, down, end, home, paste,
   shift_tab, tab,
 }
+import ./testing/sample { Sample }
 
 const sample_files = embed "../sample/"
 
@@ -41,15 +41,9 @@ fn sample_text(name: Str) -> Text { read_file("sale/{name}") else panic("the sam
 
 test "final.txt is exactly the text that was made for it" with scenarios {
   with_sample(() => {
-    supplied = tables.read_campaign(
-      sample_text("widths.csv"),
-      sample_text("spaces.csv"),
-      sample_text("data.csv"),
-    )
-    var expected = ""
-    _ = handoff.write(supplied, saved_deck(), piece => expected.add(piece))
+    sample = Sample()
     expect run_command("sale --export").exit_code == 3
-    expect read_file("sale/final.txt") == expected
+    expect read_file("sale/final.txt") == file_text(sample.supplied, sample.written)
   })
 }
 
@@ -71,7 +65,7 @@ test "a word processor's soft return is exported as a space" with scenarios {
   with_sample(() => {
     export_headline(each("Winter\x0bsale", "Winter\u{2028}sale"))
     for space in ["Bus shelter", "Leaderboard"] {
-      expect exported_headline(space) == "Headline\nWinter sale"
+      expect exported(space, 1).headline == "Headline / Winter sale"
     }
   })
 }
@@ -79,7 +73,7 @@ test "a word processor's soft return is exported as a space" with scenarios {
 test "a line that looks like a title is exported as it is" with scenarios {
   with_sample(() => {
     export_headline("=== SALE ===")
-    expect exported_headline("Bus shelter") == "Headline\n=== SALE ==="
+    expect exported("Bus shelter", 1).headline == "Headline / === SALE ==="
   })
 }
 
@@ -197,13 +191,13 @@ test "an emptied fallback keeps its number until the form closes" with scenarios
   with_sample(() => {
     process = open_sample()
     press(process, "{tab}{ctrl_u}{ctrl_x}", "Wrote final.txt")
-    expect exported_headline("Skyscraper", 4) == "Headline fallback 2\nWinter sale\nnow on"
+    expect exported("Skyscraper", 4).headline == "Headline fallback 2 / Winter sale / now on"
 
     process.type_text(ctrl_q)
     expect process.wait_for_exit(1s) == 0
     expect saved_deck().headlines == [`{town}, your new {product} is here`, "Winter sale now on"]
     expect run_command("sale --export").exit_code == 3
-    expect exported_headline("Skyscraper", 4) == "Headline fallback 1\nWinter sale\nnow on"
+    expect exported("Skyscraper", 4).headline == "Headline fallback 1 / Winter sale / now on"
   })
 }
 
@@ -331,11 +325,8 @@ fn export_headline(headline: Str) {
   expect run_command("sale --export").stdout.starts_with("Wrote final.txt")
 }
 
-// The title and lines of a space's headline.
-fn exported_headline(space: Str, row_number: Size = 1) -> Text? {
-  exported = try read_file("sale/final.txt")
-  entry = try exported.cut_text("=== {space} · Row {row_number}: ").1
-  "{try entry.split_text("\n--- ").get(1)}"
+fn exported(space: Str, row_number: Size) -> Exported {
+  version_in(sample_text("final.txt"), space, row_number)
 }
 
 test "a line break above a number reaches the designers" with scenarios {
@@ -344,8 +335,8 @@ test "a line break above a number reaches the designers" with scenarios {
       "Now £5\n100 stores", "TRY\n3 MONTHS", "Mo-Fr\n9-18", "Phone 15\n€ 799",
     ] {
       export_headline(headline)
-      expect exported_headline("Bus shelter") == "Headline\n{headline}"
-      expect exported_headline("Leaderboard") == "Headline fallback 1\nWinter sale now on"
+      expect exported("Bus shelter", 1).headline == "Headline / {headline.replace("\n", " / ")}"
+      expect exported("Leaderboard", 1).headline == "Headline fallback 1 / Winter sale now on"
     }
   )
 }
@@ -354,7 +345,7 @@ test "an old price stays above the new one" with scenarios {
   with_sample(() => {
     write_file("sale/data.csv", "town,product,old price,price\nEly,sofa,499,429\n")
     export_headline("\{old price} €\n\{price} €")
-    expect exported_headline("Bus shelter") == "Headline\n499 €\n429 €"
+    expect exported("Bus shelter", 1).headline == "Headline / 499 € / 429 €"
   })
 }
 
@@ -363,7 +354,7 @@ test "a price that a line break would split is exported on one line" with scenar
     () => for headline in ["Only £\n5", "Only 5\n€", "5\neuros", "£5\nmillion"] {
       export_headline(headline)
       for space in ["Bus shelter", "Leaderboard"] {
-        expect exported_headline(space) == "Headline\n{headline.replace("\n", " ")}"
+        expect exported(space, 1).headline == "Headline / {headline.replace("\n", " ")}"
       }
     }
   )
@@ -383,9 +374,9 @@ test "Ctrl-X takes in a corrected price, and only the next one exports" with sce
     press(process, "", "2 of 36 versions not ready")
 
     press(process, ctrl_x, "Wrote final.txt: 34 versions ready, 2 not ready")
-    exported = sample_text("final.txt")
-    expect exported.contains("£449") and not exported.contains("£499")
-    expect run_command("sale --export").exit_code == 3 and sample_text("final.txt") == exported
+    from_form = sample_text("final.txt")
+    expect from_form.contains("£449") and not from_form.contains("£499")
+    expect run_command("sale --export").exit_code == 3 and sample_text("final.txt") == from_form
   })
 }
 
@@ -407,7 +398,7 @@ test "Ctrl-X takes in none of the files while one is refused" with scenarios {
 
     press(process, ctrl_x, "Wrote final.txt")
     expect count_in_export("Bus shelter · Row 1: Ely · sofa · £449") == 1
-    expect exported_headline("Bus shelter") == "Headline\nEly, your new\nsofa is here"
+    expect exported("Bus shelter", 1).headline == "Headline / Ely, your new / sofa is here"
   })
 }
 
@@ -527,7 +518,7 @@ test "a phrase that's typed with no-break spaces is kept whole" with scenarios {
   with_sample(() => {
     write_file("sale/widths.csv", sample_text("widths.csv") + each("", "Sans Bold,U+00A0,278\n"))
     press(open_sample(), "{ctrl_u}Only five\u{a0}pounds{ctrl_x}", "Wrote final.txt")
-    expect exported_headline("Skyscraper") == "Headline\nOnly\nfive\u{a0}pounds"
+    expect exported("Skyscraper", 1).headline == "Headline / Only / five\u{a0}pounds"
   })
 }
 
@@ -539,11 +530,11 @@ test "a tie that's typed with Ctrl-T is exported, saved and shown again" with sc
     }
 
     press(process, "{ctrl_u}Get free delivery now{ctrl_x}", "Wrote final.txt")
-    expect exported_headline("Skyscraper") == "Headline\nGet free\ndelivery now"
+    expect exported("Skyscraper", 1).headline == "Headline / Get free / delivery now"
 
     press(process, "{ctrl_u}Get free{ctrl_t}delivery now", "Get free‿delivery now")
     press(process, ctrl_x, "Wrote final.txt")
-    expect exported_headline("Skyscraper") == "Headline\nGet\nfree\u{a0}delivery\nnow"
+    expect exported("Skyscraper", 1).headline == "Headline / Get / free\u{a0}delivery / now"
 
     process.type_text(ctrl_q)
     expect process.wait_for_exit(1s) == 0

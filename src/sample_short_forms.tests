@@ -1,8 +1,8 @@
 // The owner's examples of short forms, on the campaign in sample/ with other data.
-import ./handoff
-import ./sample_breaks { Sample, has_in_order }
+import ./testing/final_text { Exported }
 import ./testing/keys { down }
-import ./testing/screens { Screen }
+import ./testing/sample { Sample }
+import ./testing/screens { Screen, has_in_order }
 
 const space_names: List<Text> = ["Bus shelter", "Leaderboard", "Skyscraper", "Phone banner"]
 
@@ -15,31 +15,21 @@ fn with_short_town(short_town: Str = "Ashby") -> Sample {
     """)
 }
 
-// A version's texts in final.txt, each with its heading, and with a / between each two lines.
-fn exported(sample: Sample, space: Str, row_number: Size) -> List<Text> {
-  var text = ""
-  _ = handoff.write(sample.supplied, sample.written, piece => text.add(piece))
-  entry = text.split_text("\n\n")
-      .first_where(entry => entry.starts_with("=== {space} · Row {row_number}:"))
-    else panic("every version is in the file")
-  entry.lines()[1..].join(" / ").split_text(" / --- ").map(part => "{part.trim_prefix("--- ")}")
-}
-
 const full_headline = "Headline / Ashby-de-la-Zouch, your new / extending dining table is here"
 
 test "a box gets the short forms only if it needs them" {
   sample = with_short_town()
-  expect exported(sample, "Bus shelter", 2)[0] == full_headline
-  expect exported(sample, each("Leaderboard", "Phone banner"), 2)[0]
+  expect sample.exported("Bus shelter", 2).headline == full_headline
+  expect sample.exported(each("Leaderboard", "Phone banner"), 2).headline
     == "Headline, short / Ashby, your new dining table is here"
-  expect exported(sample, "Leaderboard", 2)[1]
+  expect sample.exported("Leaderboard", 2).body
     == "Body, short / Take the dining table home for just £649, with free delivery anywhere in Ashby."
 }
 
 test "short forms come before a fallback, and each box decides for itself" {
-  texts = exported(with_short_town(), "Skyscraper", 2)
-  expect texts[0] == "Headline, short / Ashby, / your new / dining table / is here"
-  expect texts[1]
+  version = with_short_town().exported("Skyscraper", 2)
+  expect version.headline == "Headline, short / Ashby, / your new / dining table / is here"
+  expect version.body
     == "Body / Take the extending / dining table home for / just £649, with free / delivery anywhere / in Ashby-de-la-Zouch."
 }
 
@@ -64,14 +54,19 @@ test "the review has the same headings and lines, and a short form isn't awkward
 
 test "a blank with no short form stays in full, and each fallback is tried both ways" {
   sample = with_short_town()
-  expect exported(sample, "Leaderboard", 1)[..2] == [
-    "Headline, short / Wolverhampton, your new sofa bed is here",
-    "Body fallback 1 / The corner sofa bed, just £1,299 with free delivery.",
-  ]
-  expect exported(sample, "Phone banner", 1)[0]
+  expect sample.exported("Leaderboard", 1).headline
+    == "Headline, short / Wolverhampton, your new sofa bed is here"
+  expect sample.exported("Leaderboard", 1).body
+    == "Body fallback 1 / The corner sofa bed, just £1,299 with free delivery."
+  expect sample.exported("Phone banner", 1).headline
     == "Headline fallback 1, short / New in Wolverhampton: the sofa bed"
-  expect exported(sample, "Skyscraper", 1)[0] == "Headline fallback 2 / Winter sale / now on"
-  expect not exported(sample, each(space_names), 3).any(text => text.contains("short"))
+  expect sample.exported("Skyscraper", 1).headline == "Headline fallback 2 / Winter sale / now on"
+
+  ely = sample.exported(each(space_names), 3)
+  expect ely.reasons.is_empty()
+  expect not [ely.headline, ely.body, ely.small_print].any(
+    part => part is some(text) and text.contains("short")
+  )
 }
 
 test "a wording is over only if it's too long both ways, and is then measured short" {
@@ -90,7 +85,7 @@ test "the last resort is reported and reviewed with its short forms, under its p
   var sample = with_short_town()
   sample.written.headlines.truncate(1)
   reason = "needs 2 lines and has 1, so there's no room for “here”"
-  expect exported(sample, "Phone banner", 1) == ["!!! NOT READY. Headline: {reason}"]
+  expect sample.exported("Phone banner", 1) == Exported { reasons: ["Headline: {reason}"] }
 
   var screen = sample.review()
   expect has_in_order(screen.press(down.repeat(3)), [
@@ -110,9 +105,9 @@ test "a short form's missing width is counted only where the full wording is too
 
 test "a short form is a cell like any other" {
   sample = with_short_town("Ashby Town Centre")
-  expect exported(sample, "Skyscraper", 2)[0]
+  expect sample.exported("Skyscraper", 2).headline
     == "Headline, short / Ashby Town / Centre, your / new dining / table is here"
-  expect exported(sample, "Leaderboard", 2)[0]
+  expect sample.exported("Leaderboard", 2).headline
     == "Headline fallback 1, short / New in Ashby Town Centre: the dining table"
 
   var screen = sample.review()
@@ -124,10 +119,10 @@ test "a short form is a cell like any other" {
 test "a short form's missing width holds back only the versions that try it" {
   sample = with_short_town("Åshby")
   reason = "the font has no width for “Å” (U+00C5)"
-  expect exported(sample, "Bus shelter", 2)[0] == full_headline
+  expect sample.exported("Bus shelter", 2).headline == full_headline
 
   space = each(1..4)
-  expect exported(sample, space_names[space], 2)[0].starts_with("!!! NOT READY. Headline: {reason}")
+  expect sample.exported(space_names[space], 2).reasons[0].starts_with("Headline: {reason}")
   var screen = sample.review()
   expect has_in_order(screen.press(down.repeat(4 + space)), ["Headline · room", "✗ {reason}"])
 }
@@ -135,27 +130,28 @@ test "a short form's missing width holds back only the versions that try it" {
 test "a short column is still a blank of its own" {
   (sample, space) =
     (with_short_town().preferring(:headline, `{short town} sale`), each(space_names))
-  expect exported(sample, space, 2)[0] == "Headline / Ashby sale"
-  expect exported(sample, space, each(1, 3))
-    == [`!!! NOT READY. Headline: the row has nothing for {short town}`]
+  expect sample.exported(space, 2).headline == "Headline / Ashby sale"
+  expect sample.exported(space, each(1, 3))
+    == Exported { reasons: [`Headline: the row has nothing for {short town}`] }
 }
 
 test "a short price is kept whole" {
   sample = Sample(data: "town,product,price,short price\nEly,sofa,now only £499 each,£499 each")
     .preferring(:headline, `Sofas {price}`)
-  expect exported(sample, "Skyscraper", 1)[0] == "Headline, short / Sofas / £499 each"
-  expect exported(sample, each("Bus shelter", "Leaderboard", "Phone banner"), 1)[0]
+  expect sample.exported("Skyscraper", 1).headline == "Headline, short / Sofas / £499 each"
+  expect sample.exported(each("Bus shelter", "Leaderboard", "Phone banner"), 1).headline
     == "Headline / Sofas now only £499 each"
 }
 
 test "small print that would fit only with a short form is reported, unless I write that blank" {
   sample =
     Sample(data: "town,product,price,short town\nNewcastle upon Tyne,bookcase,£89.99,Newcastle")
-  expect exported(sample, "Phone banner", 1)
-    == ["!!! NOT READY. Small print: needs 2 lines and has 1, so there's no room for “last.”"]
+  expect sample.exported("Phone banner", 1) == Exported {
+    reasons: ["Small print: needs 2 lines and has 1, so there's no room for “last.”"],
+  }
 
   reworded =
     sample.preferring(:small_print, sample.written.small_print.replace(`{town}`, `{short town}`))
-  expect exported(reworded, "Phone banner", 1)[1]
+  expect reworded.exported("Phone banner", 1).small_print
     == "Small print / Offer ends 28 February. £89.99 at our Newcastle store only, while stocks last."
 }

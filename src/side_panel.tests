@@ -1,7 +1,7 @@
 import ./deck { Deck }
 import ./testing/fixtures { sofa_campaign, sofa_deck }
 import ./testing/keys { down, page_down, tab }
-import ./testing/screens { Screen }
+import ./testing/screens { Screen, has_in_order }
 
 test "the panel follows the active field" {
   var screen = Screen.new(sofa_deck())
@@ -41,13 +41,9 @@ test "Page Down reaches the overflows that don't fit on the screen" {
 
 test "the panel lists the worst first, each with its own row and amount" {
   var screen = Screen.new(Deck { headlines: [`Our big sofa sale is on in {town}`, "Sale"] })
-  var rest = screen.press("")
-  for text in [
+  expect has_in_order(screen.press(""), [
     "Banner", "2.1 lines over", "Row 3", "2 more rows", "Poster", "0.3 lines over", "Row 3",
-  ] {
-    expect rest.contains(text)
-    rest = "{rest.cut_text(text).1 else ""}"
-  }
+  ])
 }
 
 test "a fallback's overflow is shown even where it isn't needed" {

@@ -19,3 +19,8 @@ pub fn Screen.press(edit self, keys: Str) -> Text {
   @session.send_keys(keys)
   @session.render((edit provider) => with ui.View = edit provider { view.show(edit @app) }).text()
 }
+
+pub fn has_in_order(shown: Str, texts: [Str]) -> Bool {
+  first = texts.first() else return true
+  shown.cut_text(first).1 is some(rest) and has_in_order(rest, texts[1..])
+}
