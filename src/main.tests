@@ -1,28 +1,19 @@
 // These tests run the real main on a simulated machine.
-import json
 import tasks
-import extra/tui
 import server/scenarios {
-  CommandResult, HostProcess, becomes_true, check_all_or_nothing, check_concurrent, main_host,
-  power_loss, read_file, remove_file, run_command, start_command, write_file,
+  CommandResult, becomes_true, check_all_or_nothing, check_concurrent, main_host, power_loss,
+  read_file, remove_file, run_command, start_command, write_file,
 }
-import ./testing/final_text { Exported, file_text, version_in }
+import ./testing/final_text { file_text }
 import ./testing/keys {
   backspace, click, ctrl_c, ctrl_j, ctrl_q, ctrl_r, ctrl_t, ctrl_u, ctrl_x, down, end, home, paste,
   shift_tab, tab,
 }
-import ./testing/sample { Sample }
-
-const sample_files = embed "../sample/"
-
-fn with_sample(scene: fn()) {
-  scenarios.run(main, autostart: false, () => {
-    for (name, contents) in sample_files { write_file("sale/{name}", contents) }
-    scene()
-  })
+import ./testing/machine {
+  ask_for_export, correct_sample, count_in_export, export_headline, exported, open_sample, press,
+  sample_text, saved_deck, screen, with_sample,
 }
-
-fn count_in_export(part: Str) -> Int? { (try read_file("sale/final.txt")).count(part) }
+import ./testing/sample { Sample }
 
 test "an export has every version, and exits with 3 if some aren't ready" with scenarios {
   with_sample(() => {
@@ -36,8 +27,6 @@ test "an export has every version, and exits with 3 if some aren't ready" with s
     expect count_in_export("--- Small print\n") == 4 and count_in_export("!!! NOT READY") == 0
   })
 }
-
-fn sample_text(name: Str) -> Text { read_file("sale/{name}") else panic("the sample has it") }
 
 test "final.txt is exactly the text that was made for it" with scenarios {
   with_sample(() => {
@@ -100,24 +89,6 @@ test "whatever fails, designers never get half a file" with scenarios {
     write_file("sale/data.csv", "town,product,price\nEly,sofa,£5\n")
     check_all_or_nothing("sale --export")
   })
-}
-
-fn screen(process: HostProcess) -> Text {
-  var pane = tui.Pane.new(80, 24, 0)
-  _ = pane.push(process.terminal_output().bytes)
-  pane.frame(0).text()
-}
-
-// Types the keys, and waits for the screen to show the text.
-fn press(process: HostProcess, keys: Str, expected: Str) {
-  process.type_text(keys)
-  expect becomes_true(2s, () => screen(process).contains(expected))
-}
-
-fn open_sample() -> HostProcess {
-  process = start_command("sale", has_terminal: true)
-  press(process, "", "Copy fitting")
-  process
 }
 
 test "Ctrl-Q quits, and Ctrl-C isn't a success" with scenarios {
@@ -237,10 +208,6 @@ test "copy that can't be saved at the end is printed" with scenarios {
   })
 }
 
-fn saved_deck() -> Deck {
-  json.decode_saved<Deck>(read_file("sale/copy.json") else panic("the copy is never removed"))
-}
-
 test "what was typed is saved even if the terminal goes away" with scenarios {
   with_sample(() => {
     process = open_sample()
@@ -318,17 +285,6 @@ test "two exports at once leave one whole file" with scenarios {
   })
 }
 
-// Exports the sample with this headline, and a fallback that fits everywhere.
-fn export_headline(headline: Str) {
-  written = Deck { ..saved_deck(), headlines: [headline, "Winter sale now on"] }
-  write_file("sale/copy.json", folder.deck_json(written))
-  expect run_command("sale --export").stdout.starts_with("Wrote final.txt")
-}
-
-fn exported(space: Str, row_number: Size) -> Exported {
-  version_in(sample_text("final.txt"), space, row_number)
-}
-
 test "a line break above a number reaches the designers" with scenarios {
   with_sample(
     () => for headline in [
@@ -358,10 +314,6 @@ test "a price that a line break would split is exported on one line" with scenar
       }
     }
   )
-}
-
-fn correct_sample(name: Str, wrong: Str, right: Str) {
-  write_file("sale/{name}", sample_text(name).replace(wrong, right))
 }
 
 test "Ctrl-X takes in a corrected price, and only the next one exports" with scenarios {
@@ -463,15 +415,6 @@ type Edit = restore | correct | spoil(Damage)
 type Damage = missing | empty | not_utf8
 type Presses = Int where 0 <= it <= 2
 data Step { target: CsvFile, change: Edit, switches_screen: Bool, exports: Presses }
-
-// Presses Ctrl-X, and returns what it exported.
-fn ask_for_export(process: HostProcess, notice: Str) -> Text? {
-  remove_file("sale/final.txt")
-  process.type_text(ctrl_x)
-  _ = tasks.sleep(1s)  // The last notice may be the same one.
-  expect screen(process).lines().any(line => line.starts_with(notice))
-  read_file("sale/final.txt")
-}
 
 test "Ctrl-X exports the files as they are, once it has taken them in" (steps: [Step; 5])
     with scenarios {
