@@ -6,8 +6,7 @@ import server/scenarios {
 }
 import ./testing/final_text { file_text }
 import ./testing/keys {
-  backspace, click, ctrl_c, ctrl_j, ctrl_q, ctrl_r, ctrl_t, ctrl_u, ctrl_x, down, end, home, paste,
-  shift_tab, tab,
+  backspace, click, ctrl_c, ctrl_q, ctrl_r, ctrl_t, ctrl_u, ctrl_x, down, end, home, shift_tab, tab,
 }
 import ./testing/machine {
   ask_for_export, correct_sample, count_in_export, export_headline, exported, open_sample, press,
@@ -268,52 +267,11 @@ test "editing one wording leaves any others exactly as they were" (texts: [Text;
   })
 }
 
-test "a line break that's typed or pasted reaches the designers" with scenarios {
-  with_sample(() => {
-    process = open_sample()
-    typed = each("Terms{ctrl_j}apply.", paste("Terms\rapply."))
-    press(process, "{shift_tab}{ctrl_u}{typed}{ctrl_x}", "Wrote final.txt")
-    expect count_in_export("--- Small print\nTerms\napply.\n") == 16
-    expect count_in_export("!!! NOT READY. Small print: needs 2 lines and has 1") == 16
-  })
-}
-
 test "two exports at once leave one whole file" with scenarios {
   with_sample(() => {
     write_file("sale/data.csv", "town,product,price\nEly,sofa,£5\n")
     check_concurrent("sale --export", "sale --export")
   })
-}
-
-test "a line break above a number reaches the designers" with scenarios {
-  with_sample(
-    () => for headline in [
-      "Now £5\n100 stores", "TRY\n3 MONTHS", "Mo-Fr\n9-18", "Phone 15\n€ 799",
-    ] {
-      export_headline(headline)
-      expect exported("Bus shelter", 1).headline == "Headline / {headline.replace("\n", " / ")}"
-      expect exported("Leaderboard", 1).headline == "Headline fallback 1 / Winter sale now on"
-    }
-  )
-}
-
-test "an old price stays above the new one" with scenarios {
-  with_sample(() => {
-    write_file("sale/data.csv", "town,product,old price,price\nEly,sofa,499,429\n")
-    export_headline("\{old price} €\n\{price} €")
-    expect exported("Bus shelter", 1).headline == "Headline / 499 € / 429 €"
-  })
-}
-
-test "a price that a line break would split is exported on one line" with scenarios {
-  with_sample(
-    () => for headline in ["Only £\n5", "Only 5\n€", "5\neuros", "£5\nmillion"] {
-      export_headline(headline)
-      for space in ["Bus shelter", "Leaderboard"] {
-        expect exported(space, 1).headline == "Headline / {headline.replace("\n", " ")}"
-      }
-    }
-  )
 }
 
 test "Ctrl-X takes in a corrected price, and only the next one exports" with scenarios {

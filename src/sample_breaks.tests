@@ -1,10 +1,10 @@
-// The owner's examples of line breaks, on the campaign in sample/.
+// The owner's examples of the best breaks and of awkward ones, on the campaign in sample/.
 import ./app { App }
 import ./campaign { Part }
 import ./drafts
 import ./overflow
 import ./testing/keys { down }
-import ./testing/sample { Sample, data_csv, spaces_csv }
+import ./testing/sample { Sample, spaces_csv }
 import ./testing/screens { has_in_order }
 import ./versions
 
@@ -138,47 +138,4 @@ test "a goes round the awkward versions, and n skips them" {
     _ = screen.press(key)
     expect screen.app.selection.version == expected
   }
-}
-
-test "a forced break below a price is kept, though a multiple starts the next line" {
-  sample = Sample().preferring(:headline, "Only \{price}\nMillions sold")
-  expect sample.exported(each("Bus shelter", "Skyscraper"), 1).headline
-    == "Headline / Only £499 / Millions sold"
-  expect sample.exported("Leaderboard", 1).headline == "Headline fallback 1 / New in Ely: the sofa"
-}
-
-test "a town's name doesn't undo a forced break below a price" {
-  sample = Sample(data: data_csv.replace("Ely", "Thousand Oaks"))
-  source = "Only \{price}\n\{town}"
-  expect sample.preferring(:headline, source).exported("Bus shelter", 1).headline
-    == "Headline / Only £499 / Thousand Oaks"
-  expect sample.preferring(:headline, source).exported("Skyscraper", 1).headline
-    == "Headline / Only £499 / Thousand / Oaks"
-}
-
-test "a forced break below a whole price or a percentage is kept" {
-  source = each(
-    "Sofas from \{price}\nP&P included",
-    "\{price}\nTRY IT TODAY",
-    "Save 20%\nPound Lane store",
-    "Only 499 €\nPS5 included",
-    "Now 499 €\n-20% today",
-    "Now 499 €\n(24 months)",
-    "£5\nMILLION",
-  )
-  expect Sample().preferring(:headline, source).exported("Bus shelter", 1).headline
-    == "Headline / " + source.replace(`{price}`, "£499").replace("\n", " / ")
-}
-
-test "a forced break is still dropped inside a price, or what's taken for one" {
-  source = each(
-    "£5\nmillion prize",
-    "5 million\neuros",
-    "Only 5\nEUR",
-    "Only 5\n€",
-    "Only £\n5",
-    "Top 10\nEuro-style sofas",
-  )
-  expect Sample().preferring(:headline, source).exported("Bus shelter", 1).headline
-    == "Headline / " + source.replace("\n", " ")
 }

@@ -30,9 +30,10 @@ pub fn correct_sample(name: Str, wrong: Str, right: Str) {
   write_file("sale/{name}", sample_text(name).replace(wrong, right))
 }
 
-// Exports the sample with this headline, and a fallback that fits everywhere.
+// Exports the sample with this in place of its preferred headline.
 pub fn export_headline(headline: Str) {
-  written = Deck { ..saved_deck(), headlines: [headline, "Winter sale now on"] }
+  var written = saved_deck()
+  written.headlines[0] = headline
   write_file("sale/copy.json", folder.deck_json(written))
   expect run_command("sale --export").stdout.starts_with("Wrote final.txt")
 }
