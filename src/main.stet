@@ -29,7 +29,7 @@ Options is cli.Cli { folder as "FOLDER" }
 // How long the program has to finish after a signal such as SIGTERM.
 const time_to_stop = 5s
 
-const save_interval = 500ms
+pub const save_interval = 500ms
 
 // `saved` is the deck that the folder holds. After a failed save that isn't known.
 // `taken_in` is what the app's campaign was read from.

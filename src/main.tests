@@ -1,68 +1,14 @@
 // These tests run the real main on a simulated machine.
 import tasks
 import server/scenarios {
-  CommandResult, becomes_true, check_all_or_nothing, check_concurrent, main_host, power_loss,
-  read_file, remove_file, run_command, start_command, write_file,
+  CommandResult, read_file, remove_file, run_command, start_command, write_file,
 }
-import ./testing/final_text { file_text }
 import ./testing/keys {
-  backspace, click, ctrl_c, ctrl_q, ctrl_r, ctrl_t, ctrl_u, ctrl_x, down, end, home, shift_tab, tab,
+  backspace, click, ctrl_c, ctrl_q, ctrl_r, ctrl_t, ctrl_u, ctrl_x, end, home, shift_tab, tab,
 }
 import ./testing/machine {
-  ask_for_export, correct_sample, count_in_export, export_headline, exported, open_sample, press,
-  sample_text, saved_deck, screen, with_sample,
-}
-import ./testing/sample { Sample }
-
-test "an export has every version, and exits with 3 if some aren't ready" with scenarios {
-  with_sample(() => {
-    expect run_command("sale --export")
-      == CommandResult { exit_code: 3, stdout: "Wrote final.txt: 30 versions ready, 2 not ready\n" }
-    expect count_in_export("--- Small print\n") == 30 and count_in_export("!!! NOT READY") == 2
-
-    write_file("sale/data.csv", "town,product,price\nEly,sofa,£5\n")
-    expect run_command("sale --export")
-      == CommandResult { stdout: "Wrote final.txt: 4 versions ready, 0 not ready\n" }
-    expect count_in_export("--- Small print\n") == 4 and count_in_export("!!! NOT READY") == 0
-  })
-}
-
-test "final.txt is exactly the text that was made for it" with scenarios {
-  with_sample(() => {
-    sample = Sample()
-    expect run_command("sale --export").exit_code == 3
-    expect read_file("sale/final.txt") == file_text(sample.supplied, sample.written)
-  })
-}
-
-test "an export with no copy.json reports every version, and doesn't make one" with scenarios {
-  with_sample(() => {
-    remove_file("sale/copy.json")
-    expect run_command("sale --export")
-      == CommandResult { exit_code: 3, stdout: "Wrote final.txt: 0 versions ready, 32 not ready\n" }
-    expect read_file("sale/copy.json") is none
-    expect sample_text("final.txt").split_text("\n\n").has("""
-      === Phone banner · Row 1: Ely · sofa · £499
-      !!! NOT READY. Headline: nothing is written yet
-      !!! NOT READY. Small print: nothing is written yet
-      """)
-  })
-}
-
-test "a word processor's soft return is exported as a space" with scenarios {
-  with_sample(() => {
-    export_headline(each("Winter\x0bsale", "Winter\u{2028}sale"))
-    for space in ["Bus shelter", "Leaderboard"] {
-      expect exported(space, 1).headline == "Headline / Winter sale"
-    }
-  })
-}
-
-test "a line that looks like a title is exported as it is" with scenarios {
-  with_sample(() => {
-    export_headline("=== SALE ===")
-    expect exported("Bus shelter", 1).headline == "Headline / === SALE ==="
-  })
+  ask_for_export, correct_sample, count_in_export, exported, open_sample, press, sample_text,
+  saved_deck, screen, with_sample,
 }
 
 test "a bad folder is refused, and nothing is exported" with scenarios {
@@ -79,14 +25,6 @@ test "a bad folder is refused, and nothing is exported" with scenarios {
     expect run_command("sale --export")
       == CommandResult { exit_code: 1, stderr: "copyfit: data.csv has no rows below its header\n" }
     expect read_file("sale/final.txt") is none
-  })
-}
-
-test "whatever fails, designers never get half a file" with scenarios {
-  with_sample(() => {
-    write_file("sale/final.txt", "an earlier export")
-    write_file("sale/data.csv", "town,product,price\nEly,sofa,£5\n")
-    check_all_or_nothing("sale --export")
   })
 }
 
@@ -107,30 +45,6 @@ test "it says so if there's no terminal" with scenarios {
   })
 }
 
-test "what was typed is there again after quitting, Ctrl-C, a hangup or a kill" with scenarios {
-  with_sample(
-    () => for way in 0..4 {
-      process = open_sample()
-      press(process, "{ctrl_u}Draft {way}", "Draft {way}")
-      match way {
-        0 => process.type_text(ctrl_q)
-        1 => process.type_text(ctrl_c)
-        2 => process.signal(:hup)
-        else => {
-          _ = tasks.sleep(save_interval * 2)
-          process.signal(:kill)
-        }
-      }
-
-      expect process.wait_for_exit(10s) is not none
-      again = open_sample()
-      expect screen(again).contains("Draft {way}") and screen(again).contains("Winter sale now on")
-      again.type_text(ctrl_q)
-      expect again.wait_for_exit(1s) == 0
-    }
-  )
-}
-
 test "a second form is refused, though an export may run beside the first" with scenarios {
   with_sample(() => {
     first = open_sample()
@@ -142,103 +56,6 @@ test "a second form is refused, though an export may run beside the first" with 
   })
 }
 
-test "Ctrl-X exports what's on the screen" with scenarios {
-  with_sample(() => {
-    process = open_sample()
-    press(
-      process,
-      "{shift_tab}{ctrl_u}Terms apply.{ctrl_x}",
-      "Wrote final.txt: 32 versions ready, 0 not ready",
-    )
-    expect count_in_export("--- Small print\nTerms apply.\n") == 32
-
-    press(process, "!", "Terms apply.!")
-    expect not screen(process).contains("Wrote")
-  })
-}
-
-test "an emptied fallback keeps its number until the form closes" with scenarios {
-  with_sample(() => {
-    process = open_sample()
-    press(process, "{tab}{ctrl_u}{ctrl_x}", "Wrote final.txt")
-    expect exported("Skyscraper", 4).headline == "Headline fallback 2 / Winter sale / now on"
-
-    process.type_text(ctrl_q)
-    expect process.wait_for_exit(1s) == 0
-    expect saved_deck().headlines == [`{town}, your new {product} is here`, "Winter sale now on"]
-    expect run_command("sale --export").exit_code == 3
-    expect exported("Skyscraper", 4).headline == "Headline fallback 1 / Winter sale / now on"
-  })
-}
-
-test "an export doesn't leave what was just typed to the timed save" with scenarios {
-  with_sample(() => {
-    process = open_sample()
-    process.type_text("{ctrl_u}Precious{ctrl_x}")
-    for _ in 0..100 {
-      if read_file("sale/final.txt") is none { _ = tasks.sleep(1ms) }
-    }
-
-    process.signal(:kill)
-    expect count_in_export("Precious") == 30
-    expect saved_deck().headlines[0] == "Precious"
-  })
-}
-
-test "a full disk is reported, and the copy is saved once there's room" with scenarios {
-  with_sample(() => {
-    process = open_sample()
-    main_host().edit_disk(disk => disk.free_bytes = 0)
-    press(process, "{ctrl_u}Precious", "your copy isn't saved")
-    press(process, ctrl_x, "can't export")
-
-    main_host().edit_disk(disk => disk.free_bytes = 1 << 20)
-    expect becomes_true(2s, () => not screen(process).contains("isn't saved"))
-    expect read_file("sale/copy.json") is some(saved) and saved.contains("Precious")
-  })
-}
-
-test "copy that can't be saved at the end is printed" with scenarios {
-  with_sample(() => {
-    process = open_sample()
-    main_host().edit_disk(disk => disk.free_bytes = 0)
-    process.type_text("{ctrl_u}Precious{ctrl_q}")
-    expect process.wait_for_exit(1s) == 1 and process.stdout().contains(`"Precious"`)
-  })
-}
-
-test "what was typed is saved even if the terminal goes away" with scenarios {
-  with_sample(() => {
-    process = open_sample()
-    process.type_text("{ctrl_u}Precious")
-    _ = tasks.sleep(10ms)
-    expect saved_deck().headlines[0] != "Precious"  // The timed save hasn't come round yet.
-
-    if each(false, true) { process.close_output() }
-    process.close_input()
-    expect process.wait_for_exit(10s) is not none
-    expect saved_deck().headlines[0] == "Precious"
-  })
-}
-
-test "whatever fails during a save, the copy is the old one or the new one" with scenarios {
-  with_sample(() => {
-    write_file("sale/data.csv", "town,product,price\nEly,sofa,£5\n")
-    before = saved_deck()
-    var after = copy before
-    after.headlines[0].add("!")
-
-    process = open_sample()
-    simulate(() => {
-      process.type_text("!{ctrl_q}")
-      _ = process.wait_for_exit(1m)
-    })
-
-    power_loss()
-    expect saved_deck() == after or (saved_deck() == before and process.exit_code() != 0)
-  })
-}
-
 test "a form doesn't open on damaged copy, which it would save over" with scenarios {
   with_sample(() => {
     damaged = `{"headlines": ["Precious"`
@@ -246,31 +63,6 @@ test "a form doesn't open on damaged copy, which it would save over" with scenar
     process = start_command("sale", has_terminal: true)
     expect process.wait_for_exit(1s) == 1 and screen(process).contains("copy.json is damaged")
     expect read_file("sale/copy.json") == damaged
-  })
-}
-
-test "editing one wording leaves any others exactly as they were" (texts: [Text; 3])
-    with scenarios {
-  with_sample(() => {
-    written = Deck {
-      headlines: ["Sale", "a{texts[0]}"],
-      bodies: ["b{texts[1]}"],
-      small_print: texts[2],
-    }
-
-    write_file("sale/copy.json", folder.deck_json(written))
-    write_file("sale/data.csv", "town,product,price\nEly,sofa,£5\n")
-    process = open_sample()
-    process.type_text("!{tab.repeat(5)}{ctrl_q}")
-    expect process.wait_for_exit(1s) == 0
-    expect saved_deck() == Deck { ..written, headlines: ["Sale!", written.headlines[1]] }
-  })
-}
-
-test "two exports at once leave one whole file" with scenarios {
-  with_sample(() => {
-    write_file("sale/data.csv", "town,product,price\nEly,sofa,£5\n")
-    check_concurrent("sale --export", "sale --export")
   })
 }
 
@@ -535,49 +327,5 @@ test "a box's width that spills into a column with no name is refused" with scen
     ending = run_command("sale --export")
     expect ending.exit_code == 1
       and ending.stderr.starts_with("copyfit: spaces.csv, {unnamed_column_reason}")
-  })
-}
-
-test "titles leave out empty cells, and show a control character as ?" with scenarios {
-  with_sample(() => {
-    write_file(
-      "sale/data.csv",
-      """
-        town,product,price,note,short town
-        Ely,sofa,£499,a\x1bb,
-        Bath,armchair,£249,,
-        Ashby-de-la-Zouch,bed,£649,,Ashby
-        """,
-    )
-    titles: List<Text> = [
-      "Row 1: Ely · sofa · £499 · a?b",
-      "Row 2: Bath · armchair · £249",
-      "Row 3: Ashby-de-la-Zouch · bed · £649 · Ashby",
-    ]
-    expect run_command("sale --export").stdout.starts_with("Wrote final.txt")
-    expect sample_text("final.txt")
-        .lines()
-        .filter_map(line => line.strip_prefix("=== Bus shelter · "))
-      == titles.map(title => title[..])
-
-    process = open_sample()
-    press(process, ctrl_r, "Versions")
-    for title in titles[..2] {
-      expect screen(process).contains("│ {title}  ")
-      process.type_text(down.repeat(4))
-      _ = tasks.sleep(10ms)
-    }
-
-    expect screen(process).contains("│ Row 3: Ashby-de-la-Zouch · bed · £649 ·")
-  })
-}
-
-test "a mark that sets the direction of text stays in a title" with scenarios {
-  with_sample(() => {
-    write_file("sale/data.csv", "town,product,price,note\nEly,sofa,£499,a\u{200f}b\n")
-    expect run_command("sale --export")
-      == CommandResult { stdout: "Wrote final.txt: 4 versions ready, 0 not ready\n" }
-    expect count_in_export(" · Row 1: Ely · sofa · £499 · a\u{200f}b\n") == 4
-    expect count_in_export("?") == 0
   })
 }
