@@ -3,7 +3,7 @@
 import json
 from pathlib import Path
 
-from terminal import Form
+from terminal import CTRL_R, CTRL_X, Form
 
 Path("widths.csv").write_text("font,letter,width\nSans,W,65535\nSans,a,500\n")
 Path("data.csv").write_text("town\n" + "W" * 1_500_000)
@@ -23,9 +23,9 @@ form = Form(".")
 form.press("", "98302499999.0 lines over")
 
 set_box_width(0.01)
-form.press("\x18", "spaces.csv changed")
-form.press("\x12", "✗ Bus · Row 1: WWW")  # Ctrl-R
-form.press("\x18", "0 versions ready")
+form.press(CTRL_X, "spaces.csv changed")
+form.press(CTRL_R, "✗ Bus · Row 1: WWW")
+form.press(CTRL_X, "0 versions ready")
 form.quit()
 
 assert Path("final.txt").read_text(encoding="utf-8").endswith("=== 0 versions ready, 1 not ready\n")

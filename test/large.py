@@ -9,7 +9,7 @@ from functools import cache
 from itertools import accumulate, pairwise
 from pathlib import Path
 
-from terminal import Form
+from terminal import CTRL_X, SHIFT_TAB, Form
 
 ROWS = int(sys.argv[1]) if len(sys.argv) > 1 else 5000
 SPACES = 20
@@ -100,9 +100,9 @@ Path("copy.json").write_text(json.dumps({"headlines": WORDINGS["Headline"], "bod
 
 form = Form(".")
 form.press("", "Copy fitting")
-form.press("\x1b[Z" + WORDINGS["Small print"][0], "last.")  # Shift-Tab goes round to the last field.
+form.press(SHIFT_TAB + WORDINGS["Small print"][0], "last.")  # It goes round to the last field.
 form.press("", "versions not ready")
-form.press("\x18", "Wrote final.txt")
+form.press(CTRL_X, "Wrote final.txt")
 form.quit()
 
 *entries, summary = Path("final.txt").read_text(encoding="utf-8").split("\n\n")

@@ -2,15 +2,13 @@
 """Times exports of the sample with long small print, and with many rows."""
 import json
 import os
-import shutil
 import subprocess
-from pathlib import Path
 
-SAMPLE = Path(__file__).resolve().parent.parent / "sample"
+from sample import copy_sample
 
 
 def sample_with(row_count):
-    folder = Path(shutil.copytree(SAMPLE, f"rows{row_count}"))
+    folder = copy_sample(f"rows{row_count}")
     header, *rows = (folder / "data.csv").read_bytes().splitlines()
     (folder / "data.csv").write_bytes(b"\n".join([header] + rows * (row_count // len(rows))))
     return folder

@@ -4,13 +4,11 @@ import json
 import os
 import re
 import select
-import shutil
 import time
-from pathlib import Path
 
-from terminal import Form
+from sample import copy_sample
+from terminal import END_OF_FRAME, LEAVE_SCREEN, Form
 
-SAMPLE = Path(__file__).resolve().parent.parent / "sample"
 LETTERS, GAP_SECONDS, LIMIT_SECONDS = 100, 0.15, 1
 FORM_COLUMNS = 44  # The panel beside the form may quote what's typed.
 TERMS = (
@@ -18,7 +16,7 @@ TERMS = (
     "subject to status."
 )
 
-folder = Path(shutil.copytree(SAMPLE, "sale"))
+folder = copy_sample("sale")
 spaces, copy = folder / "spaces.csv", folder / "copy.json"
 spaces.write_text("\n".join(spaces.read_text().splitlines()[:4]).replace("18,1000,2", "9,1000,20"))
 (folder / "data.csv").write_bytes(("town,product,price\n" + "Newcastle upon Tyne,sofa,£499\n" * 1000).encode())
@@ -34,7 +32,7 @@ class Rows:
     def count_letters(self, wait_seconds):
         if select.select([self.form.keyboard], [], [], wait_seconds)[0]:
             self.unfinished += os.read(self.form.keyboard, 65536)
-            *frames, self.unfinished = self.unfinished.split(b"\x1b[?2026l")
+            *frames, self.unfinished = self.unfinished.split(END_OF_FRAME.encode())
             for frame in frames:
                 parts = re.split(r"\x1b\[(\d+);1H", frame.decode(errors="replace"))
                 for number, drawn in zip(parts[1::2], parts[2::2]):
@@ -57,7 +55,7 @@ while due < LETTERS:
     assert min(shown, saved) >= due, f"{due} letters are due, with {shown} shown and {saved} saved"
 
 form.program.terminate()
-form.press("", "\x1b[?1049l")
+form.press("", LEAVE_SCREEN)
 form.program.wait(10)
 
 again = Form(folder)

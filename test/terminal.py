@@ -9,6 +9,15 @@ import termios
 
 PATIENCE_SECONDS = 120
 
+CTRL_Q = "\x11"
+CTRL_R = "\x12"
+CTRL_X = "\x18"
+SHIFT_TAB = "\x1b[Z"
+
+# What the program sends after each frame, and as it gives the shell its screen back.
+END_OF_FRAME = "\x1b[?2026l"
+LEAVE_SCREEN = "\x1b[?1049l"
+
 
 class Form:
     def __init__(self, folder):
@@ -31,5 +40,5 @@ class Form:
             drawn = drawn[-4096:] + os.read(self.keyboard, 65536)
 
     def quit(self):
-        self.press("\x11", "\x1b[?1049l")  # Ctrl-Q gives the shell its screen back.
+        self.press(CTRL_Q, LEAVE_SCREEN)
         assert self.program.wait(PATIENCE_SECONDS) == 0

@@ -3,7 +3,7 @@
 import json
 from pathlib import Path
 
-from terminal import Form
+from terminal import CTRL_X, Form
 
 Path("widths.csv").write_text("font,letter,width\nSans,a,500\nSans,space,250\n")
 Path("data.csv").write_text("town\naa aaa\n")
@@ -16,7 +16,7 @@ Bus,small print,Sans,10,15,1
 form = Form(".")
 form.press("", "1 of 1 version not ready")
 form.press("{town}\t\t\ta", "1 version ready")
-form.press("\x18", "Wrote final.txt")
+form.press(CTRL_X, "Wrote final.txt")
 form.quit()
 
 saved = json.loads(Path("copy.json").read_text())
