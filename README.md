@@ -1,14 +1,52 @@
 # copyfit
 
-A copywriter's form for the terminal. You type a headline, a body and the small print, with shorter fallbacks and blanks such as `{town}`. As you type, it wraps them into every ad space with every row of the campaign's data, picks the most preferred wording that fits, and shows the worst overflows beside the field that you're in. Designers get a file of the final text, with its line breaks.
+copyfit is a form for copywriters, which runs in a terminal. It checks that your copy fits every ad space, with every town, product and price that will go into it, and gives designers the final text with its line breaks.
+
+You type a headline, a body and the small print, with blanks such as `{town}`. You can give the headline and the body shorter wordings to fall back on, but the small print has just one. Each ad space has a box for each of the three. A *version* is one space filled from one row of your data. Each of its boxes gets your most preferred wording that fits. If a box has none, the version is reported as not ready, and nothing is cut off.
+
+## From three CSV files to final.txt
+### 1. Supply the campaign
+Put three CSV files, in UTF-8, in a folder. sample/ has one of each.
+
+- **widths.csv** says how wide each letter is. Its columns are `font,letter,width`. A width is a whole number of thousandths of the type size. A letter is written as itself, as `space`, or as a code such as `U+00A0`.
+- **spaces.csv** describes the boxes. Its columns are `space,part,font,size,width,lines`, and it has a row for each space's `headline`, `body` and `small print`. The type's size and the box's width are in the same unit, such as points. A space with no headline or no body gives it 0 lines.
+- **data.csv** has a column for each blank, such as `town,product,price`, and a row for each set of ads.
+
+Put quotes around a cell that has a comma, as in `"£1,299"`. In all three files, a column with no name that comes after a named one must be empty, apart from white space. Otherwise the file is refused, with the first such line. That can't catch a cell that spills into a column that has a name. A file that's a link out of the folder is refused too.
+
+### 2. Write the copy
+Run these from the top of this project. They build the program, and open the form on a copy of the sample, which has some wordings already.
 
     stet build
     cp -r sample tmp/sale
-    tmp/main tmp/sale             # opens the form
-    tmp/main tmp/sale --export    # only writes tmp/sale/final.txt
+    tmp/main tmp/sale
 
-Two of the sample's 32 versions aren't ready. Press Shift-Tab to see why, and reword the small print until they are.
+The top line says that 2 of the 32 versions aren't ready. Press Shift-Tab to go to the small print. The panel beside it shows its worst overflows, and here it's too long for the Phone banner. Press Ctrl-U to empty it, and type this, which makes all 32 ready:
 
+    Offer ends 28 February. {price} in {town} only.
+
+### 3. Export it
+Press Ctrl-X. The form says `Wrote final.txt: 32 versions ready, 0 not ready`. Press Ctrl-Q to quit, and give tmp/sale/final.txt to the designers. It has every space for every row, and begins like this:
+
+    === Bus shelter · Row 1: Ely · sofa · £499
+    --- Headline
+    Ely, your new sofa is here
+    --- Body
+    Take the sofa home for just £499, with free delivery anywhere
+    in Ely.
+    --- Small print
+    Offer ends 28 February. £499 in Ely only.
+
+A version that isn't ready has the reason in place of its lines. With the sample's own small print, this is one:
+
+    === Phone banner · Row 5: Newcastle upon Tyne · bookcase · £89.99
+    !!! NOT READY. Small print: needs 2 lines and has 1, so there's no room for “last.”
+
+final.txt is for people to read. **Its titles show every column of data.csv, even those that no blank uses,** so leave out of that file anything that designers shouldn't see. Empty cells are left out of titles, and a control character in a title or a reason is shown as `?`.
+
+To export your saved copy without opening the form, run `tmp/main tmp/sale --export`. That exits with 0 if all versions are ready, 3 if some aren't, and 1 if it couldn't write the file.
+
+## Using the form
 | Key | What it does |
 |-|-|
 | Tab, Shift-Tab, Enter, ↑, ↓ | Move between fields. There's always an empty one for another fallback. |
@@ -20,7 +58,11 @@ Two of the sample's 32 versions aren't ready. Press Shift-Tab to see why, and re
 | Ctrl-X | Save your copy, read the CSV files again, and export final.txt if they haven't changed. |
 | Ctrl-Q | Quit. Your copy is saved in copy.json as you type. |
 
-Above each wording are the numbers of versions in which it's **used**, is **over** its box, or is **faulty**, which means that it can't be measured. In a large campaign, these and the overflows follow a little after your typing.
+Above each wording are the numbers of versions in which it's **used**, is **over** its box, or is **faulty**. A faulty wording can't be measured, because it has a stray brace, an unknown blank, an empty cell or a letter with no width. It doesn't fall back, so a version that reaches it isn't ready. In a large campaign, these numbers and the overflows follow a little after your typing.
+
+The review marks a version ✓ if it's ready, ✗ if it isn't, and △ if it's ready but awkward: it breaks a word at a hyphen, its headline splits a cell, or its body or small print has a lone last word. Each reason is below its part's lines. `a` finds the next one or says that there's none. In a large campaign that takes a while, and moving in the list stops it. An awkward version counts as ready, and final.txt and the exit code say nothing of it.
+
+You can edit the CSV files while the form is open. If Ctrl-X finds that any has changed, it exports nothing: the form takes in all three and names those that changed, so that you can check and press Ctrl-X again. If one is missing or refused, the form says why, exports nothing and keeps all that it had.
 
 **Close the form before you change copy.json by any other means.** An open form doesn't notice the change, and saves over it.
 
@@ -54,62 +96,52 @@ After that it's the longest first line, then the longest second, and so on. A *l
 
 **Ties.** A tie is a no-break space (U+00A0), and is saved and exported as one. A line never breaks at it, whether you type it with Ctrl-T, paste it or have it in a cell. It's as wide as its font's space, unless widths.csv gives `U+00A0` a width. A tie beside a space, or at either end of a wording, is dropped.
 
-**Awkward versions.** The review marks a version ✓ if it's ready, ✗ if it isn't, and △ if it's ready but awkward: it breaks a word at a hyphen, its headline splits a cell, or its body or small print has a lone last word. Each reason is below its part's lines. `a` finds the next one or says that there's none. In a large campaign that takes a while, and moving in the list stops it. An awkward version counts as ready, and final.txt and the exit code say nothing of it.
+## Prices
+A price is kept on one line. A price is the whole cell of a column with "price" in its name, or an amount in digits beside a currency symbol or a listed currency. So outside a price column, `five pounds`, `£5 m`, `Ksh 500` and `2 for £5` can break, and `10-million-pound` can break at a hyphen. To keep such a phrase whole, write it with ties, or put it in a price column and use its blank.
 
-## Prices and line breaks
-A price is the whole cell of a column with "price" in its name, or an amount in digits beside a currency symbol or a listed currency. So outside a price column, `five pounds`, `£5 m`, `Ksh 500` and `2 for £5` can break, and `10-million-pound` can break at a hyphen. To keep such a phrase whole, write it with ties, or put it in a price column and use its blank.
+## Forced breaks
+A line break that you force with Ctrl-J is kept, unless it's inside a price. There the two lines are joined, as `5` is to `€` below it. This is judged once the blanks are filled. So that joining doesn't make up a different price, your break is kept in these places:
 
-A price is kept on one line, even if you force a break inside it, as with `5` above `€`. But once the blanks are filled, your break is kept in two places:
-
-- **Below a percentage or a whole price,** which is one that has both its amount and its currency, whether typed or from a cell. So `Only £499` stays above `Millions sold`. There's one exception: a price is joined to a word such as `million` below it, if that word is all in lower case.
+- **Below a percentage,** it's always kept.
+- **Below a whole price,** which is one that has both its amount and its currency, whether typed or from a cell. So `Only £499` stays above `Millions sold`. There's one exception: a price such as `£5` is joined to a word such as `million` below it, if that word is all in lower case.
 - **Above a number,** which is a line that begins with a digit, or with a currency and then its number, as in `€ 799` or `CHF 799`. There's one exception: a currency symbol with no amount of its own is joined to a digit below it. So `Only £` above `5` is joined, and `499 €` above `429 €` isn't.
 
-The text can't always settle it, so these rules have limits. If you force a break between `£5` and `MILLION`, between `EUR` and `5`, or between `1` and `299 €`, you're believed, and the price is split. And `Top 10` above `Euro-style` is still joined.
+The text can't always settle it, so these rules have limits.
 
-## A campaign's folder
-You supply three CSV files in UTF-8. sample/ has one of each. A file that's a link out of the folder is refused.
+- A break between `£5` and `MILLION`, `5 €` and `million`, `EUR` and `5`, or `1` and `299 €` is kept, and so the price is split.
+- `Top 10` is joined to `Euro-style` below it.
+- A price in an unlisted currency, such as the cell `Ksh 500`, is joined to `Millions sold` below it.
 
-- **widths.csv** has `font,letter,width`. A width is a whole number of thousandths of the type size. A letter is written as itself, as `space`, or as a code such as `U+00A0`.
-- **spaces.csv** has `space,part,font,size,width,lines`, with a row for each space's `headline`, `body` and `small print`. The type's size and the box's width are in the same unit, such as points. A space with no headline or no body gives it 0 lines.
-- **data.csv** has a column for each blank. A cell is never broken across lines if its column has "price" in its name. A column such as `short town` has the short forms of `town`.
-
-Put quotes around a cell that has a comma, as in `"£1,299"`. In all three files, a column with no name that comes after a named one must be empty, apart from white space. Otherwise the file is refused, with the first such line. That can't catch a cell that spills into a column that has a name.
-
-You can edit them while the form is open. If Ctrl-X finds that any has changed, it exports nothing: the form takes in all three and names those that changed, so that you can check and press Ctrl-X again. If one is missing or refused, the form says why, exports nothing and keeps all that it had.
-
-final.txt has every space for every row, either as its final lines or with the reason that it isn't ready:
-
-    === Skyscraper · Row 5: Newcastle upon Tyne · bookcase · £89.99
-    --- Headline fallback 1
-    New in
-    Newcastle
-    upon Tyne:
-    the bookcase
-    --- Body
-    …
-
-    === Phone banner · Row 5: Newcastle upon Tyne · bookcase · £89.99
-    !!! NOT READY. Small print: needs 2 lines and has 1, so there's no room for “last.”
-
-final.txt is for people to read. **Its titles show every column of data.csv, even those that no blank uses,** so leave out of that file anything that designers shouldn't see. Empty cells are left out of titles, and a control character in a title or a reason is shown as `?`.
-
-`--export` exits with 0 if all versions are ready, 3 if some aren't, and 1 if it couldn't write the file.
+## Other limits
+- The form won't open a path that ends in `/.`.
+- Undo (Ctrl-_) is lost after a review or a reordering.
+- The review is slow with tens of thousands of letters of small print.
 
 ## What's proved
-For any copy, and any campaign once its files have been read:
+These hold for any copy, and for any campaign once its files have been read.
 
 - **Your words.** Tidying a wording or a cell changes only its white space. A ready version has all of its small print, and one whole wording in each of its other boxes. Each blank is replaced by its whole cell or its whole short form.
 - **Short forms.** A headline or a body that's too long for its box in full is tried with short forms, and they're used nowhere else. Every blank that has one in its row gets it, and the others keep their cells. Small print never gets one, and nor does a campaign with no short column.
 - **Fitting.** In a ready version, every line fits its box by the supplied widths, and no box has too many lines.
 - **Breaks.** Lines break only at spaces, at your forced breaks and after hyphens. They never break at a tie, or at a hyphen in small print.
-- **Your forced breaks.** Each is kept, unless it would make an empty line, or is inside a blank's braces or what's taken for a price. One above a digit, or above a price shaped like `€799`, `€ 799` or `CHF 799`, is taken to be inside a price only if it's between a currency symbol and a digit. Even there it's kept after a price shaped like `499€` or `499 €`. One below `20%` is always kept. So is one below a price shaped like `£499`, `£1,299.99`, `499€` or `499 €`, unless a word such as `million` follows in lower case.
 - **The best breaks.** Of the allowed ways to break the chosen wording that fit its box, none is better than the one that designers get, by the order above.
 - **Prices.**
   - A line never breaks inside a price column's cell.
   - It never breaks at the space in prices shaped like `£ 5`, `5 €`, `EUR 5`, `5 euros`, `5 million` and `1 299`, whatever punctuation is around them. But a price cell that has a digit is never held to a number beside it, so `{price} 000` can break.
-  - If you force a break in one of those shapes, the price is still kept whole in the shape of `Only £` above `5`. It also is when the line below has no digit, and what's held together above the break has no letter, symbol or `%`, as with `5` above `€`, or is shaped like `£5` above a lower-case `million`. Otherwise your break can split it, as with `EUR` above `5`.
   - Ordinary words aren't taken for a price. Two words are held together as one only if they have an amount and also a currency or more of that amount, or if each has an amount, a currency or a country.
-- **Choice.** Each box gets the first wording that fits, in full or short, unless a faulty one comes before it. A wording is skipped as empty only if it's all white space, and is too long only if no choice of allowed breaks would fit. It's faulty only if it has a stray brace, an unknown blank, an empty cell or a letter with no width.
+- **Forced breaks.** Each is kept, unless it would make an empty line, or is inside a blank's braces or what's taken for a price. Beside a price, these shapes are proved:
+
+  | Above the break | Below it | The break is |
+  |-|-|-|
+  | `20%` | anything | kept |
+  | `£499`, `£1,299.99`, `499€` or `499 €` | anything but a lower-case word such as `million` | kept |
+  | anything | `€799`, `€ 799` or `CHF 799` | kept |
+  | anything that doesn't end in a currency symbol | a digit | kept |
+  | `Only £` | a digit | joined |
+  | `£5` | a lower-case word such as `million`, on a line with no digit | joined |
+  | `5`, with no letter, symbol or `%` held to it | `€`, `EUR`, `euros` or `million`, on a line with no digit | joined |
+
+- **Choice.** Each box gets the first wording that fits, in full or short, unless a faulty one comes before it. A wording is skipped as empty only if it's all white space, and is too long only if no choice of allowed breaks would fit. It's faulty only in the four ways given above.
 - **The designers' text.** It has every space for every row, once and in order, each with all of its lines or at least one reason that it isn't ready. A version is reported only if a box has no usable wording. The numbers of versions that are ready and not ready are right.
 - **The worst overflows.** For each space, the form finds a wording's worst overflow among the rows tried so far. Each is real and has the right amount, and the worst comes first. One that leaves its box with no wording counts as worse than any that doesn't, and otherwise the larger is worse.
 - **Fresh files.** Ctrl-X reads the campaign again, and exports it only if what it read is what the form last took in. The form takes in all of a new campaign or none of it, and doing so keeps your wordings and the field that you're in.
@@ -118,15 +150,17 @@ For any copy, and any campaign once its files have been read:
 The proofs don't rule out a crash, which ends an export and leaves the earlier final.txt.
 
 ## What's only tested
-- Reading the CSV files and copy.json, and so that Ctrl-X sees every change to a CSV file. Generated files are read back, and some have cells under columns with no name.
-- That Ctrl-X exports the wordings in the form when no file has changed, and otherwise names the right files or gives the right reason. Files are edited at random under an open form, and each Ctrl-X is compared with `--export`.
-- Matching a blank's name to a column, and a short column to its full one, in any case.
-- Which characters are digits and currency symbols, and which words are listed as currencies or are like `million`. So are other shapes of price, such as `5,- €/month`, `kr. 49`, `5 million euros`, `US $5` and `19 €99`. Every listed currency is tried with a dozen kinds of amount.
-- Which characters count as letters beside a hyphen, which words are too wide or are held by a price or a tie, and how wide a tie is.
-- Which versions are marked as awkward and why, that `a` finds them, and that the review's lines are those that are exported.
-- That what you type goes into the field that you moved to. Random runs of keys and clicks, with and without gaps, are compared with a model.
-- Typing and showing ties. In other ways, a field is compared with the library's own input, on random keys.
-- Whether a forced break is kept beside other shapes, as it is below `5,- €`, `EUR 499`, `£5 million` and `(20%)` and above `US$ 5`, and isn't between `5` and `€ for 2`.
-- Getting the designers' text into final.txt, and what its titles, headings, reasons and last line say, including `, short`. The export is compared with two independent models, and is all or nothing through crashes and disk faults.
-- Drawing the screens, their counts, and that the form goes on until it has tried every row. It opens on a cell of 1,500,000 letters in the largest type.
-- That your copy is saved as you type and at the end, and survives crashes and disk faults. With 3,000 letters of small print and 1,000 rows, each letter is shown and saved within a second.
+The rest is checked by tests, and isn't proved.
+
+- The CSV files and copy.json are read correctly, so Ctrl-X sees every change to a CSV file. Generated files are read back, and some have cells under columns with no name.
+- Ctrl-X exports the wordings in the form when no file has changed, and otherwise names the right files or gives the right reason. Files are edited at random under an open form, and each Ctrl-X is compared with `--export`.
+- A blank finds its column, and a short column finds its full one, in any case.
+- The right characters count as digits and currency symbols, and the right words as currencies or as being like `million`. Other shapes of price stay whole, such as `5,- €/month`, `kr. 49`, `5 million euros`, `US $5` and `19 €99`. Every listed currency is tried with a dozen kinds of amount.
+- The right characters count as letters beside a hyphen, and the right words as too wide or as held by a price or a tie. A tie has the right width.
+- The review marks the awkward versions and says why, `a` finds them, and its lines are those that are exported.
+- What you type goes into the field that you moved to. Random runs of keys and clicks, with and without gaps, are compared with a model.
+- Ties are typed and shown as described. In other ways, a field is compared with the library's own input, on random keys.
+- Forced breaks follow their rules beside shapes that aren't in the table. One is kept below `5,- €`, `EUR 499`, `£5 million` and `(20%)` and above `US$ 5`, and is joined between `5` and `€ for 2`.
+- The designers' text reaches final.txt, with the right titles, headings, reasons and last line, including `, short`. The export is compared with two independent models, and is all or nothing through crashes and disk faults.
+- The screens and their counts are right, and the form goes on until it has tried every row. It opens on a cell of 1,500,000 letters in the largest type.
+- Your copy is saved as you type and at the end, and survives crashes and disk faults. With 3,000 letters of small print and 1,000 rows, each letter is shown and saved within a second.
