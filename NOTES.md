@@ -17,34 +17,45 @@ A *version* is one ad space filled from one row of the campaign's data.
 12. The panel never hides an overflow behind a milder one.
 
 ## Other rules
-- The headline and the body each have a box, and fall back independently. Small print has one wording and no fallback.
+These are the ones that neither SPEC.md nor README.md gives.
+
+### Wordings and short forms
 - Every box needs a text, so nothing is ready until the small print is written.
-- Only a wording that's too long both in full and with its short forms falls back. A version that reaches an unknown blank, a stray brace, an empty cell or a letter with no width is reported. Copy can't have braces of its own.
+- Copy can't have braces of its own.
+- Runs of spaces become one, and empty lines are dropped. A line break in a cell is a space, and so is a word processor's soft return (U+000B or U+2028) in a wording.
+- Empty wordings are skipped and aren't saved, so the ones after them have moved up at the next start.
 - A short form doesn't make up for an empty cell in its full column, and is taken at its word even if it's the longer. `short short town` shortens `{short town}`, and never `{town}`.
 - The form tries each fallback as if it were needed, so one that's too long in full counts as faulty if its short form has a letter with no width. That holds back only the versions that reach it.
 - Only a text that fits has `, short` in its heading. If a wording is too long both ways, its reason and its lines in the review are those with the short forms, under the plain heading.
-- A headline's order is: the fewest breaks at hyphens, the fewest at spaces inside cells, the fewest lines, and the smallest sum of the squares of their widths. A body's or small print's is: the fewest breaks at hyphens, the fewest lines, the fewest breaks inside cells, and no lone last word. After that it's the longest first line, then the longest second, and so on.
+
+### Line breaks
+- No hyphen is ever added, and there's no kerning.
 - Of two lines from the same start, the longer is the one with more letters, even if those have no width.
-- In a headline or a body, a word that's too wide for the box by itself may break after a `-` between two letters, unless it has any of a price cell or is held to another word by a price or a tie. No hyphen is ever added, and there's no kerning.
 - A letter beside a hyphen may be of any script, and its accent may be a separate character. No other dash counts as a hyphen.
-- An overflow is measured with lines filled from the top, using the breaks at hyphens too.
-- A tie is U+00A0, and is as wide as a space unless widths.csv gives it a width. A line doesn't break at U+2007 or U+202F either, but they aren't ties: they have no mark, need their own widths, and don't stop an overlong word beside them from breaking.
-- A ready version is awkward if it breaks at a hyphen, splits a cell in its headline, or has a lone last word in its body or small print. A last line such as "2 for £150" has a space in it, so it isn't a lone word.
-- Runs of spaces become one, and empty lines are dropped. A line break in a cell is a space, and so is a word processor's soft return (U+000B or U+2028) in a wording.
+- A line doesn't break at U+2007 or U+202F, but they aren't ties: they have no mark, need their own widths, and don't stop an overlong word beside them from breaking.
+- A space inside a price counts as a space in a last line, so "2 for £150" isn't a lone word.
+
+### Prices
 - Outside a price column, an amount stays with a currency symbol, a currency code or a common name (src/prices.stet lists them), a word such as "million", and its own groups of digits. A symbol that touches a later number belongs to that one, as in "2 £5 vouchers", and takes no second currency before it but a code, as in "CAD $5". Punctuation around the price doesn't matter, and an abbreviation that's listed with a full stop may do without it.
 - A price also stays with its country or its cents, as in "US $5", "5 Swiss francs", "19 €99" and "5 pounds 50", unless a line break is forced there.
+- A price column's cell that has a digit is taken to have all of its amount, but still stays with a currency or a word such as "million" beside it.
+
+### Forced breaks
 - A symbol at the end of a line has an amount of its own if it follows one, as in "499€", "5,- €", "5 million €" and "5 US $", or is joined to one above it. It's bare if that amount touches another symbol or is followed by %, / or a dash, as in "£9 £", "20% £" and "5–£".
 - The price above a forced break is all that's held together at the end of that line, once earlier breaks are settled. So it takes in punctuation, tied words and a whole price cell, as in "£499*" or "£499 for 2". It's whole if it has a digit and a symbol or a listed currency, and doesn't end in a bare symbol.
 - In "499 € 429" or "5€–10" above "€", the second amount has no currency yet, so it's joined to the same one below it.
 - A word that only follows an amount doesn't begin a price, so "5" above "pounds 50" is joined.
-- A price column's cell that has a digit is taken to have all of its amount. It stays with a currency or a word such as "million" beside it, but not with another number, so "{price} 000" can break.
-- Blanks match columns in any case. A column with no name has no blank. Rows are numbered from 1, without the header or empty rows.
-- A column with no name may hold anything if no named column comes before it.
-- A CSV file may use semicolons. Sizes and widths of boxes have a decimal point and two decimals at most.
-- The panel shows each space's worst row. Overflows that leave a version unready come first, and then the largest, by the width outside the box as a share of its line, before it's rounded up to a tenth. Of rows that tie, it shows the first, and spaces that tie are in the order of spaces.csv.
-- Empty wordings are skipped and aren't saved, so the ones after them have moved up at the next start.
-- copy.json is read once, when the form opens, and only one form can have a folder open. final.txt changes only at an export.
+
+### The form
+- An overflow's size is the width outside the box as a share of its line, and they're compared before that's rounded up to a tenth. Of rows that tie, the panel shows the first, and spaces that tie are in the order of spaces.csv.
+- Only one form can have a folder open.
 - A CSV file has changed if its bytes have, even if that's only its line endings. When new files are taken in, the review stays as far down its list, or goes to the last version if there are now too few.
+- If the copy can't be saved, the form says so and keeps trying. At the end it's printed instead, and the exit code is 1.
+
+### Files
+- A CSV file may use semicolons. Sizes and widths of boxes have a decimal point and two decimals at most.
+- A column with no name has no blank, and may hold anything if no named column comes before it.
+- Rows are numbered from 1, without the header or empty rows.
+- final.txt changes only at an export.
 - Marks that set the direction of text aren't control characters, and stay in final.txt's titles.
 - Copy isn't quoted in final.txt, so a line such as "=== SALE ===" looks like a title.
-- If the copy can't be saved, the form says so and keeps trying. At the end it's printed instead, and the exit code is 1.
