@@ -39,9 +39,9 @@ pub fn Campaign.row_title(self, row: Size) -> Text {
   "Row {row + 1}: {@rows[row].cells.filter(cell => not cell.is_empty()).join(" · ")}"
 }
 
-// It takes the row's title, so that an export can make that once for all of the spaces.
-pub fn version_title(space: Space, row_title: Str) -> Text {
-  claim result == "{space.name} · {row_title}"
+pub fn version_title(space_name: Str, row_title: Str) -> Text {
+  // The claims on final.txt use this function, and rely on it to name both the space and the row.
+  claim result == "{space_name} · {row_title}"
 
-  "{space.name} · {row_title}"
+  "{space_name} · {row_title}"
 }

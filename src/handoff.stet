@@ -33,17 +33,18 @@ spec fn contents(version: Version) -> [u8] {
   }
 }
 
-spec fn entry(space: Space, row_title: Str, version: Version) -> [u8] {
+spec fn entry(title: Str, version: Version) -> [u8] {
   opaque
 
-  "=== {printable(version_title(space, row_title))}\n".bytes + contents(version) + "\n"
+  "=== {title}\n".bytes + contents(version) + "\n"
 }
 
 // Each of a row's versions, below the name of its own space.
 spec fn entries(spaces: [Space], row_title: Str, row: [Version]) -> [u8] {
   require row.size == spaces.size
 
-  range_list(0, spaces.size).flat_map(at => entry(spaces[at], row_title, row[at]))
+  range_list(0, spaces.size)
+    .flat_map(at => entry(version_title(printable(spaces[at].name), printable(row_title)), row[at]))
 }
 
 // Lines aren't indented or quoted, so that they can be copied as they are.
@@ -65,10 +66,10 @@ fn add_version(edit text: Text, version: Version) {
   }
 }
 
-fn add_entry(edit text: Text, space: Space, row_title: Str, version: Version) {
-  claim text == old text + entry(space, row_title, version)
+fn add_entry(edit text: Text, title: Str, version: Version) {
+  claim text == old text + entry(title, version)
 
-  text.add("=== {printable(version_title(space, row_title))}\n")
+  text.add("=== {title}\n")
   add_version(edit text, version)
   text.add("\n")
 }
@@ -77,8 +78,12 @@ fn row_text(spaces: [Space], row_title: Str, row: [Version]) -> Text {
   require row.size == spaces.size
   claim result == entries(spaces, row_title, row)
 
+  shown_row = printable(row_title)  // It can be long, so it's searched once for all the spaces.
   var text = ""
-  for at in 0..spaces.size { add_entry(edit text, spaces[at], row_title, row[at]) }
+  for at in 0..spaces.size {
+    add_entry(edit text, version_title(printable(spaces[at].name), shown_row), row[at])
+  }
+
   text
 }
 

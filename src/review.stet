@@ -54,7 +54,7 @@ fn show_search(edit app: App) {
 
 fn list_item(app: App, version: Size) {
   row_title = app.campaign.row_title(app.campaign.row_of(version))
-  title = version_title(app.campaign.space_of(version), row_title)
+  title = version_title(app.campaign.space_of(version).name, row_title)
   match versions.ad_at(app.campaign, app.deck(), version) {
     none => ui.label("✗ {title}", style: styles.bad)
     some(ad) if ad.is_awkward() => ui.label("△ {title}", style: styles.warning)
