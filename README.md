@@ -2,7 +2,7 @@
 
 copyfit is a form for copywriters, which runs in a terminal. It checks that your copy fits every ad space, with every town, product and price that will go into it, and gives designers the final text with its line breaks.
 
-You type a headline, a body and the small print, with blanks such as `{town}`. You can give the headline and the body shorter wordings to fall back on, but the small print has just one. Each ad space has a box for each of the three. A *version* is one space filled from one row of your data. Each of its boxes gets your most preferred wording that fits. If a box has none, the version is reported as not ready, and nothing is cut off.
+You type a headline, a body and the small print, with blanks such as `{town}`. You can give the headline and the body shorter wordings to fall back on, but the small print has just one. Each of the three has its own box in an ad space. A *version* is one space filled from one row of your data. Each of its boxes gets your most preferred wording that fits. If a box has none, the version is reported as not ready, and nothing is cut off.
 
 ## From three CSV files to final.txt
 ### 1. Supply the campaign
@@ -60,7 +60,7 @@ To export your saved copy without opening the form, run `tmp/main tmp/sale --exp
 
 Above each wording are the numbers of versions in which it's **used**, is **over** its box, or is **faulty**. A faulty wording can't be measured, because it has a stray brace, an unknown blank, an empty cell or a letter with no width. It doesn't fall back, so a version that reaches it isn't ready. In a large campaign, these numbers and the overflows follow a little after your typing.
 
-The review marks a version ✓ if it's ready, ✗ if it isn't, and △ if it's ready but awkward: it breaks a word at a hyphen, its headline splits a cell, or its body or small print has a lone last word. Each reason is below its part's lines. `a` finds the next one or says that there's none. In a large campaign that takes a while, and moving in the list stops it. An awkward version counts as ready, and final.txt and the exit code say nothing of it.
+The review marks a version ✓ if it's ready, ✗ if it isn't, and △ if it's ready but awkward: it breaks a word at a hyphen, its headline splits a cell, or its body or small print has a [lone last word](#how-lines-are-broken). Each reason is below its part's lines. `a` finds the next awkward version or says that there's none. In a large campaign that takes a while, and moving in the list stops it. An awkward version counts as ready, and final.txt and the exit code say nothing of it.
 
 You can edit the CSV files while the form is open. If Ctrl-X finds that any has changed, it exports nothing: the form takes in all three and names those that changed, so that you can check and press Ctrl-X again. If one is missing or refused, the form says why, exports nothing and keeps all that it had.
 
